@@ -1,0 +1,16 @@
+# Notes
+
+## Open questions about the spec
+1. **Do the region and topic limits bind editors?** The spec only makes the publisher limit absolute. Here all three bind everyone: a pin that would pass a limit is refused and reported, and a slot stays empty rather than pass one.
+2. **Which of two conflicting pins stands?** Here the earlier in the list does, and an exclusion beats any pin. So the caller should list pins by authority.
+3. **May a correction or a retraction notice be on the page itself?** Here it competes on its own score, like any article. It doesn't inherit a pin from the article that it withdraws.
+4. **Does a correction bar other publishers' copies of the same story?** Here it only bars the ids that it names.
+
+## Rules that must always hold
+1. An event appears on the page at most once.
+2. No publisher has more slots than it's allowed, and nor does a region or a topic.
+3. An article whose correction or retraction is in the input is never on the page, even if an editor pinned it.
+4. An editor's valid choice stays in place: a pinned article is in its slot, and an excluded one is off the page.
+5. A pin that isn't followed is reported, with what it conflicts with.
+6. Every article that's left off has a reason, and the reason is true.
+7. A slot is only empty if no article could go in it.
