@@ -1,0 +1,29 @@
+// Discounts stale coverage, and puts the articles in order.
+
+import ./request { Article, HalfLife }
+
+// An article's position in the request, and its score after the discount for its age.
+pub data Candidate { article: Size, strength: F64 }
+
+// Returns the article's score, halved for each half-life of its age.
+pub fn strength(article: Article, half_life: HalfLife) -> F64 {
+  // A publisher whose clock is ahead, or who postdates an article, mustn't gain by it.
+  age = max(article.age, 0s)
+  article.score * (-F64(age.micros()) / F64(half_life.micros())).exp2()
+}
+
+// Returns every article, strongest first. Ties go to the newer article and then to the lower id, so
+// that the page doesn't depend on the order in which the feeds were fetched.
+pub fn rank(articles: [Article], half_life: HalfLife) -> List<Candidate> {
+  var candidates = List.filled_by(articles.size, at => Candidate {
+    article: at,
+    strength: strength(articles[at], half_life),
+  })
+
+  candidates.sort_by(candidate => {
+    article = articles[candidate.article]
+    (-candidate.strength, max(article.age, 0s), article.id[..])
+  })
+
+  candidates
+}

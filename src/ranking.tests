@@ -1,0 +1,38 @@
+import ./samples { story }
+
+fn ranked_ids(articles: [Article]) -> List<Text> {
+  rank(articles, 6h).map(candidate => articles[candidate.article].id)
+}
+
+test "a score halves with each half-life" {
+  expect strength(story("a", 80.0), 6h) == 80.0
+  expect strength(story("a", 80.0, age: 6h), 6h) == 40.0
+  expect strength(story("a", 80.0, age: 18h), 6h) == 10.0
+  expect 56.568 < strength(story("a", 80.0, age: 3h), 6h) < 56.569
+}
+
+test "fresh coverage passes stale coverage that scored higher" {
+  articles = [story("stale", 90.0, age: 12h), story("fresh", 30.0), story("weak", 20.0)]
+  expect ranked_ids(articles) == ["fresh", "stale", "weak"]
+}
+
+test "an article from the future counts as new, and no more" {
+  expect strength(story("b", 80.0, age: -100_000h), 6h) == 80.0
+  expect ranked_ids([story("b", 80.0, age: -1h), story("a", 80.0)]) == ["a", "b"]
+}
+
+test "a tie goes to the newer article, and then to the lower id" {
+  articles = [story("a", 80.0, age: 6h), story("c", 40.0), story("b", 40.0)]
+  expect ranked_ids(articles) == ["b", "c", "a"]
+}
+
+test "articles that have faded to nothing are ranked newest first" {
+  articles = [story("a", 90.0, age: 90_000h), story("b", 10.0, age: 80_000h)]
+  expect ranked_ids(articles) == ["b", "a"]
+}
+
+test "age never makes an article stronger" (score: u32, age: Duration, half_life: HalfLife) {
+  now = strength(story("a", F64(score), age: age), half_life)
+  later = strength(story("a", F64(score), age: age + 1s), half_life)
+  expect 0.0 <= later <= now <= F64(score)
+}
