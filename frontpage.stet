@@ -1,1 +1,12 @@
 // Fills a news front page from scored articles, and explains what was left off.
+
+import ./src/fill { fill }
+import ./src/page { Page, Placement }
+import ./src/request { Request }
+
+// Returns the page for a request.
+export fn select(request: Request) -> Page {
+  var slots = List<Placement?>.filled(request.slots.size, none)
+  omissions = fill(request, edit slots)
+  Page { slots, omissions }
+}

@@ -18,3 +18,11 @@ pub data Article {
 
 // The age at which an article counts for half of its score.
 pub type HalfLife = Duration where it > 0s, "the half-life has to be more than zero"
+
+pub data Request {
+  articles: List<Article>,
+
+  // The names of the page's slots, most prominent first.
+  slots: List<Text>,
+  half_life: HalfLife,
+}

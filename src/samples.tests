@@ -1,6 +1,6 @@
 // Builds inputs for the tests.
 
-import ./request { Article }
+import ./request { Article, Request }
 
 // Returns a new article that shares no tag with any other, unless it's given one.
 pub fn story(
@@ -21,4 +21,9 @@ pub fn story(
     score,
     age,
   }
+}
+
+// Returns a request for a page whose slots are named "0", "1" and so on.
+pub fn request_for(slot_count: Size, articles: [Article]) -> Request {
+  Request { articles, slots: List.filled_by(slot_count, slot => "{slot}"), half_life: 6h }
 }

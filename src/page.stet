@@ -1,0 +1,19 @@
+// What the caller gets back. It refers to articles and slots by their positions in the request.
+
+pub data Page {
+  // What's in each of the request's slots.
+  slots: List<Placement?>,
+
+  // Every article that isn't on the page, strongest first.
+  omissions: List<Omission>,
+}
+
+pub data Placement { article: Size, strength: F64 }
+
+// The reasons are all that stood in the article's way when its turn came.
+pub data Omission { article: Size, strength: F64, reasons: List<Reason> }
+
+pub type Reason =
+  // The article in this slot represents the event.
+  | same_event(Size)
+  | page_full
