@@ -1,4 +1,5 @@
 import ./src/page { Reason }
+import ./src/request { Article }
 import ./src/samples { request_for, story }
 
 // Returns the id in each slot, or "-" for an empty one.
@@ -41,4 +42,26 @@ test "fresh coverage represents an event in place of stale coverage" {
 test "a page may have no articles, or no slots" {
   expect layout(request_for(2, [])) == ["-", "-"]
   expect left_off(request_for(0, [story("a", 1.0)])) == [("a", [:page_full])]
+}
+
+fn after_a_good_one(article: Article) -> Request { request_for(1, [story("a", 1.0), article]) }
+
+test "an article needs an id of its own, an event and a publisher" {
+  expect select(after_a_good_one(story("", 1.0))) fails :no_id(1)
+  expect select(after_a_good_one(story("a", 2.0))) fails :repeated_id(1)
+  expect select(after_a_good_one(story("b", 1.0, event: ""))) fails :no_event(1)
+  expect select(after_a_good_one(story("b", 1.0, publisher: ""))) fails :no_publisher(1)
+  expect layout(after_a_good_one(story("b", 2.0, region: "", topic: ""))) == ["b"]
+}
+
+test "a score has to be a finite number that isn't negative" {
+  bad = each(-0.5, F64.infinity(), -F64.infinity(), 0.0 / 0.0)
+  expect select(after_a_good_one(story("b", bad))) fails :bad_score(1)
+  expect layout(request_for(2, [story("a", 0.0), story("b", F64.max_value())])) == ["b", "a"]
+}
+
+test "two slots can't have one name" {
+  request = Request { ..request_for(0, []), slots: ["lead", "side", "lead"] }
+  expect select(request) fails :repeated_slot(2)
+  expect describe(:repeated_slot(2)) == "slots[2] has the name of an earlier slot"
 }
