@@ -1,7 +1,7 @@
 // The rules that keep an article off a page that's partly filled.
 
 import ./page { Placement, Reason }
-import ./request { Request }
+import ./request { Facet, Request }
 
 // Returns each rule that placing the article would break.
 pub fn obstacles(request: Request, slots: [Placement?], article: Size) -> List<Reason> {
@@ -10,10 +10,28 @@ pub fn obstacles(request: Request, slots: [Placement?], article: Size) -> List<R
     reasons.push(:same_event(slot))
   }
 
+  for facet in Facet.all {
+    tag = request.articles[article].tag(facet)
+    allowed = request.allowance(facet, tag) else continue
+    held = slots_with_tag(request, slots, facet, tag)
+    if held.size >= allowed { reasons.push(:limit_reached(facet, held)) }
+  }
+
   reasons
 }
 
 // Returns the slot that covers the event.
 fn representative(request: Request, slots: [Placement?], event: Str) -> Size? {
   slots.find_where(held => held is some(placed) and request.articles[placed.article].event == event)
+}
+
+fn slots_with_tag(request: Request, slots: [Placement?], facet: Facet, tag: Str) -> List<Size> {
+  var found = List<Size>()
+  for slot, held in slots {
+    if held is some(placed) and request.articles[placed.article].tag(facet) == tag {
+      found.push(slot)
+    }
+  }
+
+  found
 }

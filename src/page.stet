@@ -1,5 +1,7 @@
 // What the caller gets back. It refers to articles and slots by their positions in the request.
 
+import ./request { Facet }
+
 pub data Page {
   // What's in each of the request's slots.
   slots: List<Placement?>,
@@ -16,4 +18,6 @@ pub data Omission { article: Size, strength: F64, reasons: List<Reason> }
 pub type Reason =
   // The article in this slot represents the event.
   | same_event(Size)
+  // The article's publisher, region or topic has all that it's allowed, which is these slots.
+  | limit_reached(Facet, List<Size>)
   | page_full

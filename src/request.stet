@@ -19,10 +19,42 @@ pub data Article {
 // The age at which an article counts for half of its score.
 pub type HalfLife = Duration where it > 0s, "the half-life has to be more than zero"
 
+// The kinds of tag that a page is balanced by.
+pub type Facet = publisher | region | topic
+
+pub fn Article.tag(self, facet: Facet) -> Str {
+  match facet {
+    :publisher => @publisher
+    :region => @region
+    :topic => @topic
+  }
+}
+
+// How many slots each publisher, each region or each topic may have.
+pub data Limit {
+  // The limit for one that has no exception. If this is none, it may have any number.
+  usual: Size? = none,
+  exceptions: Map<Text, Size> = Map(),
+}
+
 pub data Request {
   articles: List<Article>,
 
   // The names of the page's slots, most prominent first.
   slots: List<Text>,
   half_life: HalfLife,
+  publishers: Limit = Limit {},
+  regions: Limit = Limit {},
+  topics: Limit = Limit {},
 }
+
+// Returns how many slots the articles with this tag may have, or none if there's no limit.
+pub fn Request.allowance(self, facet: Facet, tag: Str) -> Size? {
+  match facet {
+    :publisher => @publishers.allowance(tag)
+    :region => @regions.allowance(tag)
+    :topic => @topics.allowance(tag)
+  }
+}
+
+fn Limit.allowance(self, tag: Str) -> Size? { @exceptions.get(tag) else @usual }
