@@ -1,5 +1,6 @@
 // Fills a news front page from scored articles, and explains what was left off.
 
+import ./src/bars { Bars }
 import ./src/fill { fill }
 import ./src/page { Page, Placement }
 import ./src/request { Request }
@@ -9,8 +10,9 @@ import ./src/validation { Problem, validate }
 export fn select(request: Request) -> Page fails Problem {
   validate(request)
 
+  bars = Bars(request)
   var slots = List<Placement?>.filled(request.slots.size, none)
-  omissions = fill(request, edit slots)
+  omissions = fill(request, bars, edit slots)
   Page { slots, omissions }
 }
 

@@ -118,3 +118,41 @@ test "regions and topics have limits of their own" {
     ("d", [:limit_reached(:topic, [1])]),
   ]
 }
+
+test "a correction takes the place of its original, wherever it is in the input" {
+  original = story("a", 9.0, event: "fire")
+  correction = story("b", 1.0, event: "fire", corrects: ["a"])
+  expect left_off(request_for(2, [original, correction])) == [("a", [:corrected(1)])]
+  expect left_off(request_for(2, [correction, original])) == [("a", [:corrected(0)])]
+  expect layout(request_for(2, [original, correction])) == ["b", "-"]
+}
+
+test "a retraction bars its articles though it's left off, and is filed under another event" {
+  request = request_for(1, [
+    story("a", 9.0),
+    story("b", 8.0),
+    story("c", 7.0),
+    story("notice", 0.0, retracts: ["a", "b", "not in the input"]),
+  ])
+  expect layout(request) == ["c"]
+  expect left_off(request)
+    == [("a", [:retracted(3)]), ("b", [:retracted(3)]), ("notice", [:page_full])]
+}
+
+test "retracting a correction doesn't bring back the original" {
+  request = request_for(3, [
+    story("a", 9.0),
+    story("b", 8.0, corrects: ["a"]),
+    story("c", 7.0, retracts: ["b"]),
+  ])
+  expect layout(request) == ["c", "-", "-"]
+}
+
+test "articles that correct each other, or themselves, are all left off" {
+  request = request_for(1, [
+    story("a", 9.0, corrects: ["b"]),
+    story("b", 8.0, corrects: ["a"]),
+    story("c", 7.0, corrects: ["c"]),
+  ])
+  expect layout(request) == ["-"]
+}

@@ -1,5 +1,6 @@
 // Fills the page from the ranking.
 
+import ./bars { Bars }
 import ./obstacles { obstacles }
 import ./page { Omission, Placement }
 import ./ranking { Candidate, rank }
@@ -8,11 +9,11 @@ import ./request { Request }
 // Gives each article in turn, strongest first, the most prominent slot that's free. So an event is
 // represented by its strongest article that the rules let in. Returns the articles that got no
 // slot.
-pub fn fill(request: Request, edit slots: [Placement?]) -> List<Omission> {
+pub fn fill(request: Request, bars: Bars, edit slots: [Placement?]) -> List<Omission> {
   var omissions = List<Omission>()
   for candidate in rank(request.articles, request.half_life) {
     Candidate { article, strength } = candidate
-    var reasons = obstacles(request, slots, article)
+    var reasons = obstacles(request, bars, slots, article)
     match slots.find_where(held => held is none) {
       some(free) => if reasons.is_empty() { slots[free] = Placement { article, strength } }
       none => reasons.push(:page_full)

@@ -1,11 +1,12 @@
 // The rules that keep an article off a page that's partly filled.
 
+import ./bars { Bars }
 import ./page { Placement, Reason }
 import ./request { Facet, Request }
 
 // Returns each rule that placing the article would break.
-pub fn obstacles(request: Request, slots: [Placement?], article: Size) -> List<Reason> {
-  var reasons = List<Reason>()
+pub fn obstacles(request: Request, bars: Bars, slots: [Placement?], article: Size) -> List<Reason> {
+  var reasons = bars.against(request.articles[article].id)
   if representative(request, slots, request.articles[article].event) is some(slot) {
     reasons.push(:same_event(slot))
   }

@@ -16,6 +16,10 @@ pub data Placement { article: Size, strength: F64 }
 pub data Omission { article: Size, strength: F64, reasons: List<Reason> }
 
 pub type Reason =
+  // The article at this position retracts it.
+  | retracted(Size)
+  // The article at this position corrects it.
+  | corrected(Size)
   // The article in this slot represents the event.
   | same_event(Size)
   // The article's publisher, region or topic has all that it's allowed, which is these slots.

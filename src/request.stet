@@ -14,6 +14,10 @@ pub data Article {
   // How good the article would be if it were new. Higher is better.
   score: F64,
   age: Duration,
+
+  // The ids of the articles that this one corrects or retracts. They needn't be in the request.
+  corrects: List<Text> = [],
+  retracts: List<Text> = [],
 }
 
 // The age at which an article counts for half of its score.

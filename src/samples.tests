@@ -11,6 +11,8 @@ pub fn story(
   region: Str? = none,
   topic: Str? = none,
   age: Duration = 0s,
+  corrects: List<Text> = [],
+  retracts: List<Text> = [],
 ) -> Article {
   Article {
     id,
@@ -20,6 +22,8 @@ pub fn story(
     topic: topic else id,
     score,
     age,
+    corrects,
+    retracts,
   }
 }
 
