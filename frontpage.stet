@@ -2,7 +2,8 @@
 
 import ./src/bars { Bars }
 import ./src/fill { fill }
-import ./src/page { Page, Placement }
+import ./src/page { Page }
+import ./src/pins { find_conflicts, place_pins }
 import ./src/request { Request }
 import ./src/validation { Problem, validate }
 
@@ -11,9 +12,10 @@ export fn select(request: Request) -> Page fails Problem {
   validate(request)
 
   bars = Bars(request)
-  var slots = List<Placement?>.filled(request.slots.size, none)
+  var slots = place_pins(request, bars)
+  conflicts = find_conflicts(request, bars, slots)
   omissions = fill(request, bars, edit slots)
-  Page { slots, omissions }
+  Page { slots, omissions, conflicts }
 }
 
 // Returns a message that says why a request was refused.

@@ -1,5 +1,5 @@
 import ./src/page { Reason }
-import ./src/request { Article, Limit }
+import ./src/request { Article, Limit, Pin }
 import ./src/samples { request_for, story }
 
 // Returns the id in each slot, or "-" for an empty one.
@@ -155,4 +155,92 @@ test "articles that correct each other, or themselves, are all left off" {
     story("c", 7.0, corrects: ["c"]),
   ])
   expect layout(request) == ["-"]
+}
+
+// Each pin is an article's id and a slot's name.
+fn with_pins(request: Request, pins: [(Str, Str)]) -> Request {
+  Request { ..request, pins: pins.map(((article, slot)) => Pin { article, slot }) }
+}
+
+fn conflicts(request: Request) -> List<(Size, List<Reason>)> {
+  select(request).conflicts.map(conflict => (conflict.pin, conflict.reasons))
+}
+
+fn three_stories() -> Request {
+  request_for(3, [story("a", 9.0), story("b", 8.0), story("c", 7.0)])
+}
+
+test "a pin stays in its slot, and the ranking fills the slots around it" {
+  request = with_pins(three_stories(), [("a", "1")])
+  expect layout(request) == ["b", "a", "c"]
+  expect select(request).slots.map(held => held?.is_pinned) == [false, true, false]
+  expect left_off(request) == [] and conflicts(request) == []
+}
+
+test "a pin holds its event and its publisher's slot against stronger articles" {
+  var request = request_for(2, [
+    story("a", 9.0, event: "summit"),
+    story("b", 8.0, publisher: "big"),
+    story("old", 0.0, event: "summit", publisher: "big", age: 900h),
+  ])
+  request.publishers.usual = 1
+  request = with_pins(request, [("old", "1")])
+  expect layout(request) == ["-", "old"]
+  expect left_off(request) == [("a", [:same_event(1)]), ("b", [:limit_reached(:publisher, [1])])]
+}
+
+test "the earlier of two pins gets a slot, and the other's article still competes" {
+  request = with_pins(three_stories(), [("c", "0"), ("a", "0")])
+  expect layout(request) == ["c", "a", "b"]
+  expect conflicts(request) == [(1, [:slot_taken(0)])]
+}
+
+test "an article can't be pinned to two slots, but the same pin may be repeated" {
+  request = with_pins(three_stories(), [("c", "0"), ("c", "0"), ("c", "1")])
+  expect layout(request) == ["c", "a", "b"]
+  expect conflicts(request) == [(2, [:pinned_elsewhere(0)])]
+}
+
+test "pins can't repeat an event or pass a limit" {
+  var request = request_for(3, [
+    story("a", 1.0, event: "summit", publisher: "big"),
+    story("b", 8.0, event: "summit"),
+    story("c", 9.0, publisher: "big"),
+  ])
+  request.publishers.usual = 1
+  request = with_pins(request, [("a", "2"), ("b", "0"), ("c", "1")])
+  expect layout(request) == ["-", "-", "a"]
+  expect conflicts(request) == [(1, [:same_event(2)]), (2, [:limit_reached(:publisher, [2])])]
+}
+
+test "a refused pin holds nothing, and is reported against later pins too" {
+  articles = [story("a", 1.0), story("b", 9.0, event: "summit"), story("c", 1.0, event: "summit")]
+  request = with_pins(request_for(2, articles), [("a", "0"), ("b", "0"), ("c", "1")])
+  expect layout(request) == ["a", "c"]
+  expect conflicts(request) == [(1, [:same_event(1), :slot_taken(0)])]
+}
+
+test "a pin can't bring back a withdrawn article" {
+  articles = [story("a", 9.0), story("b", 8.0), story("c", 1.0, corrects: ["a"], retracts: ["b"])]
+  request = with_pins(request_for(2, articles), [("a", "0"), ("b", "1")])
+  expect layout(request) == ["c", "-"]
+  expect conflicts(request) == [(0, [:corrected(2)]), (1, [:retracted(2)])]
+}
+
+test "a pin of an unknown article or slot is reported, and the page is still filled" {
+  request = with_pins(three_stories(), [("gone", "0"), ("c", "banner")])
+  expect layout(request) == ["a", "b", "c"]
+  expect conflicts(request) == [(0, [:unknown_article]), (1, [:unknown_slot])]
+}
+
+test "an exclusion keeps an article off, even against a pin" {
+  request = Request { ..with_pins(three_stories(), [("a", "0")]), exclusions: ["a", "gone"] }
+  expect layout(request) == ["b", "c", "-"]
+  expect left_off(request) == [("a", [:excluded])]
+  expect conflicts(request) == [(0, [:excluded])]
+}
+
+test "excluding a retraction doesn't bring back what it retracts" {
+  request = request_for(1, [story("a", 9.0), story("notice", 1.0, retracts: ["a"])])
+  expect layout(Request { ..request, exclusions: ["notice"] }) == ["-"]
 }

@@ -4,7 +4,7 @@ import ./page { Reason }
 import ./request { Request }
 
 // Each map takes an article's id to the position of the first article that withdraws it.
-pub type Bars { corrections: Map<Text, Size>, retractions: Map<Text, Size> }
+pub type Bars { corrections: Map<Text, Size>, retractions: Map<Text, Size>, exclusions: Set<Text> }
 
 // A notice counts even if it's withdrawn itself, since that doesn't make the original right.
 pub fn Bars.new(request: Request) -> Bars {
@@ -14,7 +14,7 @@ pub fn Bars.new(request: Request) -> Bars {
     note_withdrawn(edit retractions, notice.retracts, at)
   }
 
-  Bars { corrections, retractions }
+  Bars { corrections, retractions, exclusions: Set.of(request.exclusions) }
 }
 
 fn note_withdrawn(edit notices: Map<Text, Size>, ids: [Text], notice: Size) {
@@ -27,5 +27,6 @@ pub fn Bars.against(self, id: Str) -> List<Reason> {
   var reasons = List<Reason>()
   if @retractions.get(id) is some(notice) { reasons.push(:retracted(notice)) }
   if @corrections.get(id) is some(notice) { reasons.push(:corrected(notice)) }
+  if @exclusions.has(id) { reasons.push(:excluded) }
   reasons
 }

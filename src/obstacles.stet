@@ -21,6 +21,11 @@ pub fn obstacles(request: Request, bars: Bars, slots: [Placement?], article: Siz
   reasons
 }
 
+// Returns the slot that the article is in.
+pub fn slot_of(slots: [Placement?], article: Size) -> Size? {
+  slots.find_where(held => held is some(placed) and placed.article == article)
+}
+
 // Returns the slot that covers the event.
 fn representative(request: Request, slots: [Placement?], event: Str) -> Size? {
   slots.find_where(held => held is some(placed) and request.articles[placed.article].event == event)

@@ -1,4 +1,5 @@
-// What the caller gets back. It refers to articles and slots by their positions in the request.
+// What the caller gets back. It refers to articles, slots and pins by their positions in the
+// request.
 
 import ./request { Facet }
 
@@ -8,20 +9,33 @@ pub data Page {
 
   // Every article that isn't on the page, strongest first.
   omissions: List<Omission>,
+
+  // Every pin that wasn't followed, in the request's order.
+  conflicts: List<Conflict>,
 }
 
-pub data Placement { article: Size, strength: F64 }
+pub data Placement { article: Size, strength: F64, is_pinned: Bool }
 
 // The reasons are all that stood in the article's way when its turn came.
 pub data Omission { article: Size, strength: F64, reasons: List<Reason> }
+
+pub data Conflict { pin: Size, reasons: List<Reason> }
 
 pub type Reason =
   // The article at this position retracts it.
   | retracted(Size)
   // The article at this position corrects it.
   | corrected(Size)
+  | excluded
   // The article in this slot represents the event.
   | same_event(Size)
   // The article's publisher, region or topic has all that it's allowed, which is these slots.
   | limit_reached(Facet, List<Size>)
   | page_full
+  // The rest are only given for pins.
+  | unknown_article
+  | unknown_slot
+  // Another pin has this slot.
+  | slot_taken(Size)
+  // Another pin has put the article in this slot.
+  | pinned_elsewhere(Size)

@@ -41,6 +41,9 @@ pub data Limit {
   exceptions: Map<Text, Size> = Map(),
 }
 
+// An editor's choice of an article, by its id, for a slot, by its name.
+pub data Pin { article: Text, slot: Text }
+
 pub data Request {
   articles: List<Article>,
 
@@ -50,7 +53,19 @@ pub data Request {
   publishers: Limit = Limit {},
   regions: Limit = Limit {},
   topics: Limit = Limit {},
+
+  // Of two pins that conflict, the earlier one stands.
+  pins: List<Pin> = [],
+
+  // The ids of articles that editors want off the page. An exclusion beats a pin.
+  exclusions: List<Text> = [],
 }
+
+pub fn Request.find_article(self, id: Str) -> Size? {
+  @articles.find_where(article => article.id == id)
+}
+
+pub fn Request.find_slot(self, name: Str) -> Size? { @slots.find_where(slot => slot == name) }
 
 // Returns how many slots the articles with this tag may have, or none if there's no limit.
 pub fn Request.allowance(self, facet: Facet, tag: Str) -> Size? {
