@@ -1,0 +1,102 @@
+package frontpage
+
+// #include "library.h"
+import "C"
+
+import (
+	"fmt"
+	"unsafe"
+)
+
+// decoder turns the library's positions into names. Nothing that it returns points into C's memory.
+type decoder struct {
+	request Request
+	slots   []Placement // By the slot's position. Reasons only refer to those that are filled.
+}
+
+func decodePage(request Request, in *C.frontpage_Page) (page Page) {
+	d := decoder{request, make([]Placement, len(request.Slots))}
+	for slot, held := range unsafe.Slice(in.slots.data, in.slots.size) {
+		if !held.is_some {
+			page.EmptySlots = append(page.EmptySlots, request.Slots[slot])
+			continue
+		}
+		d.slots[slot] = Placement{
+			Slot:     request.Slots[slot],
+			Article:  request.Articles[held.value.article].ID,
+			Strength: float64(held.value.strength),
+			Pinned:   bool(held.value.is_pinned),
+		}
+		page.Placements = append(page.Placements, d.slots[slot])
+	}
+
+	for _, omission := range unsafe.Slice(in.omissions.data, in.omissions.size) {
+		page.Omissions = append(page.Omissions, Omission{
+			Article:  request.Articles[omission.article].ID,
+			Strength: float64(omission.strength),
+			Reasons:  d.reasons(omission.reasons),
+		})
+	}
+	for _, conflict := range unsafe.Slice(in.conflicts.data, in.conflicts.size) {
+		page.Conflicts = append(page.Conflicts, Conflict{
+			Index:   int(conflict.pin),
+			Pin:     request.Pins[conflict.pin],
+			Reasons: d.reasons(conflict.reasons),
+		})
+	}
+	return page
+}
+
+func (d decoder) reasons(list C.frontpage_ReasonList) []Reason {
+	in := unsafe.Slice(list.data, list.size)
+	out := make([]Reason, len(in))
+	for i := range in {
+		out[i] = d.reason(&in[i])
+	}
+	return out
+}
+
+var limitKinds = map[C.frontpage_Facet]Kind{
+	C.frontpage_Facet_publisher: PublisherLimit,
+	C.frontpage_Facet_region:    RegionLimit,
+	C.frontpage_Facet_topic:     TopicLimit,
+}
+
+func (d decoder) reason(in *C.frontpage_Reason) Reason {
+	// cgo shows a union as bytes. Every case but limit_reached holds one position, or nothing.
+	payload := unsafe.Pointer(&in.anon0)
+	position := (*C.int64_t)(payload)
+
+	switch in.kind {
+	case C.frontpage_Reason_retracted:
+		return Reason{Kind: Retracted, Notice: d.request.Articles[*position].ID}
+	case C.frontpage_Reason_corrected:
+		return Reason{Kind: Corrected, Notice: d.request.Articles[*position].ID}
+	case C.frontpage_Reason_excluded:
+		return Reason{Kind: Excluded}
+	case C.frontpage_Reason_same_event:
+		return d.against(SameEvent, *position)
+	case C.frontpage_Reason_limit_reached:
+		limit := (*C.limit_reached)(payload)
+		return d.against(limitKinds[limit.item0], unsafe.Slice(limit.item1.data, limit.item1.size)...)
+	case C.frontpage_Reason_page_full:
+		return Reason{Kind: PageFull}
+	case C.frontpage_Reason_unknown_article:
+		return Reason{Kind: UnknownArticle}
+	case C.frontpage_Reason_unknown_slot:
+		return Reason{Kind: UnknownSlot}
+	case C.frontpage_Reason_slot_taken:
+		return d.against(SlotTaken, *position)
+	case C.frontpage_Reason_pinned_elsewhere:
+		return d.against(PinnedElsewhere, *position)
+	}
+	panic(fmt.Sprintf("frontpage: the library has a reason, %d, that this package lacks", in.kind))
+}
+
+func (d decoder) against(kind Kind, slots ...C.int64_t) Reason {
+	reason := Reason{Kind: kind}
+	for _, slot := range slots {
+		reason.Rivals = append(reason.Rivals, d.slots[slot])
+	}
+	return reason
+}

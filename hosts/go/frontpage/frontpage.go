@@ -1,0 +1,125 @@
+// Package frontpage fills a news front page from scored articles, and explains what was left off.
+//
+// The rules are in a Stet library, which has to be built into lib/ first. This package only
+// translates values. See Select.
+package frontpage
+
+import (
+	"errors"
+	"time"
+)
+
+// ErrInvalidRequest is wrapped by the error for a request that Select refuses.
+var ErrInvalidRequest = errors.New("frontpage: invalid request")
+
+// Request is all that a page is chosen from.
+type Request struct {
+	Articles []Article
+	// Slots has the names of the page's slots, most prominent first.
+	Slots []string
+	// HalfLife is the age at which an article counts for half of its score. It's required.
+	HalfLife time.Duration
+
+	Publishers, Regions, Topics Limit
+
+	// Pins are the editors' choices. Of two that conflict, the earlier one stands.
+	Pins []Pin
+	// Exclusions has the IDs of articles that editors want off the page. An exclusion beats a pin.
+	Exclusions []string
+}
+
+// Article is a candidate for the page. Its ID and tags are compared byte for byte.
+type Article struct {
+	// ID, Event and Publisher are required, and no two articles may have one ID.
+	ID, Event, Publisher string
+	Region, Topic        string
+	// Score is how good the article would be if it were new. It's finite and not negative.
+	Score float64
+	Age   time.Duration
+	// Corrects and Retracts have the IDs of the articles that this one withdraws.
+	Corrects, Retracts []string
+}
+
+// Pin is an editor's choice of an article, by its ID, for a slot, by its name.
+type Pin struct{ Article, Slot string }
+
+// Limit is how many slots each publisher, each region or each topic may have. The zero Limit
+// allows any number.
+type Limit struct {
+	usual      *int
+	exceptions map[string]int
+}
+
+// AtMost returns a Limit that allows each one this many slots.
+func AtMost(slots int) Limit { return Limit{usual: &slots} }
+
+// Except returns a copy of the Limit in which the one with this name is allowed this many slots.
+func (l Limit) Except(name string, slots int) Limit {
+	exceptions := make(map[string]int, len(l.exceptions)+1)
+	for other, allowed := range l.exceptions {
+		exceptions[other] = allowed
+	}
+	exceptions[name] = slots
+	return Limit{l.usual, exceptions}
+}
+
+// Page is what Select chose, and why.
+type Page struct {
+	// Placements and EmptySlots are in the order of the request's slots.
+	Placements []Placement
+	EmptySlots []string
+	// Omissions has every article that isn't on the page, strongest first.
+	Omissions []Omission
+	// Conflicts has every pin that wasn't followed, in the request's order.
+	Conflicts []Conflict
+}
+
+// Placement is an article in a slot. Strength is its score after the discount for its age.
+type Placement struct {
+	Slot, Article string
+	Strength      float64
+	Pinned        bool
+}
+
+// Omission is an article that was left off, with all that stood in its way when its turn came.
+type Omission struct {
+	Article  string
+	Strength float64
+	Reasons  []Reason
+}
+
+// Conflict is a pin that wasn't followed. Index is its position in the request's pins.
+type Conflict struct {
+	Index   int
+	Pin     Pin
+	Reasons []Reason
+}
+
+// Reason is one thing that stood in the way of an article or a pin.
+type Reason struct {
+	Kind Kind
+	// Notice is the ID of the retraction or the correction, for Retracted and Corrected.
+	Notice string
+	// Rivals are the placements that hold the event, the slot or the whole of an allowance.
+	Rivals []Placement
+}
+
+// Kind says which rule a Reason comes from. Its text is stable, so it can key a translation.
+type Kind string
+
+const (
+	Retracted      Kind = "retracted"
+	Corrected      Kind = "corrected"
+	Excluded       Kind = "excluded"
+	SameEvent      Kind = "same_event"
+	PublisherLimit Kind = "publisher_limit"
+	RegionLimit    Kind = "region_limit"
+	TopicLimit     Kind = "topic_limit"
+	PageFull       Kind = "page_full"
+
+	// These are only given for pins.
+	UnknownArticle  Kind = "unknown_article"
+	UnknownSlot     Kind = "unknown_slot"
+	SlotTaken       Kind = "slot_taken"
+	PinnedElsewhere Kind = "pinned_elsewhere"
+)

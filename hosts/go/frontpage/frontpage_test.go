@@ -1,0 +1,132 @@
+package frontpage
+
+import (
+	"errors"
+	"math"
+	"reflect"
+	"testing"
+	"time"
+)
+
+// story returns a new article that shares no tag with any other.
+func story(id string, score float64) Article {
+	return Article{ID: id, Event: id, Publisher: id, Region: id, Topic: id, Score: score}
+}
+
+func mustSelect(t testing.TB, request Request) Page {
+	t.Helper()
+	page, err := Select(request)
+	if err != nil {
+		t.Fatal(err)
+	}
+	return page
+}
+
+func expectEqual(t *testing.T, got, want any) {
+	t.Helper()
+	if !reflect.DeepEqual(got, want) {
+		t.Errorf("\n got %+v\nwant %+v", got, want)
+	}
+}
+
+func TestEveryFieldAndReasonCrossesOver(t *testing.T) {
+	request := Request{
+		Articles: []Article{
+			story("wrong", 99),
+			story("false", 98),
+			story("dull", 97),
+			{ID: "قمة", Event: "summit", Publisher: "وام", Region: "gulf", Topic: "politics", Score: 8},
+			{ID: "echo", Event: "summit", Publisher: "وام", Region: "gulf", Topic: "sport", Score: 7},
+			{ID: "fix", Event: "fix", Publisher: "p", Region: "gulf", Topic: "oil", Score: 24,
+				Age: 12 * time.Hour, Corrects: []string{"wrong"}},
+			{ID: "sorry", Event: "sorry", Publisher: "p", Region: "gulf", Topic: "oil", Score: 5,
+				Retracts: []string{"absent", "false"}},
+		},
+		Slots:      []string{"lead", "side"},
+		HalfLife:   6 * time.Hour,
+		Publishers: AtMost(5).Except("وام", 1),
+		Regions:    AtMost(2),
+		Topics:     Limit{}.Except("oil", 1),
+		Pins: []Pin{
+			{"قمة", "side"}, {"قمة", "lead"}, {"fix", "side"}, {"gone", "lead"}, {"fix", "banner"},
+		},
+		Exclusions: []string{"dull"},
+	}
+
+	lead := Placement{Slot: "lead", Article: "fix", Strength: 6}
+	side := Placement{Slot: "side", Article: "قمة", Strength: 8, Pinned: true}
+	expectEqual(t, mustSelect(t, request), Page{
+		Placements: []Placement{lead, side},
+		Omissions: []Omission{
+			{"wrong", 99, []Reason{{Kind: Corrected, Notice: "fix"}}},
+			{"false", 98, []Reason{{Kind: Retracted, Notice: "sorry"}}},
+			{"dull", 97, []Reason{{Kind: Excluded}}},
+			{"echo", 7, []Reason{
+				{Kind: SameEvent, Rivals: []Placement{side}},
+				{Kind: PublisherLimit, Rivals: []Placement{side}},
+			}},
+			{"sorry", 5, []Reason{
+				{Kind: RegionLimit, Rivals: []Placement{lead, side}},
+				{Kind: TopicLimit, Rivals: []Placement{lead}},
+				{Kind: PageFull},
+			}},
+		},
+		Conflicts: []Conflict{
+			{1, request.Pins[1], []Reason{{Kind: PinnedElsewhere, Rivals: []Placement{side}}}},
+			{2, request.Pins[2], []Reason{{Kind: SlotTaken, Rivals: []Placement{side}}}},
+			{3, request.Pins[3], []Reason{{Kind: UnknownArticle}}},
+			{4, request.Pins[4], []Reason{{Kind: UnknownSlot}}},
+		},
+	})
+}
+
+func TestEmptyPages(t *testing.T) {
+	expectEqual(t, mustSelect(t, Request{HalfLife: time.Hour}), Page{})
+	expectEqual(t, mustSelect(t, Request{HalfLife: time.Hour, Slots: []string{"lead"}}),
+		Page{EmptySlots: []string{"lead"}})
+}
+
+func TestLimits(t *testing.T) {
+	placed := func(limit Limit) int {
+		articles := []Article{{ID: "a", Event: "a", Publisher: "p"}, {ID: "b", Event: "b", Publisher: "p"}}
+		request := Request{Articles: articles, Slots: []string{"1", "2"}, HalfLife: 1e9, Publishers: limit}
+		return len(mustSelect(t, request).Placements)
+	}
+	expectEqual(t, placed(Limit{}), 2)
+	expectEqual(t, placed(AtMost(math.MaxInt)), 2)
+	expectEqual(t, placed(AtMost(0)), 0)
+
+	base := AtMost(0).Except("p", 1)
+	expectEqual(t, placed(base.Except("p", 2)), 2)
+	expectEqual(t, placed(base.Except("other", 2)), 1)
+	expectEqual(t, placed(base), 1)
+}
+
+func TestInvalidRequests(t *testing.T) {
+	for message, spoil := range map[string]func(*Request){
+		"articles[1] has no id":                        func(r *Request) { r.Articles[1].ID = "" },
+		"articles[1] has no event":                     func(r *Request) { r.Articles[1].Event = "" },
+		"articles[0] has no publisher":                 func(r *Request) { r.Articles[0].Publisher = "" },
+		"articles[1] has the id of an earlier article": func(r *Request) { r.Articles[1].ID = "a" },
+		"slots[1] has the name of an earlier slot":     func(r *Request) { r.Slots[1] = "lead" },
+		`"\xff" isn't valid UTF-8`:                     func(r *Request) { r.Articles[0].Topic = "\xff" },
+		"a limit of -1 slots is negative":              func(r *Request) { r.Regions = AtMost(-1) },
+		"a limit of -2 slots is negative":              func(r *Request) { r.Topics = Limit{}.Except("a", -2) },
+
+		"the half-life is 0s, and has to be at least a microsecond": func(r *Request) { r.HalfLife = 0 },
+		"articles[0] has a score that's negative, infinite or not a number": func(r *Request) {
+			r.Articles[0].Score = math.NaN()
+		},
+	} {
+		request := Request{
+			Articles: []Article{story("a", 1), story("b", 2)},
+			Slots:    []string{"lead", "side"},
+			HalfLife: time.Hour,
+		}
+		spoil(&request)
+		_, err := Select(request)
+		if !errors.Is(err, ErrInvalidRequest) || err.Error() != "frontpage: invalid request: "+message {
+			t.Errorf("got %v, want %s", err, message)
+		}
+	}
+}

@@ -1,0 +1,2 @@
+#include "lib/frontpage_rt.c"
+#include "lib/frontpage_try.c"
