@@ -1,0 +1,29 @@
+package main
+
+func Example() {
+	main()
+	// Output:
+	// Front page
+	//   lead     wam-summit     87.3
+	//   second   wam-oil        80.0
+	//   third    ahram-final    60.0
+	//   fourth   nahar-port-2   50.0
+	//   feature  bayan-books    20.0  pinned
+	// Pins that weren't followed
+	//   bayan-metro in feature
+	//     - its publisher is allowed no more slots (bayan-books in feature)
+	//     - another pin has the slot (bayan-books in feature)
+	// Left off, strongest first
+	//   bayan-summit, 84.6
+	//     - its event is already covered (wam-summit in lead)
+	//     - its publisher is allowed no more slots (bayan-books in feature)
+	//     - its region is allowed no more slots (wam-summit in lead, bayan-books in feature)
+	//   nahar-port, 78.6
+	//     - it was corrected (by nahar-port-2)
+	//   wam-final, 75.0
+	//     - its publisher is allowed no more slots (wam-summit in lead, wam-oil in second)
+	//   bayan-metro, 11.2
+	//     - its publisher is allowed no more slots (bayan-books in feature)
+	//     - its region is allowed no more slots (wam-summit in lead, bayan-books in feature)
+	//     - the page is full
+}
