@@ -5,6 +5,7 @@ import "C"
 
 import (
 	"fmt"
+	"slices"
 	"unsafe"
 )
 
@@ -30,6 +31,7 @@ func decodePage(request Request, in *C.frontpage_Page) (page Page) {
 		page.Placements = append(page.Placements, d.slots[slot])
 	}
 
+	page.Omissions = slices.Grow(page.Omissions, int(in.omissions.size))
 	for _, omission := range unsafe.Slice(in.omissions.data, in.omissions.size) {
 		page.Omissions = append(page.Omissions, Omission{
 			Article:  request.Articles[omission.article].ID,
@@ -94,9 +96,9 @@ func (d decoder) reason(in *C.frontpage_Reason) Reason {
 }
 
 func (d decoder) against(kind Kind, slots ...C.int64_t) Reason {
-	reason := Reason{Kind: kind}
-	for _, slot := range slots {
-		reason.Rivals = append(reason.Rivals, d.slots[slot])
+	rivals := make([]Placement, len(slots))
+	for i, slot := range slots {
+		rivals[i] = d.slots[slot]
 	}
-	return reason
+	return Reason{Kind: kind, Rivals: rivals}
 }

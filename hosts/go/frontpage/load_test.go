@@ -1,0 +1,116 @@
+package frontpage
+
+import (
+	"fmt"
+	"math/rand"
+	"sync"
+	"testing"
+	"time"
+)
+
+// busyDay returns a request in which one event and one publisher have a large share of the articles.
+func busyDay(seed int64, articles, slots int) Request {
+	random := rand.New(rand.NewSource(seed))
+	skewed := func(prefix string, kinds int) string {
+		return fmt.Sprint(prefix, random.Intn(2)*random.Intn(kinds))
+	}
+
+	request := Request{
+		HalfLife:   6 * time.Hour,
+		Publishers: AtMost(3),
+		Regions:    AtMost(slots / 4),
+		Topics:     AtMost(slots / 4),
+	}
+	for i := range articles {
+		article := Article{
+			ID:        fmt.Sprint("article-", i),
+			Event:     skewed("حدث-", articles/5),
+			Publisher: skewed("ناشر-", 500),
+			Region:    skewed("region-", 20),
+			Topic:     skewed("topic-", 30),
+			Score:     100 * random.Float64(),
+			Age:       time.Duration(random.Intn(48*60)) * time.Minute,
+		}
+		if i%10 == 0 {
+			article.Corrects = []string{fmt.Sprint("article-", random.Intn(articles))}
+		}
+		request.Articles = append(request.Articles, article)
+	}
+	for i := range slots {
+		slot := fmt.Sprint("slot-", i)
+		request.Slots = append(request.Slots, slot)
+		if i%3 == 0 {
+			request.Pins = append(request.Pins, Pin{fmt.Sprint("article-", random.Intn(articles)), slot})
+		}
+	}
+	return request
+}
+
+func TestALargeRequestKeepsTheRules(t *testing.T) {
+	request := busyDay(1, 100_000, 100)
+	page := mustSelect(t, request)
+	expectEqual(t, len(page.Placements), 100)
+	expectEqual(t, len(page.Omissions), 99_900)
+
+	byID, corrected := map[string]Article{}, map[string]bool{}
+	for _, article := range request.Articles {
+		byID[article.ID] = article
+		for _, id := range article.Corrects {
+			corrected[id] = true
+		}
+	}
+
+	uses, pinned := map[string]int{}, 0
+	for _, placed := range page.Placements {
+		article := byID[placed.Article]
+		limits := map[string]int{article.Event: 1, article.Publisher: 3, article.Region: 25, article.Topic: 25}
+		for tag, allowed := range limits {
+			if uses[tag]++; uses[tag] > allowed {
+				t.Errorf("%s has more than %d slots", tag, allowed)
+			}
+		}
+		if corrected[article.ID] {
+			t.Errorf("%s is on the page, though it was corrected", article.ID)
+		}
+		if placed.Pinned {
+			pinned++
+		}
+	}
+	expectEqual(t, pinned+len(page.Conflicts), len(request.Pins))
+}
+
+func TestGoroutinesDoNotDisturbEachOther(t *testing.T) {
+	var group sync.WaitGroup
+	for seed := range int64(16) {
+		request := busyDay(seed/2, 300, 12)
+		want := mustSelect(t, request)
+		invalid := request
+		invalid.Slots = []string{"twice", "twice"}
+
+		group.Add(1)
+		go func() {
+			defer group.Done()
+			for range 30 {
+				got, err := Select(request)
+				expectEqual(t, err, nil)
+				expectEqual(t, got, want)
+				if _, err := Select(invalid); err == nil {
+					t.Error("an invalid request was accepted")
+				}
+			}
+		}()
+	}
+	group.Wait()
+}
+
+func BenchmarkSelect(b *testing.B) {
+	for _, size := range [][2]int{{1_000, 20}, {10_000, 40}, {100_000, 100}} {
+		b.Run(fmt.Sprintf("%d articles, %d slots", size[0], size[1]), func(b *testing.B) {
+			request := busyDay(1, size[0], size[1])
+			b.ResetTimer()
+			for range b.N {
+				mustSelect(b, request)
+			}
+		})
+	}
+}
