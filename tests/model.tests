@@ -1,0 +1,152 @@
+// Compares select with a slow model, which goes slot by slot and judges each whole page afresh.
+
+import random
+import /frontpage { select }
+import /src/request { Article, Limit, Pin, Request }
+
+// A request is drawn from a seed, with so few tags and scores that clashes and ties are common.
+fn draw_request(seed: u64) -> Request {
+  var rng = random.new(seed)
+  size = rng.below(12)
+  slot_count = rng.below(7)
+  Request {
+    articles: List.filled_by(size, at => draw_article(edit rng, at, size)),
+    slots: List.filled_by(slot_count, slot => "slot {slot}"),
+    half_life: 1h,
+    publishers: draw_limit(edit rng),
+    regions: draw_limit(edit rng),
+    topics: draw_limit(edit rng),
+    pins: List.filled_by(rng.below(6), _ => Pin {
+      article: "{rng.below(size + 1)}",
+      slot: "slot {rng.below(slot_count + 1)}",
+    }),
+    exclusions: draw_ids(edit rng, size),
+  }
+}
+
+fn draw_article(edit rng: random.Rng, at: Size, size: Size) -> Article {
+  Article {
+    id: "{at}",
+    event: "{rng.below(8)}",
+    publisher: "{rng.below(3)}",
+    region: "{rng.below(3)}",
+    topic: "{rng.below(3)}",
+    score: F64(rng.below(5)),
+    age: 1h * (rng.below(4) - 1),
+    corrects: draw_ids(edit rng, size),
+    retracts: draw_ids(edit rng, size),
+  }
+}
+
+fn draw_ids(edit rng: random.Rng, size: Size) -> List<Text> {
+  List.filled_by(if rng.below(8) == 0 { 2 } else { 0 }, _ => "{rng.below(size + 1)}")
+}
+
+fn draw_limit(edit rng: random.Rng) -> Limit {
+  var limit = Limit {}
+  if rng.below(3) > 0 { limit.usual = 1 + rng.below(3) }
+  if rng.below(3) == 0 { limit.exceptions["{rng.below(3)}"] = rng.below(4) }
+  limit
+}
+
+fn is_within(limit: Limit, tags: [Text]) -> Bool {
+  tags.all(tag => {
+    allowed = if limit.exceptions.has(tag) { limit.exceptions.get(tag) } else { limit.usual }
+    tags.count(other => other == tag) <= (allowed else tags.size)
+  })
+}
+
+fn is_legal(request: Request, page: [Article?]) -> Bool {
+  shown = page.filter_map(held => held)
+  barred = request.exclusions + request.articles.flat_map(other => other.corrects + other.retracts)
+  not shown.any(article => barred.has(article.id))
+    and is_within(Limit { usual: 1 }, shown.map(article => article.event))
+    and is_within(request.publishers, shown.map(article => article.publisher))
+    and is_within(request.regions, shown.map(article => article.region))
+    and is_within(request.topics, shown.map(article => article.topic))
+}
+
+fn try_placing(request: Request, edit page: List<Article?>, slot: Size, article: Article) {
+  if page[slot] is not none { return }
+  page[slot] = article
+  if not is_legal(request, page) { page[slot] = none }
+}
+
+// Drawn ages are whole half-lives, so halving is exact.
+fn strongest_first(articles: [Article]) -> List<Article> {
+  articles.sorted_by(article => {
+    hours = max(article.age / 1h, 0)
+    (-article.score / F64(1 << hours), hours, article.id[..])
+  })
+}
+
+fn model_page(request: Request) -> List<Article?> {
+  var page = List<Article?>.filled(request.slots.size, none)
+  for pin in request.pins {
+    for slot, name in request.slots {
+      for article in request.articles {
+        if pin == Pin { article: article.id, slot: name } {
+          try_placing(request, edit page, slot, article)
+        }
+      }
+    }
+  }
+
+  for slot in 0..page.size {
+    for article in strongest_first(request.articles) {
+      try_placing(request, edit page, slot, article)
+    }
+  }
+
+  page
+}
+
+fn layout(request: Request) -> List<Text?> {
+  select(request).slots.map(held => held.map(placed => request.articles[placed.article].id))
+}
+
+test "the page is the model's" (seed: u64) {
+  request = draw_request(seed)
+  expect layout(request) == model_page(request).map(held => held.map(article => article.id))
+}
+
+test "the omissions are all the other articles, strongest first" (seed: u64) {
+  request = draw_request(seed)
+  page = model_page(request)
+  others = strongest_first(request.articles).filter(article => not page.has(article))
+  expect select(request).omissions.map(omission => request.articles[omission.article]) == others
+}
+
+test "the order of the articles doesn't change the page" (seed: u64) {
+  request = draw_request(seed)
+  var shuffled = copy request, rng = random.new(seed)
+  rng.shuffle(edit shuffled.articles)
+  expect layout(shuffled) == layout(request)
+}
+
+test "pinning a whole page gives that page, with no conflict" (seed: u64) {
+  var request = draw_request(seed)
+  page = layout(request)
+  request.pins = []
+  for slot, held in reverse page {
+    if held is some(article) {
+      request.pins.push(Pin { article, slot: request.slots[slot] })
+    }
+  }
+
+  expect layout(request) == page and select(request).conflicts.is_empty()
+}
+
+test "the drawn requests reach every kind of reason" {
+  var kinds = Set<Text>()
+  for seed in 0..300 {
+    page = select(draw_request(u64(seed)))
+    reasons =
+      page.omissions.flat_map(each => each.reasons) + page.conflicts.flat_map(each => each.reasons)
+    for reason in reasons {
+      kinds.add(if reason is :limit_reached(facet, _) { facet.name } else { "{reason}".cut('(').0 })
+    }
+  }
+
+  expect kinds.size == 12
+}
