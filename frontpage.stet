@@ -4,11 +4,17 @@ import ./src/bars { Bars }
 import ./src/fill { fill }
 import ./src/page { Page }
 import ./src/pins { find_conflicts, place_pins }
+import ./src/promises
 import ./src/request { Request }
 import ./src/validation { Problem, validate }
 
 // Returns the page for a request.
 export fn select(request: Request) -> Page fails Problem {
+  claim if succeeds { promises.is_page_for(request, result.slots) }
+  claim if succeeds { promises.has_no_event_twice(request, result.slots) }
+  claim if succeeds { promises.is_within_limits(request, result.slots) }
+  claim if succeeds { promises.has_nothing_barred(request, result.slots) }
+
   validate(request)
 
   bars = Bars(request)

@@ -6,10 +6,25 @@ import ./request { Request }
 // Each map takes an article's id to the position of the first article that withdraws it.
 pub type Bars { corrections: Map<Text, Size>, retractions: Map<Text, Size>, exclusions: Set<Text> }
 
+pub spec fn Bars.are_for(self, request: Request) -> Bool {
+  every id: Text {
+    @exclusions.has(id) == request.exclusions.has(id)
+      and @corrections.has(id) == request.articles.any(notice => notice.corrects.has(id))
+      and @retractions.has(id) == request.articles.any(notice => notice.retracts.has(id))
+  }
+}
+
 // A notice counts even if it's withdrawn itself, since that doesn't make the original right.
 pub fn Bars.new(request: Request) -> Bars {
+  claim result.are_for(request)
+
   var corrections = Map<Text, Size>(), retractions = Map<Text, Size>()
   for at, notice in request.articles {
+    invariant every id: Text {
+      corrections.has(id) == request.articles[..at].any(done => done.corrects.has(id))
+        and retractions.has(id) == request.articles[..at].any(done => done.retracts.has(id))
+    }
+
     note_withdrawn(edit corrections, notice.corrects, at)
     note_withdrawn(edit retractions, notice.retracts, at)
   }
@@ -18,6 +33,10 @@ pub fn Bars.new(request: Request) -> Bars {
 }
 
 fn note_withdrawn(edit notices: Map<Text, Size>, ids: [Text], notice: Size) {
+  claim every id: Text {
+    notices.get(id) == ((old notices).get(id) else if ids.has(id) { some(notice) } else { none })
+  }
+
   for id in ids {
     if not notices.has(id) { notices[id] = notice }
   }

@@ -2,10 +2,14 @@
 
 import ./bars { Bars }
 import ./page { Placement, Reason }
+import ./promises { fits, is_page_for, share }
 import ./request { Facet, Request }
 
 // Returns each rule that placing the article would break.
 pub fn obstacles(request: Request, bars: Bars, slots: [Placement?], article: Size) -> List<Reason> {
+  proved require bars.are_for(request), is_page_for(request, slots), article < request.articles.size
+  claim result.is_empty() == fits(request, slots, request.articles[article])
+
   var reasons = bars.against(request.articles[article].id)
   if representative(request, slots, request.articles[article].event) is some(slot) {
     reasons.push(:same_event(slot))
@@ -32,6 +36,9 @@ fn representative(request: Request, slots: [Placement?], event: Str) -> Size? {
 }
 
 fn slots_with_tag(request: Request, slots: [Placement?], facet: Facet, tag: Str) -> List<Size> {
+  proved require is_page_for(request, slots)
+  claim result.size == share(request, slots, facet, tag)
+
   var found = List<Size>()
   for slot, held in slots {
     if held is some(placed) and request.articles[placed.article].tag(facet) == tag {

@@ -15,6 +15,8 @@ pub fn strength(article: Article, half_life: HalfLife) -> F64 {
 // Returns every article, strongest first. Ties go to the newer article and then to the lower id, so
 // that the page doesn't depend on the order in which the feeds were fetched.
 pub fn rank(articles: [Article], half_life: HalfLife) -> List<Candidate> {
+  claim every candidate in result { candidate.article < articles.size }
+
   var candidates = List.filled_by(articles.size, at => Candidate {
     article: at,
     strength: strength(articles[at], half_life),
