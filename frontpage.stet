@@ -14,6 +14,15 @@ export fn select(request: Request) -> Page fails Problem {
   claim if succeeds { promises.has_no_event_twice(request, result.slots) }
   claim if succeeds { promises.is_within_limits(request, result.slots) }
   claim if succeeds { promises.has_nothing_barred(request, result.slots) }
+  claim if succeeds {
+    promises.accounts_for_every_article(request, result.slots, result.omissions)
+  }
+
+  claim if succeeds {
+    promises.explains_omissions(request, result.slots, result.omissions)
+  }
+
+  claim if succeeds { promises.wastes_no_slot(request, result.slots) }
 
   validate(request)
 

@@ -11,7 +11,22 @@ pub spec fn Bars.are_for(self, request: Request) -> Bool {
     @exclusions.has(id) == request.exclusions.has(id)
       and @corrections.has(id) == request.articles.any(notice => notice.corrects.has(id))
       and @retractions.has(id) == request.articles.any(notice => notice.retracts.has(id))
+      and are_true(request, @corrections, @retractions, id)
   }
+}
+
+spec fn are_true(
+  request: Request,
+  corrections: Map<Text, Size>,
+  retractions: Map<Text, Size>,
+  id: Str,
+) -> Bool {
+  (if corrections.get(id) is some(at) {
+    at < request.articles.size and request.articles[at].corrects.has(id)
+  })
+    and (if retractions.get(id) is some(at) {
+      at < request.articles.size and request.articles[at].retracts.has(id)
+    })
 }
 
 // A notice counts even if it's withdrawn itself, since that doesn't make the original right.
@@ -23,6 +38,7 @@ pub fn Bars.new(request: Request) -> Bars {
     invariant every id: Text {
       corrections.has(id) == request.articles[..at].any(done => done.corrects.has(id))
         and retractions.has(id) == request.articles[..at].any(done => done.retracts.has(id))
+        and are_true(request, corrections, retractions, id)
     }
 
     note_withdrawn(edit corrections, notice.corrects, at)

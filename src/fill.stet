@@ -1,10 +1,13 @@
 // Fills the page from the ranking.
 
 import ./bars { Bars }
+import ./lemmas
 import ./obstacles { obstacles, slot_of }
 import ./page { Omission, Placement }
-import ./promises { is_legal }
-import ./lemmas { placing_keeps_it_legal }
+import ./promises {
+  accounts_for_every_article, explains_omissions, fits, is_full, is_legal, times_omitted,
+  times_placed, wastes_no_slot,
+}
 import ./ranking { Candidate, rank }
 import ./request { Request }
 
@@ -13,26 +16,49 @@ import ./request { Request }
 // slot.
 pub fn fill(request: Request, bars: Bars, edit slots: [Placement?]) -> List<Omission> {
   proved require bars.are_for(request), is_legal(request, slots)
-  claim is_legal(request, slots)
+  claim is_legal(request, slots) and wastes_no_slot(request, slots)
+  claim accounts_for_every_article(request, slots, result)
+  claim explains_omissions(request, slots, result)
+
+  prove every at in 0..request.articles.size { times_placed(slots, at) <= 1 } by {
+    lemmas.is_placed_at_most_once(request, slots, at)
+  }
 
   var omissions = List<Omission>()
-  for candidate in rank(request.articles, request.half_life) {
-    invariant is_legal(request, slots)
+  ranked = rank(request.articles, request.half_life)
+  for turn, candidate in ranked {
+    invariant is_legal(request, slots) and explains_omissions(request, slots, omissions)
+    invariant is_full(slots)
+      or every done in ranked[..turn] { not fits(request, slots, request.articles[done.article]) }
+    invariant every at in 0..request.articles.size {
+      times_placed(slots, at) + times_omitted(omissions, at) <= 1
+    }
+
+    invariant every done in ranked[..turn] {
+      times_placed(slots, done.article) + times_omitted(omissions, done.article) >= 1
+    }
+
+    invariant every later in ranked[turn..] { times_omitted(omissions, later.article) == 0 }
 
     Candidate { article, strength } = candidate
+    prove times_omitted(omissions, article) == 0
+    prove every later in ranked[turn + 1..] { later.article != article }
+
+    prove (slot_of(slots, article) is none) == (times_placed(slots, article) == 0)
     if slot_of(slots, article) is not none { continue }  // An editor pinned it.
 
     var reasons = obstacles(request, bars, slots, article)
-    match slots.find_where(held => held is none) {
-      some(free) => if reasons.is_empty() {
-        placed = Placement { article, strength, is_pinned: false }
-        proof placing_keeps_it_legal(request, slots, free, placed)
-        slots[free] = placed
-      }
-      none => reasons.push(:page_full)
+    free = slots.find_where(held => held is none)
+    if free is some(slot) and reasons.is_empty() {
+      placed = Placement { article, strength, is_pinned: false }
+      proof lemmas.placing_keeps_it_legal(request, slots, slot, placed)
+      proof lemmas.placing_removes_no_obstacle(request, slots, slot, placed)
+      proof lemmas.placing_counts_once(slots, slot, placed)
+      slots[slot] = placed
+    } else {
+      if free is none { reasons.push(:page_full) }
+      omissions.push(Omission { article, strength, reasons })
     }
-
-    if not reasons.is_empty() { omissions.push(Omission { article, strength, reasons }) }
   }
 
   omissions

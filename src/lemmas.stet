@@ -1,7 +1,7 @@
 // Facts that the proofs about pins and about filling share.
 
-import ./page { Placement }
-import ./promises { fits, is_legal }
+import ./page { Placement, Reason }
+import ./promises { covers, fits, has_no_event_twice, is_legal, is_true, times_placed }
 import ./request { Request }
 
 pub proof fn placing_keeps_it_legal(
@@ -14,4 +14,45 @@ pub proof fn placing_keeps_it_legal(
   require placed.article < request.articles.size
   require fits(request, slots, request.articles[placed.article])
   claim is_legal(request, slots.with_item_at(slot, placed))
+}
+
+// What didn't fit still doesn't, and every reason that was true still is.
+pub proof fn placing_removes_no_obstacle(
+  request: Request,
+  slots: [Placement?],
+  slot: Size,
+  placed: Placement,
+) {
+  require slot < slots.size, slots[slot] is none
+
+  spec after = slots.with_item_at(slot, placed)
+  claim every article in request.articles {
+    if fits(request, after, article) { fits(request, slots, article) }
+  }
+
+  claim every article in request.articles {
+    every reason: Reason {
+      if is_true(request, slots, article, reason) { is_true(request, after, article, reason) }
+    }
+  }
+}
+
+pub proof fn placing_counts_once(slots: [Placement?], slot: Size, placed: Placement) {
+  require slot < slots.size, slots[slot] is none
+  claim every at: Size {
+    times_placed(slots.with_item_at(slot, placed), at)
+      == times_placed(slots, at) + Int(at == placed.article)
+  }
+}
+
+// An article that was on the page twice would put its event there twice.
+pub proof fn is_placed_at_most_once(request: Request, slots: [Placement?], at: Size) {
+  require has_no_event_twice(request, slots), at < request.articles.size
+  claim times_placed(slots, at) <= 1
+
+  spec event = request.articles[at].event
+  prove slots.count(held => covers(request, held, event)) <= 1
+  prove every held in slots {
+    if held is some(placed) and placed.article == at { covers(request, held, event) }
+  }
 }

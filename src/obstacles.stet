@@ -2,13 +2,14 @@
 
 import ./bars { Bars }
 import ./page { Placement, Reason }
-import ./promises { fits, is_page_for, share }
+import ./promises { all_have_tag, fits, is_page_for, is_true, share }
 import ./request { Facet, Request }
 
 // Returns each rule that placing the article would break.
 pub fn obstacles(request: Request, bars: Bars, slots: [Placement?], article: Size) -> List<Reason> {
   proved require bars.are_for(request), is_page_for(request, slots), article < request.articles.size
   claim result.is_empty() == fits(request, slots, request.articles[article])
+  claim every reason in result { is_true(request, slots, request.articles[article], reason) }
 
   var reasons = bars.against(request.articles[article].id)
   if representative(request, slots, request.articles[article].event) is some(slot) {
@@ -38,6 +39,7 @@ fn representative(request: Request, slots: [Placement?], event: Str) -> Size? {
 fn slots_with_tag(request: Request, slots: [Placement?], facet: Facet, tag: Str) -> List<Size> {
   proved require is_page_for(request, slots)
   claim result.size == share(request, slots, facet, tag)
+  claim all_have_tag(request, slots, result, facet, tag)
 
   var found = List<Size>()
   for slot, held in slots {

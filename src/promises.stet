@@ -1,7 +1,7 @@
 // The terms that select's claims use. They're written from the spec, and call none of the code that
 // they judge, so that one slip can't change both.
 
-import ./page { Placement }
+import ./page { Omission, Placement, Reason }
 import ./request { Article, Facet, Request }
 
 // The page has the request's slots, and breaks none of the rules.
@@ -95,4 +95,78 @@ pub spec fn has_room(request: Request, slots: [Placement?], facet: Facet, tag: S
   } else {
     true
   }
+}
+
+// How many slots have the article at this position.
+pub spec fn times_placed(slots: [Placement?], article: Int) -> Int {
+  slots.count(held => held is some(placed) and placed.article == article)
+}
+
+pub spec fn times_omitted(omissions: [Omission], article: Int) -> Int {
+  omissions.count(omission => omission.article == article)
+}
+
+pub spec fn accounts_for_every_article(
+  request: Request,
+  slots: [Placement?],
+  omissions: [Omission],
+) -> Bool {
+  every article in 0..request.articles.size {
+    times_placed(slots, article) + times_omitted(omissions, article) == 1
+  }
+}
+
+pub spec fn explains_omissions(
+  request: Request,
+  slots: [Placement?],
+  omissions: [Omission],
+) -> Bool {
+  every omission in omissions {
+    omission.article < request.articles.size
+      and not omission.reasons.is_empty()
+      and every reason in omission.reasons {
+        is_true(request, slots, request.articles[omission.article], reason)
+      }
+  }
+}
+
+// The reason is one that keeps this article off this page.
+pub spec fn is_true(
+  request: Request,
+  slots: [Placement?],
+  article: Article,
+  reason: Reason,
+) -> Bool {
+  match reason {
+    :retracted(at) => at < request.articles.size and request.articles[at].retracts.has(article.id)
+    :corrected(at) => at < request.articles.size and request.articles[at].corrects.has(article.id)
+    :excluded => request.exclusions.has(article.id)
+    :same_event(slot) => slot < slots.size and covers(request, slots[slot], article.event)
+    :limit_reached(facet, held) => limit_for(request, facet, tag_of(article, facet)) is some(limit)
+      and held.size >= limit
+      and all_have_tag(request, slots, held, facet, tag_of(article, facet))
+    :page_full => is_full(slots)
+    :unknown_article | :unknown_slot | :slot_taken(_) | :pinned_elsewhere(_) => false
+  }
+}
+
+// These are different slots, and each has an article with the tag.
+pub spec fn all_have_tag(
+  request: Request,
+  slots: [Placement?],
+  held: [Size],
+  facet: Facet,
+  tag: Str,
+) -> Bool {
+  (every i in 1..held.size { held[i - 1] < held[i] }) and every slot in held {
+    slot < slots.size and has_tag(request, slots[slot], facet, tag)
+  }
+}
+
+pub spec fn is_full(slots: [Placement?]) -> Bool {
+  every held in slots { held is not none }
+}
+
+pub spec fn wastes_no_slot(request: Request, slots: [Placement?]) -> Bool {
+  is_full(slots) or every article in request.articles { not fits(request, slots, article) }
 }
