@@ -10,6 +10,7 @@ import ./src/validation { Problem, validate }
 
 // Returns the page for a request.
 export fn select(request: Request) -> Page fails Problem {
+  claim succeeds == promises.is_valid(request)
   claim if succeeds { promises.is_page_for(request, result.slots) }
   claim if succeeds { promises.has_no_event_twice(request, result.slots) }
   claim if succeeds { promises.is_within_limits(request, result.slots) }
@@ -23,11 +24,19 @@ export fn select(request: Request) -> Page fails Problem {
   }
 
   claim if succeeds { promises.wastes_no_slot(request, result.slots) }
+  claim if succeeds {
+    promises.accounts_for_every_pin(request, promises.pinned_part(result.slots), result.conflicts)
+  }
+
+  claim if succeeds {
+    promises.explains_conflicts(request, promises.pinned_part(result.slots), result.conflicts)
+  }
 
   validate(request)
 
   bars = Bars(request)
   var slots = place_pins(request, bars)
+  prove identical(promises.pinned_part(slots), slots)
   conflicts = find_conflicts(request, bars, slots)
   omissions = fill(request, bars, edit slots)
   Page { slots, omissions, conflicts }

@@ -5,8 +5,8 @@ import ./lemmas
 import ./obstacles { obstacles, slot_of }
 import ./page { Omission, Placement }
 import ./promises {
-  accounts_for_every_article, explains_omissions, fits, is_full, is_legal, times_omitted,
-  times_placed, wastes_no_slot,
+  accounts_for_every_article, explains_omissions, fits, is_full, is_legal, pinned_part,
+  times_omitted, times_placed, wastes_no_slot,
 }
 import ./ranking { Candidate, rank }
 import ./request { Request }
@@ -19,6 +19,7 @@ pub fn fill(request: Request, bars: Bars, edit slots: [Placement?]) -> List<Omis
   claim is_legal(request, slots) and wastes_no_slot(request, slots)
   claim accounts_for_every_article(request, slots, result)
   claim explains_omissions(request, slots, result)
+  claim identical(pinned_part(slots), pinned_part(old slots))
 
   prove every at in 0..request.articles.size { times_placed(slots, at) <= 1 } by {
     lemmas.is_placed_at_most_once(request, slots, at)
@@ -28,6 +29,7 @@ pub fn fill(request: Request, bars: Bars, edit slots: [Placement?]) -> List<Omis
   ranked = rank(request.articles, request.half_life)
   for turn, candidate in ranked {
     invariant is_legal(request, slots) and explains_omissions(request, slots, omissions)
+    invariant identical(pinned_part(slots), pinned_part(old slots))
     invariant is_full(slots)
       or every done in ranked[..turn] { not fits(request, slots, request.articles[done.article]) }
     invariant every at in 0..request.articles.size {

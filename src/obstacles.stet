@@ -10,6 +10,7 @@ pub fn obstacles(request: Request, bars: Bars, slots: [Placement?], article: Siz
   proved require bars.are_for(request), is_page_for(request, slots), article < request.articles.size
   claim result.is_empty() == fits(request, slots, request.articles[article])
   claim every reason in result { is_true(request, slots, request.articles[article], reason) }
+  claim not result.has(:page_full)
 
   var reasons = bars.against(request.articles[article].id)
   if representative(request, slots, request.articles[article].event) is some(slot) {

@@ -1,21 +1,35 @@
 // Places the editors' pins, and reports those that can't be followed.
 
 import ./bars { Bars }
+import ./lemmas
 import ./obstacles { obstacles, slot_of }
 import ./page { Conflict, Placement, Reason }
-import ./promises { is_legal }
-import ./lemmas { placing_keeps_it_legal }
+import ./promises {
+  accounts_for_every_pin, explains_conflicts, fits, has_only_pins, has_unique_names, is_followed,
+  is_legal, is_true_of_pin,
+}
 import ./ranking { strength }
 import ./request { Pin, Request }
+
+// The pin's slot is free, and its article would break no rule.
+spec fn could_be_added(request: Request, slots: [Placement?], pin: Pin) -> Bool {
+  request.find_article(pin.article) is some(article)
+    and request.find_slot(pin.slot) is some(slot)
+    and slot < slots.size
+    and slots[slot] is none
+    and fits(request, slots, request.articles[article])
+}
 
 // Returns a page that has only the pins. Of two that conflict, the earlier one stands.
 pub fn place_pins(request: Request, bars: Bars) -> List<Placement?> {
   proved require bars.are_for(request)
-  claim is_legal(request, result)
+  claim is_legal(request, result) and has_only_pins(request, result)
+  claim every pin in request.pins { not could_be_added(request, result, pin) }
 
   var slots = List<Placement?>.filled(request.slots.size, none)
-  for pin in request.pins {
-    invariant is_legal(request, slots)
+  for at, pin in request.pins {
+    invariant is_legal(request, slots) and has_only_pins(request, slots)
+    invariant every done in request.pins[..at] { not could_be_added(request, slots, done) }
 
     article = request.find_article(pin.article) else continue
     slot = request.find_slot(pin.slot) else continue
@@ -26,7 +40,8 @@ pub fn place_pins(request: Request, bars: Bars) -> List<Placement?> {
         is_pinned: true,
       }
 
-      proof placing_keeps_it_legal(request, slots, slot, placed)
+      proof lemmas.placing_keeps_it_legal(request, slots, slot, placed)
+      proof lemmas.placing_removes_no_obstacle(request, slots, slot, placed)
       slots[slot] = placed
     }
   }
@@ -37,10 +52,20 @@ pub fn place_pins(request: Request, bars: Bars) -> List<Placement?> {
 // Returns the pins that aren't in place. Each is compared with all the pins that stand, even the
 // later ones, so that an editor who mends one conflict isn't surprised by another.
 pub fn find_conflicts(request: Request, bars: Bars, slots: [Placement?]) -> List<Conflict> {
-  proved require bars.are_for(request), is_legal(request, slots)
+  proved require bars.are_for(request), is_legal(request, slots), has_unique_names(request)
+  proved require has_only_pins(request, slots)
+  proved require every pin in request.pins { not could_be_added(request, slots, pin) }
+  claim accounts_for_every_pin(request, slots, result)
+  claim explains_conflicts(request, slots, result)
 
   var conflicts = List<Conflict>()
   for at, pin in request.pins {
+    invariant explains_conflicts(request, slots, conflicts)
+    invariant every i in 0..request.pins.size {
+      conflicts.count(conflict => conflict.pin == i)
+        == Int(i < at and not is_followed(request, slots, request.pins[i]))
+    }
+
     reasons = objections(request, bars, slots, pin)
     if not reasons.is_empty() { conflicts.push(Conflict { pin: at, reasons }) }
   }
@@ -51,7 +76,10 @@ pub fn find_conflicts(request: Request, bars: Bars, slots: [Placement?]) -> List
 // Returns nothing for a pin that's in place, so two editors who make the same choice don't
 // conflict.
 fn objections(request: Request, bars: Bars, slots: [Placement?], pin: Pin) -> List<Reason> {
-  proved require bars.are_for(request), is_legal(request, slots)
+  proved require bars.are_for(request), is_legal(request, slots), has_unique_names(request)
+  proved require not could_be_added(request, slots, pin)
+  claim result.is_empty() == is_followed(request, slots, pin)
+  claim every reason in result { is_true_of_pin(request, slots, pin, reason) }
 
   article = request.find_article(pin.article) else return [:unknown_article]
   slot = request.find_slot(pin.slot) else return [:unknown_slot]

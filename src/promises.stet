@@ -1,8 +1,8 @@
 // The terms that select's claims use. They're written from the spec, and call none of the code that
 // they judge, so that one slip can't change both.
 
-import ./page { Omission, Placement, Reason }
-import ./request { Article, Facet, Request }
+import ./page { Conflict, Omission, Placement, Reason }
+import ./request { Article, Facet, Pin, Request }
 
 // The page has the request's slots, and breaks none of the rules.
 pub spec fn is_legal(request: Request, slots: [Placement?]) -> Bool {
@@ -169,4 +169,101 @@ pub spec fn is_full(slots: [Placement?]) -> Bool {
 
 pub spec fn wastes_no_slot(request: Request, slots: [Placement?]) -> Bool {
   is_full(slots) or every article in request.articles { not fits(request, slots, article) }
+}
+
+pub spec fn is_valid(request: Request) -> Bool {
+  has_unique_names(request) and every article in request.articles {
+    article.id != ""
+      and article.event != ""
+      and article.publisher != ""
+      and article.score.is_finite()
+      and article.score >= 0.0
+  }
+}
+
+pub spec fn has_unique_names(request: Request) -> Bool {
+  (every j in 0..request.articles.size {
+    every i in 0..j { request.articles[i].id != request.articles[j].id }
+  })
+    and every j in 0..request.slots.size {
+      every i in 0..j { request.slots[i] != request.slots[j] }
+    }
+}
+
+// The page as it would be with only what editors put there.
+pub spec fn pinned_part(slots: [Placement?]) -> [Placement?] {
+  slots.map(held => if held is some(placed) and placed.is_pinned { held } else { none })
+}
+
+// Each pin is either in place or reported once, and each filled slot is some pin's.
+pub spec fn accounts_for_every_pin(
+  request: Request,
+  pinned: [Placement?],
+  conflicts: [Conflict],
+) -> Bool {
+  has_only_pins(request, pinned) and every at, pin in request.pins {
+    conflicts.count(conflict => conflict.pin == at) == Int(not is_followed(request, pinned, pin))
+  }
+}
+
+pub spec fn has_only_pins(request: Request, pinned: [Placement?]) -> Bool {
+  every slot, held in pinned {
+    if held is some(placed) {
+      placed.is_pinned and any pin in request.pins { is_in_slot(request, pinned, pin, slot) }
+    }
+  }
+}
+
+pub spec fn is_followed(request: Request, pinned: [Placement?], pin: Pin) -> Bool {
+  any slot in 0..pinned.size { is_in_slot(request, pinned, pin, slot) }
+}
+
+pub spec fn is_in_slot(request: Request, pinned: [Placement?], pin: Pin, slot: Int) -> Bool {
+  0 <= slot < min(pinned.size, request.slots.size)
+    and request.slots[slot] == pin.slot
+    and article_in(request, pinned[slot]) is some(article)
+    and article.id == pin.article
+}
+
+pub spec fn explains_conflicts(
+  request: Request,
+  pinned: [Placement?],
+  conflicts: [Conflict],
+) -> Bool {
+  every conflict in conflicts {
+    conflict.pin < request.pins.size
+      and not conflict.reasons.is_empty()
+      and every reason in conflict.reasons {
+        is_true_of_pin(request, pinned, request.pins[conflict.pin], reason)
+      }
+  }
+}
+
+// The reason is one that makes the pin invalid, or sets it against pins that are in place.
+pub spec fn is_true_of_pin(
+  request: Request,
+  pinned: [Placement?],
+  pin: Pin,
+  reason: Reason,
+) -> Bool {
+  match reason {
+    :unknown_article => not request.articles.any(article => article.id == pin.article)
+    :unknown_slot => not request.slots.has(pin.slot)
+    :slot_taken(slot) => slot < min(pinned.size, request.slots.size)
+      and request.slots[slot] == pin.slot
+      and article_in(request, pinned[slot]) is some(article)
+      and article.id != pin.article
+    :pinned_elsewhere(slot) => slot < min(pinned.size, request.slots.size)
+      and request.slots[slot] != pin.slot
+      and article_in(request, pinned[slot]) is some(article)
+      and article.id == pin.article
+    :page_full => false
+    :retracted(_)
+      | :corrected(_)
+      | :excluded
+      | :same_event(_)
+      | :limit_reached(_, _) => any article in request.articles {
+        article.id == pin.article and is_true(request, pinned, article, reason)
+      }
+  }
 }

@@ -1,5 +1,6 @@
 // Refuses a request that the rules can't be applied to.
 
+import ./promises { is_valid }
 import ./request { Article, Request }
 
 // Each case has a position in the request's articles or slots.
@@ -25,6 +26,8 @@ Problem is Shown {
 }
 
 pub fn validate(request: Request) fails Problem {
+  claim succeeds == is_valid(request)
+
   var ids = Set<Str>()
   for at, article in request.articles {
     validate_article(article, at)
