@@ -4,39 +4,48 @@ import ./src/bars { Bars }
 import ./src/fill { fill }
 import ./src/page { Page }
 import ./src/pins { find_conflicts, place_pins }
-import ./src/promises
+import ./src/promises {
+  accounts_for_every_article, accounts_for_every_pin, explains_conflicts, explains_omissions,
+  has_no_event_twice, has_nothing_barred, is_page_for, is_valid, is_within_limits, pinned_part,
+  wastes_no_slot,
+}
 import ./src/request { Request }
 import ./src/validation { Problem, validate }
 
-// Returns the page for a request.
+// Returns the page for a request. Editors' pins are placed first, and the ranking fills the rest.
 export fn select(request: Request) -> Page fails Problem {
-  claim succeeds == promises.is_valid(request)
-  claim if succeeds { promises.is_page_for(request, result.slots) }
-  claim if succeeds { promises.has_no_event_twice(request, result.slots) }
-  claim if succeeds { promises.is_within_limits(request, result.slots) }
-  claim if succeeds { promises.has_nothing_barred(request, result.slots) }
+  claim never panics
+  claim terminates
+  claim succeeds == is_valid(request)
+
+  // The page keeps the variety rules, and has nothing that was withdrawn or excluded.
+  claim if succeeds { is_page_for(request, result.slots) }
+  claim if succeeds { has_no_event_twice(request, result.slots) }
+  claim if succeeds { is_within_limits(request, result.slots) }
+  claim if succeeds { has_nothing_barred(request, result.slots) }
+
+  // No article is lost or left off without cause.
   claim if succeeds {
-    promises.accounts_for_every_article(request, result.slots, result.omissions)
+    accounts_for_every_article(request, result.slots, result.omissions)
+  }
+
+  claim if succeeds { explains_omissions(request, result.slots, result.omissions) }
+  claim if succeeds { wastes_no_slot(request, result.slots) }
+
+  // No pin is dropped in silence, or gives way to an article that no editor chose.
+  claim if succeeds {
+    accounts_for_every_pin(request, pinned_part(result.slots), result.conflicts)
   }
 
   claim if succeeds {
-    promises.explains_omissions(request, result.slots, result.omissions)
-  }
-
-  claim if succeeds { promises.wastes_no_slot(request, result.slots) }
-  claim if succeeds {
-    promises.accounts_for_every_pin(request, promises.pinned_part(result.slots), result.conflicts)
-  }
-
-  claim if succeeds {
-    promises.explains_conflicts(request, promises.pinned_part(result.slots), result.conflicts)
+    explains_conflicts(request, pinned_part(result.slots), result.conflicts)
   }
 
   validate(request)
 
   bars = Bars(request)
   var slots = place_pins(request, bars)
-  prove identical(promises.pinned_part(slots), slots)
+  prove identical(pinned_part(slots), slots)
   conflicts = find_conflicts(request, bars, slots)
   omissions = fill(request, bars, edit slots)
   Page { slots, omissions, conflicts }
