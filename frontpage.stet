@@ -6,8 +6,8 @@ import ./src/page { Page }
 import ./src/pins { find_conflicts, place_pins }
 import ./src/promises {
   accounts_for_every_article, accounts_for_every_pin, explains_conflicts, explains_omissions,
-  has_no_event_twice, has_nothing_barred, is_page_for, is_valid, is_within_limits, pinned_part,
-  wastes_no_slot,
+  has_no_event_twice, has_nothing_barred, is_page_for, is_valid, is_within_limits,
+  never_favors_the_weaker, pinned_part, wastes_no_slot,
 }
 import ./src/request { Request }
 import ./src/validation { Problem, validate }
@@ -30,6 +30,7 @@ export fn select(request: Request) -> Page fails Problem {
   }
 
   claim if succeeds { explains_omissions(request, result.slots, result.omissions) }
+  claim if succeeds { never_favors_the_weaker(result.slots, result.omissions) }
   claim if succeeds { wastes_no_slot(request, result.slots) }
 
   // No pin is dropped in silence, or gives way to an article that no editor chose.

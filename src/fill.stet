@@ -5,8 +5,8 @@ import ./lemmas
 import ./obstacles { obstacles, slot_of }
 import ./page { Omission, Placement }
 import ./promises {
-  accounts_for_every_article, explains_omissions, fits, is_full, is_legal, pinned_part,
-  times_omitted, times_placed, wastes_no_slot,
+  accounts_for_every_article, explains_omissions, fits, is_full, is_legal, never_favors_the_weaker,
+  outranks, pinned_part, times_omitted, times_placed, wastes_no_slot,
 }
 import ./ranking { Candidate, rank }
 import ./request { Request }
@@ -16,6 +16,11 @@ import ./request { Request }
 // slot.
 pub fn fill(request: Request, bars: Bars, edit slots: [Placement?]) -> List<Omission> {
   proved require bars.are_for(request), is_legal(request, slots)
+  proved require every held in slots {
+    if held is some(placed) { placed.is_pinned }
+  }
+
+  claim never_favors_the_weaker(slots, result)
   claim is_legal(request, slots) and wastes_no_slot(request, slots)
   claim accounts_for_every_article(request, slots, result)
   claim explains_omissions(request, slots, result)
@@ -30,6 +35,13 @@ pub fn fill(request: Request, bars: Bars, edit slots: [Placement?]) -> List<Omis
   for turn, candidate in ranked {
     invariant is_legal(request, slots) and explains_omissions(request, slots, omissions)
     invariant identical(pinned_part(slots), pinned_part(old slots))
+    invariant never_favors_the_weaker(slots, omissions)
+    invariant every held in slots {
+      every later in ranked[turn..] {
+        if held is some(placed) { outranks(placed, later.strength) }
+      }
+    }
+
     invariant is_full(slots)
       or every done in ranked[..turn] { not fits(request, slots, request.articles[done.article]) }
     invariant every at in 0..request.articles.size {

@@ -171,6 +171,30 @@ pub spec fn wastes_no_slot(request: Request, slots: [Placement?]) -> Bool {
   is_full(slots) or every article in request.articles { not fits(request, slots, article) }
 }
 
+// Each slot that's blamed for an omission holds a pin, or an article that's at least as strong.
+pub spec fn never_favors_the_weaker(slots: [Placement?], omissions: [Omission]) -> Bool {
+  every omission in omissions {
+    every reason in omission.reasons {
+      every slot, held in slots {
+        if blames(reason, slot) { held is some(placed) and outranks(placed, omission.strength) }
+      }
+    }
+  }
+}
+
+pub spec fn outranks(placed: Placement, strength: F64) -> Bool {
+  placed.is_pinned or not (placed.strength < strength)
+}
+
+spec fn blames(reason: Reason, slot: Int) -> Bool {
+  match reason {
+    :same_event(other) | :slot_taken(other) | :pinned_elsewhere(other) => other == slot
+    :limit_reached(_, held) => held.any(other => other == slot)
+    :page_full => true
+    :retracted(_) | :corrected(_) | :excluded | :unknown_article | :unknown_slot => false
+  }
+}
+
 pub spec fn is_valid(request: Request) -> Bool {
   has_unique_names(request) and every article in request.articles {
     article.id != ""

@@ -15,6 +15,10 @@ pub fn strength(article: Article, half_life: HalfLife) -> F64 {
 // Returns every article, strongest first. Ties go to the newer article and then to the lower id, so
 // that the page doesn't depend on the order in which the feeds were fetched.
 pub fn rank(articles: [Article], half_life: HalfLife) -> List<Candidate> {
+  claim every j in 0..result.size {
+    every i in 0..j { not (result[i].strength < result[j].strength) }
+  }
+
   claim every candidate in result { candidate.article < articles.size }
   claim every at in 0..articles.size { result.any(candidate => candidate.article == at) }
   claim every j in 0..result.size {
