@@ -46,7 +46,6 @@ export fn select(request: Request) -> Page fails Problem {
 
   bars = Bars(request)
   var slots = place_pins(request, bars)
-  prove identical(pinned_part(slots), slots)
   conflicts = find_conflicts(request, bars, slots)
   omissions = fill(request, bars, edit slots)
   Page { slots, omissions, conflicts }

@@ -6,16 +6,18 @@ import ./request { Request }
 // Each map takes an article's id to the position of the first article that withdraws it.
 pub type Bars { corrections: Map<Text, Size>, retractions: Map<Text, Size>, exclusions: Set<Text> }
 
+// These are all of the request's bars, and no others.
 pub spec fn Bars.are_for(self, request: Request) -> Bool {
   every id: Text {
     @exclusions.has(id) == request.exclusions.has(id)
       and @corrections.has(id) == request.articles.any(notice => notice.corrects.has(id))
       and @retractions.has(id) == request.articles.any(notice => notice.retracts.has(id))
-      and are_true(request, @corrections, @retractions, id)
+      and cite_real_notices(request, @corrections, @retractions, id)
   }
 }
 
-spec fn are_true(
+// The notices that are recorded for the id really do withdraw it.
+spec fn cite_real_notices(
   request: Request,
   corrections: Map<Text, Size>,
   retractions: Map<Text, Size>,
@@ -38,7 +40,7 @@ pub fn Bars.new(request: Request) -> Bars {
     invariant every id: Text {
       corrections.has(id) == request.articles[..at].any(done => done.corrects.has(id))
         and retractions.has(id) == request.articles[..at].any(done => done.retracts.has(id))
-        and are_true(request, corrections, retractions, id)
+        and cite_real_notices(request, corrections, retractions, id)
     }
 
     note_withdrawn(edit corrections, notice.corrects, at)

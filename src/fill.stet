@@ -33,6 +33,7 @@ pub fn fill(request: Request, bars: Bars, edit slots: [Placement?]) -> List<Omis
   var omissions = List<Omission>()
   ranked = rank(request.articles, request.half_life)
   for turn, candidate in ranked {
+    // The page is legal after every turn, and what was said of earlier articles stays true of it.
     invariant is_legal(request, slots) and explains_omissions(request, slots, omissions)
     invariant identical(pinned_part(slots), pinned_part(old slots))
     invariant never_favors_the_weaker(slots, omissions)
@@ -44,6 +45,8 @@ pub fn fill(request: Request, bars: Bars, edit slots: [Placement?]) -> List<Omis
 
     invariant is_full(slots)
       or every done in ranked[..turn] { not fits(request, slots, request.articles[done.article]) }
+
+    // Each article whose turn has come is on the page or in the omissions, and never both.
     invariant every at in 0..request.articles.size {
       times_placed(slots, at) + times_omitted(omissions, at) <= 1
     }
@@ -56,7 +59,6 @@ pub fn fill(request: Request, bars: Bars, edit slots: [Placement?]) -> List<Omis
 
     Candidate { article, strength } = candidate
     prove times_omitted(omissions, article) == 0
-    prove every later in ranked[turn + 1..] { later.article != article }
 
     prove (slot_of(slots, article) is none) == (times_placed(slots, article) == 0)
     if slot_of(slots, article) is not none { continue }  // An editor pinned it.
@@ -67,7 +69,6 @@ pub fn fill(request: Request, bars: Bars, edit slots: [Placement?]) -> List<Omis
       placed = Placement { article, strength, is_pinned: false }
       proof lemmas.placing_keeps_it_legal(request, slots, slot, placed)
       proof lemmas.placing_removes_no_obstacle(request, slots, slot, placed)
-      proof lemmas.placing_counts_once(slots, slot, placed)
       slots[slot] = placed
     } else {
       if free is none { reasons.push(:page_full) }

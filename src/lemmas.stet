@@ -37,14 +37,6 @@ pub proof fn placing_removes_no_obstacle(
   }
 }
 
-pub proof fn placing_counts_once(slots: [Placement?], slot: Size, placed: Placement) {
-  require slot < slots.size, slots[slot] is none
-  claim every at: Size {
-    times_placed(slots.with_item_at(slot, placed), at)
-      == times_placed(slots, at) + Int(at == placed.article)
-  }
-}
-
 // An article that was on the page twice would put its event there twice.
 pub proof fn is_placed_at_most_once(request: Request, slots: [Placement?], at: Size) {
   require has_no_event_twice(request, slots), at < request.articles.size
@@ -52,7 +44,4 @@ pub proof fn is_placed_at_most_once(request: Request, slots: [Placement?], at: S
 
   spec event = request.articles[at].event
   prove slots.count(held => covers(request, held, event)) <= 1
-  prove every held in slots {
-    if held is some(placed) and placed.article == at { covers(request, held, event) }
-  }
 }

@@ -60,7 +60,6 @@ pub fn find_conflicts(request: Request, bars: Bars, slots: [Placement?]) -> List
 
   var conflicts = List<Conflict>()
   for at, pin in request.pins {
-    invariant explains_conflicts(request, slots, conflicts)
     invariant every i in 0..request.pins.size {
       conflicts.count(conflict => conflict.pin == i)
         == Int(i < at and not is_followed(request, slots, request.pins[i]))

@@ -167,6 +167,7 @@ pub spec fn is_full(slots: [Placement?]) -> Bool {
   every held in slots { held is not none }
 }
 
+// If a slot is empty, no article could be added to the page as it stands.
 pub spec fn wastes_no_slot(request: Request, slots: [Placement?]) -> Bool {
   is_full(slots) or every article in request.articles { not fits(request, slots, article) }
 }
@@ -195,6 +196,7 @@ spec fn blames(reason: Reason, slot: Int) -> Bool {
   }
 }
 
+// The requests that select has to accept.
 pub spec fn is_valid(request: Request) -> Bool {
   has_unique_names(request) and every article in request.articles {
     article.id != ""
