@@ -14,3 +14,15 @@
 5. A pin that isn't followed is reported, with what it conflicts with.
 6. Every article that's left off has a reason, and the reason is true.
 7. A slot is only empty if no article could go in it.
+
+## Other rules that a user would notice
+- Ids, slot names and tags are compared byte for byte. Two spellings of an Arabic name are two publishers, so pass stable keys.
+- An empty region or topic is a tag like any other, so untagged articles share one limit.
+- A negative age counts as zero, so a postdated article gains nothing. No article is too old to fill a slot.
+- Of two articles that are equally strong, the newer goes first, and then the one whose id sorts first.
+- A correction or a retraction counts whatever its age, event or publisher, and even if it's excluded or withdrawn itself. If there are several of one kind, the reason names the first in the input.
+- Corrections, retractions and exclusions may name ids that aren't in the input, and that isn't reported.
+- The same pin given twice is no conflict.
+- A refused pin holds nothing. Its slot is filled like any other, and its article still competes.
+- A refused pin is reported against the pins that stand, and not against other refused pins.
+- A pin of an unknown article or slot gets only that reason.
