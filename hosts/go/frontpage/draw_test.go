@@ -1,0 +1,113 @@
+package frontpage
+
+import (
+	"fmt"
+	"math"
+	"math/rand"
+	"strings"
+	"time"
+)
+
+// drawnRequest is a Request with each tag's allowance written out, so the model needn't read a Limit.
+type drawnRequest struct {
+	Request
+	perPublisher, perRegion, perTopic map[string]int
+}
+
+// These names would become one if the package trimmed, folded, normalized or cut its texts.
+var lookalikes = []string{
+	"wam", "WAM", "wam ", " wam", "wam\x00", "wam\x00x", "الأهرام", "الاهرام", "الا\u0654هرام",
+	strings.Repeat("خ", 200) + "1", strings.Repeat("خ", 200) + "2",
+}
+
+type drawer struct{ *rand.Rand }
+
+// drawRequest returns a valid request, with so few names that clashes are common. One in fifty is
+// large, so that a list that's cut short is noticed too.
+func drawRequest(seed int64) (r drawnRequest) {
+	d := drawer{rand.New(rand.NewSource(seed))}
+	scale := 1
+	if seed%50 == 49 {
+		scale = 25
+	}
+
+	// The last id and the last slot aren't in the request, but may be named in it.
+	ids, slots := d.names(d.Intn(12*scale)+1), d.names(d.Intn(7*scale)+1)
+	events, publishers := d.names(8*scale), d.names(3)
+	regions, topics := append(d.names(2), ""), append(d.names(2), "")
+
+	r.Slots = slots[:len(slots)-1]
+	r.HalfLife = time.Microsecond * time.Duration(1+d.Int63n(pick(d, []int64{10, 1e6, 1e11})))
+	r.Publishers, r.perPublisher = d.limit(publishers, scale)
+	r.Regions, r.perRegion = d.limit(regions, scale)
+	r.Topics, r.perTopic = d.limit(topics, scale)
+	r.Exclusions = d.some(ids, 4*scale)
+	for range d.Intn(6 * scale) {
+		r.Pins = append(r.Pins, Pin{pick(d, ids), pick(d, slots)})
+	}
+	for _, id := range ids[:len(ids)-1] {
+		article := Article{
+			ID:        id,
+			Event:     pick(d, events),
+			Publisher: pick(d, publishers),
+			Region:    pick(d, regions),
+			Topic:     pick(d, topics),
+			Score:     pick(d, []float64{0, 1, 2, 4, 100 * d.Float64(), math.Pow(10, 200*d.Float64()-100)}),
+			Age:       d.age(r.HalfLife),
+		}
+		if d.Intn(4*scale) == 0 {
+			article.Corrects, article.Retracts = d.some(ids, 4*scale), d.some(ids, 4*scale)
+		}
+		r.Articles = append(r.Articles, article)
+	}
+	return r
+}
+
+// names returns different names, in no order.
+func (d drawer) names(count int) (names []string) {
+	for _, i := range d.Perm(max(count, len(lookalikes)))[:count] {
+		if i < len(lookalikes) {
+			names = append(names, lookalikes[i])
+		} else {
+			names = append(names, fmt.Sprint(i))
+		}
+	}
+	return names
+}
+
+// age is either whole half-lives, which makes ties common, or any number of microseconds.
+func (d drawer) age(halfLife time.Duration) time.Duration {
+	age := halfLife * time.Duration(d.Intn(4)-1)
+	if d.Intn(3) == 0 {
+		age += time.Microsecond * time.Duration(d.Int63n(8*halfLife.Microseconds()))
+	}
+	return age
+}
+
+func (d drawer) limit(tags []string, scale int) (Limit, map[string]int) {
+	limit, usual := Limit{}, math.MaxInt
+	if d.Intn(3) > 0 {
+		usual = d.Intn(5 * scale)
+		limit = AtMost(usual)
+	}
+
+	allowed := map[string]int{}
+	for _, tag := range tags {
+		allowed[tag] = usual
+		if d.Intn(4) == 0 {
+			allowed[tag] = d.Intn(4 * scale)
+			limit = limit.Except(tag, allowed[tag])
+		}
+	}
+	return limit, allowed
+}
+
+// some returns fewer than limit of the names, and may repeat one.
+func (d drawer) some(names []string, limit int) (picked []string) {
+	for range d.Intn(limit) {
+		picked = append(picked, pick(d, names))
+	}
+	return picked
+}
+
+func pick[T any](d drawer, choices []T) T { return choices[d.Intn(len(choices))] }

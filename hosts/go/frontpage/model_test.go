@@ -1,0 +1,195 @@
+package frontpage
+
+// The proofs stop at the library's edge, so these tests compare all that Select returns with a slow
+// model. It's written from README.md and NOTES.md, and calls none of the package's code.
+
+import (
+	"cmp"
+	"math"
+	"slices"
+	"testing"
+)
+
+type model struct {
+	drawnRequest
+	strengths map[string]float64
+	page      map[string]Placement // By the slot's name.
+}
+
+func modelPage(request drawnRequest, strengths map[string]float64) (page Page) {
+	m := model{request, strengths, map[string]Placement{}}
+	for _, pin := range m.Pins {
+		if m.objections(pin) == nil {
+			m.page[pin.Slot] = Placement{pin.Slot, pin.Article, strengths[pin.Article], true}
+		}
+	}
+	for i, pin := range m.Pins {
+		if reasons := m.objections(pin); reasons != nil {
+			page.Conflicts = append(page.Conflicts, Conflict{i, pin, reasons})
+		}
+	}
+
+	for _, article := range m.strongestFirst() {
+		if len(m.holding(idOf, article.ID)) > 0 {
+			continue
+		}
+		reasons, free := m.obstacles(article), m.freeSlots()
+		if free == nil {
+			reasons = append(reasons, Reason{Kind: PageFull})
+		}
+		if reasons == nil {
+			m.page[free[0]] = Placement{free[0], article.ID, strengths[article.ID], false}
+		} else {
+			page.Omissions = append(page.Omissions, Omission{article.ID, strengths[article.ID], reasons})
+		}
+	}
+
+	page.EmptySlots = m.freeSlots()
+	for _, slot := range m.Slots {
+		if placed, ok := m.page[slot]; ok {
+			page.Placements = append(page.Placements, placed)
+		}
+	}
+	return page
+}
+
+func (m model) strongestFirst() []Article {
+	articles := slices.Clone(m.Articles)
+	slices.SortFunc(articles, func(a, b Article) int {
+		return cmp.Or(
+			cmp.Compare(m.strengths[b.ID], m.strengths[a.ID]),
+			cmp.Compare(max(a.Age, 0), max(b.Age, 0)),
+			cmp.Compare(a.ID, b.ID),
+		)
+	})
+	return articles
+}
+
+func (m model) objections(pin Pin) (reasons []Reason) {
+	article, isKnown := m.first(func(a Article) bool { return a.ID == pin.Article })
+	holder, isTaken := m.page[pin.Slot]
+	switch {
+	case !isKnown:
+		return []Reason{{Kind: UnknownArticle}}
+	case !slices.Contains(m.Slots, pin.Slot):
+		return []Reason{{Kind: UnknownSlot}}
+	case isTaken && holder.Article == pin.Article:
+		return nil
+	}
+
+	if elsewhere := m.holding(idOf, pin.Article); len(elsewhere) > 0 {
+		reasons = []Reason{{Kind: PinnedElsewhere, Rivals: elsewhere}}
+	} else {
+		reasons = m.obstacles(article)
+	}
+	if isTaken {
+		reasons = append(reasons, Reason{Kind: SlotTaken, Rivals: []Placement{holder}})
+	}
+	return reasons
+}
+
+func (m model) obstacles(article Article) (reasons []Reason) {
+	if notice, ok := m.first(func(a Article) bool { return slices.Contains(a.Retracts, article.ID) }); ok {
+		reasons = append(reasons, Reason{Kind: Retracted, Notice: notice.ID})
+	}
+	if notice, ok := m.first(func(a Article) bool { return slices.Contains(a.Corrects, article.ID) }); ok {
+		reasons = append(reasons, Reason{Kind: Corrected, Notice: notice.ID})
+	}
+	if slices.Contains(m.Exclusions, article.ID) {
+		reasons = append(reasons, Reason{Kind: Excluded})
+	}
+
+	for _, rule := range []struct {
+		kind    Kind
+		tagOf   func(Article) string
+		allowed int
+	}{
+		{SameEvent, func(a Article) string { return a.Event }, 1},
+		{PublisherLimit, func(a Article) string { return a.Publisher }, m.perPublisher[article.Publisher]},
+		{RegionLimit, func(a Article) string { return a.Region }, m.perRegion[article.Region]},
+		{TopicLimit, func(a Article) string { return a.Topic }, m.perTopic[article.Topic]},
+	} {
+		if rivals := m.holding(rule.tagOf, rule.tagOf(article)); len(rivals) >= rule.allowed {
+			reasons = append(reasons, Reason{Kind: rule.kind, Rivals: rivals})
+		}
+	}
+	return reasons
+}
+
+func idOf(a Article) string { return a.ID }
+
+// holding returns the placements whose articles have the tag, in the order of their slots.
+func (m model) holding(tagOf func(Article) string, tag string) []Placement {
+	found := []Placement{}
+	for _, slot := range m.Slots {
+		if placed, ok := m.page[slot]; ok {
+			if article, _ := m.first(func(a Article) bool { return a.ID == placed.Article }); tagOf(article) == tag {
+				found = append(found, placed)
+			}
+		}
+	}
+	return found
+}
+
+func (m model) freeSlots() (free []string) {
+	for _, slot := range m.Slots {
+		if _, ok := m.page[slot]; !ok {
+			free = append(free, slot)
+		}
+	}
+	return free
+}
+
+func (m model) first(matches func(Article) bool) (Article, bool) {
+	if i := slices.IndexFunc(m.Articles, matches); i >= 0 {
+		return m.Articles[i], true
+	}
+	return Article{}, false
+}
+
+// checkedStrengths returns the page's strengths by ID, once it has checked each. Go and Stet may
+// round a power differently in its last bit, so the model ranks by these and not by its own.
+func checkedStrengths(t *testing.T, request Request, page Page) map[string]float64 {
+	strengths := map[string]float64{}
+	for _, placed := range page.Placements {
+		strengths[placed.Article] = placed.Strength
+	}
+	for _, omission := range page.Omissions {
+		strengths[omission.Article] = omission.Strength
+	}
+	for _, article := range request.Articles {
+		want := article.Score * math.Pow(0.5, float64(max(article.Age, 0))/float64(request.HalfLife))
+		if got := strengths[article.ID]; !(math.Abs(got-want) <= want*1e-14) {
+			t.Errorf("the strength of %q is %v, want %v", article.ID, got, want)
+		}
+	}
+	return strengths
+}
+
+func TestThePageIsTheModels(t *testing.T) {
+	kinds := map[Kind]bool{}
+	for seed := range int64(3000) {
+		// Each gets its own copy, so Select can't change what the model reads.
+		given, request := drawRequest(seed).Request, drawRequest(seed)
+		page := mustSelect(t, given)
+		expectEqual(t, page, modelPage(request, checkedStrengths(t, request.Request, page)))
+		expectEqual(t, given, request.Request)
+		if t.Failed() {
+			t.Fatalf("with seed %d, which draws %+v", seed, request)
+		}
+
+		for _, omission := range page.Omissions {
+			for _, reason := range omission.Reasons {
+				kinds[reason.Kind] = true
+			}
+		}
+		for _, conflict := range page.Conflicts {
+			for _, reason := range conflict.Reasons {
+				kinds[reason.Kind] = true
+			}
+		}
+	}
+	if len(kinds) != len(explanations) {
+		t.Errorf("the drawn requests only reached %v", kinds)
+	}
+}
