@@ -29,6 +29,15 @@ func expectEqual(t *testing.T, got, want any) {
 	}
 }
 
+func expectRefusal(t *testing.T, request Request, message string) {
+	t.Helper()
+	page, err := Select(request)
+	expectEqual(t, page, Page{})
+	if !errors.Is(err, ErrInvalidRequest) || err.Error() != "frontpage: invalid request: "+message {
+		t.Errorf("got %v, want %s", err, message)
+	}
+}
+
 func TestEveryFieldAndReasonCrossesOver(t *testing.T) {
 	request := Request{
 		Articles: []Article{
@@ -124,9 +133,6 @@ func TestInvalidRequests(t *testing.T) {
 			HalfLife: time.Hour,
 		}
 		spoil(&request)
-		_, err := Select(request)
-		if !errors.Is(err, ErrInvalidRequest) || err.Error() != "frontpage: invalid request: "+message {
-			t.Errorf("got %v, want %s", err, message)
-		}
+		expectRefusal(t, request, message)
 	}
 }

@@ -1,0 +1,89 @@
+package frontpage
+
+// Values at the ends of their ranges, which the drawn requests don't reach.
+
+import (
+	"math"
+	"testing"
+	"time"
+)
+
+func TestExtremeScoresAndTimes(t *testing.T) {
+	const longest = time.Duration(math.MaxInt64)
+	for _, c := range []struct {
+		score         float64
+		age, halfLife time.Duration
+		want          float64
+	}{
+		{8, 3 * time.Microsecond, time.Microsecond, 1},
+		{8, time.Microsecond - 1, time.Microsecond, 8},
+		{8, longest, longest, 4},
+		{8, longest, time.Microsecond, 0},
+		{8, math.MinInt64, time.Microsecond, 8},
+		{math.MaxFloat64, 0, time.Hour, math.MaxFloat64},
+		{math.MaxFloat64, longest, time.Microsecond, 0},
+		{math.SmallestNonzeroFloat64, 0, time.Hour, math.SmallestNonzeroFloat64},
+	} {
+		article := story("a", c.score)
+		article.Age = c.age
+		page := mustSelect(t, Request{Articles: []Article{article}, Slots: []string{"lead"}, HalfLife: c.halfLife})
+		expectEqual(t, page.Placements, []Placement{{Slot: "lead", Article: "a", Strength: c.want}})
+	}
+}
+
+func TestNegativeZeroTiesWithZero(t *testing.T) {
+	articles := []Article{story("c", math.Copysign(0, -1)), story("b", 0), story("a", math.Copysign(0, -1))}
+	page := mustSelect(t, Request{Articles: articles, Slots: []string{"1", "2", "3"}, HalfLife: time.Hour})
+	expectEqual(t, page.Placements, []Placement{{"1", "a", 0, false}, {"2", "b", 0, false}, {"3", "c", 0, false}})
+}
+
+func TestBadScoresAndHalfLivesAreRefusedAndNotMended(t *testing.T) {
+	for _, score := range []float64{-math.SmallestNonzeroFloat64, math.Inf(1), math.Inf(-1)} {
+		expectRefusal(t, Request{Articles: []Article{story("a", score)}, HalfLife: time.Hour},
+			"articles[0] has a score that's negative, infinite or not a number")
+	}
+	for _, halfLife := range []time.Duration{time.Microsecond - 1, -time.Hour} {
+		expectRefusal(t, Request{HalfLife: halfLife},
+			"the half-life is "+halfLife.String()+", and has to be at least a microsecond")
+	}
+}
+
+func TestEveryTextIsCheckedForUTF8(t *testing.T) {
+	const cut = "قم\xd8" // The last letter has lost its second byte.
+	for field, spoil := range map[string]func(*Request){
+		"ID":         func(r *Request) { r.Articles[0].ID = cut },
+		"Event":      func(r *Request) { r.Articles[0].Event = cut },
+		"Publisher":  func(r *Request) { r.Articles[0].Publisher = cut },
+		"Region":     func(r *Request) { r.Articles[0].Region = cut },
+		"Topic":      func(r *Request) { r.Articles[0].Topic = cut },
+		"Corrects":   func(r *Request) { r.Articles[0].Corrects = []string{"b", cut} },
+		"Retracts":   func(r *Request) { r.Articles[0].Retracts = []string{"b", cut} },
+		"Slots":      func(r *Request) { r.Slots = []string{"lead", cut} },
+		"Publishers": func(r *Request) { r.Publishers = Limit{}.Except(cut, 1) },
+		"Regions":    func(r *Request) { r.Regions = Limit{}.Except(cut, 1) },
+		"Topics":     func(r *Request) { r.Topics = Limit{}.Except(cut, 1) },
+		"PinArticle": func(r *Request) { r.Pins = []Pin{{cut, "lead"}} },
+		"PinSlot":    func(r *Request) { r.Pins = []Pin{{"a", cut}} },
+		"Exclusions": func(r *Request) { r.Exclusions = []string{"b", cut} },
+	} {
+		t.Run(field, func(t *testing.T) {
+			request := Request{Articles: []Article{story("a", 1)}, HalfLife: time.Hour}
+			spoil(&request)
+			expectRefusal(t, request, `"قم\xd8" isn't valid UTF-8`)
+		})
+	}
+}
+
+func TestEmptyNamesAreNamesLikeAnyOther(t *testing.T) {
+	page := mustSelect(t, Request{
+		Articles: []Article{story("a", 1)},
+		Slots:    []string{"lead", ""},
+		HalfLife: time.Hour,
+		Pins:     []Pin{{"", "lead"}, {"a", ""}},
+	})
+	expectEqual(t, page, Page{
+		Placements: []Placement{{"", "a", 1, true}},
+		EmptySlots: []string{"lead"},
+		Conflicts:  []Conflict{{0, Pin{"", "lead"}, []Reason{{Kind: UnknownArticle}}}},
+	})
+}
