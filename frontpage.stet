@@ -7,7 +7,8 @@ import ./src/pins { find_conflicts, place_pins }
 import ./src/promises {
   accounts_for_every_article, accounts_for_every_pin, explains_conflicts, explains_omissions,
   has_no_event_twice, has_nothing_barred, is_page_for, is_valid, is_within_limits,
-  never_favors_the_weaker, pinned_part, wastes_no_slot,
+  never_favors_the_weaker, omits_at_true_strength, pinned_part, places_at_true_strength,
+  wastes_no_slot,
 }
 import ./src/request { Request }
 import ./src/validation { Problem, validate }
@@ -32,6 +33,10 @@ export fn select(request: Request) -> Page fails Problem {
   claim if succeeds { explains_omissions(request, result.slots, result.omissions) }
   claim if succeeds { never_favors_the_weaker(result.slots, result.omissions) }
   claim if succeeds { wastes_no_slot(request, result.slots) }
+
+  // Each strength that's reported is the article's score, discounted for its age.
+  claim if succeeds { places_at_true_strength(request, result.slots) }
+  claim if succeeds { omits_at_true_strength(request, result.omissions) }
 
   // No pin is dropped in silence, or gives way to an article that no editor chose.
   claim if succeeds {

@@ -189,6 +189,11 @@ test "a pin holds its event and its publisher's slot against stronger articles" 
   expect left_off(request) == [("a", [:same_event(1)]), ("b", [:limit_reached(:publisher, [1])])]
 }
 
+test "a pinned article's strength is discounted like any other's" {
+  request = with_pins(request_for(1, [story("a", 80.0, age: 12h)]), [("a", "0")])
+  expect select(request).slots[0]?.strength == 20.0
+}
+
 test "the earlier of two pins gets a slot, and the other's article still competes" {
   request = with_pins(three_stories(), [("c", "0"), ("a", "0")])
   expect layout(request) == ["c", "a", "b"]

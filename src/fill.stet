@@ -6,7 +6,8 @@ import ./obstacles { obstacles, slot_of }
 import ./page { Omission, Placement }
 import ./promises {
   accounts_for_every_article, explains_omissions, fits, is_full, is_legal, never_favors_the_weaker,
-  outranks, pinned_part, times_omitted, times_placed, wastes_no_slot,
+  omits_at_true_strength, outranks, pinned_part, places_at_true_strength, times_omitted,
+  times_placed, wastes_no_slot,
 }
 import ./ranking { Candidate, rank }
 import ./request { Request }
@@ -16,6 +17,7 @@ import ./request { Request }
 // slot.
 pub fn fill(request: Request, bars: Bars, edit slots: [Placement?]) -> List<Omission> {
   proved require bars.are_for(request), is_legal(request, slots)
+  proved require places_at_true_strength(request, slots)
   proved require every held in slots {
     if held is some(placed) { placed.is_pinned }
   }
@@ -25,6 +27,7 @@ pub fn fill(request: Request, bars: Bars, edit slots: [Placement?]) -> List<Omis
   claim accounts_for_every_article(request, slots, result)
   claim explains_omissions(request, slots, result)
   claim identical(pinned_part(slots), pinned_part(old slots))
+  claim places_at_true_strength(request, slots) and omits_at_true_strength(request, result)
 
   prove every at in 0..request.articles.size { times_placed(slots, at) <= 1 } by {
     lemmas.is_placed_at_most_once(request, slots, at)
@@ -36,6 +39,7 @@ pub fn fill(request: Request, bars: Bars, edit slots: [Placement?]) -> List<Omis
     // The page is legal after every turn, and what was said of earlier articles stays true of it.
     invariant is_legal(request, slots) and explains_omissions(request, slots, omissions)
     invariant identical(pinned_part(slots), pinned_part(old slots))
+    invariant places_at_true_strength(request, slots) and omits_at_true_strength(request, omissions)
     invariant never_favors_the_weaker(slots, omissions)
     invariant every held in slots {
       every later in ranked[turn..] {

@@ -6,7 +6,7 @@ import ./obstacles { obstacles, slot_of }
 import ./page { Conflict, Placement, Reason }
 import ./promises {
   accounts_for_every_pin, explains_conflicts, fits, has_only_pins, has_unique_names, is_followed,
-  is_legal, is_true_of_pin,
+  is_legal, is_true_of_pin, places_at_true_strength,
 }
 import ./ranking { strength }
 import ./request { Pin, Request }
@@ -24,6 +24,7 @@ spec fn could_be_added(request: Request, slots: [Placement?], pin: Pin) -> Bool 
 pub fn place_pins(request: Request, bars: Bars) -> List<Placement?> {
   proved require bars.are_for(request)
   claim is_legal(request, result) and has_only_pins(request, result)
+  claim places_at_true_strength(request, result)
   claim every pin in request.pins { not could_be_added(request, result, pin) }
 
   var slots = List<Placement?>.filled(request.slots.size, none)

@@ -2,7 +2,7 @@
 // they judge, so that one slip can't change both.
 
 import ./page { Conflict, Omission, Placement, Reason }
-import ./request { Article, Facet, Pin, Request }
+import ./request { Article, Facet, HalfLife, Pin, Request }
 
 // The page has the request's slots, and breaks none of the rules.
 pub spec fn is_legal(request: Request, slots: [Placement?]) -> Bool {
@@ -170,6 +170,30 @@ pub spec fn is_full(slots: [Placement?]) -> Bool {
 // If a slot is empty, no article could be added to the page as it stands.
 pub spec fn wastes_no_slot(request: Request, slots: [Placement?]) -> Bool {
   is_full(slots) or every article in request.articles { not fits(request, slots, article) }
+}
+
+// The article's score, halved for each half-life of its age. A negative age counts as zero.
+pub spec fn strength_of(article: Article, half_life: HalfLife) -> F64 {
+  article.score * (-F64(age_of(article).micros()) / F64(half_life.micros())).exp2()
+}
+
+spec fn age_of(article: Article) -> Duration {
+  if article.age < 0s { 0s } else { article.age }
+}
+
+pub spec fn is_strength_of(request: Request, at: Int, strength: F64) -> Bool {
+  0 <= at < request.articles.size
+    and identical(strength, strength_of(request.articles[at], request.half_life))
+}
+
+pub spec fn places_at_true_strength(request: Request, slots: [Placement?]) -> Bool {
+  every held in slots {
+    if held is some(placed) { is_strength_of(request, placed.article, placed.strength) }
+  }
+}
+
+pub spec fn omits_at_true_strength(request: Request, omissions: [Omission]) -> Bool {
+  every omission in omissions { is_strength_of(request, omission.article, omission.strength) }
 }
 
 // Each slot that's blamed for an omission holds a pin, or an article that's at least as strong.

@@ -1,5 +1,6 @@
 // Discounts stale coverage, and puts the articles in order.
 
+import ./promises { strength_of }
 import ./request { Article, HalfLife }
 
 // An article's position in the request, and its score after the discount for its age.
@@ -7,6 +8,8 @@ pub data Candidate { article: Size, strength: F64 }
 
 // Returns the article's score, halved for each half-life of its age.
 pub fn strength(article: Article, half_life: HalfLife) -> F64 {
+  claim identical(result, strength_of(article, half_life))
+
   // A publisher whose clock is ahead, or who postdates an article, mustn't gain by it.
   age = max(article.age, 0s)
   article.score * (-F64(age.micros()) / F64(half_life.micros())).exp2()
@@ -20,6 +23,10 @@ pub fn rank(articles: [Article], half_life: HalfLife) -> List<Candidate> {
   }
 
   claim every candidate in result { candidate.article < articles.size }
+  claim every candidate in result {
+    identical(candidate.strength, strength_of(articles[candidate.article], half_life))
+  }
+
   claim every at in 0..articles.size { result.any(candidate => candidate.article == at) }
   claim every j in 0..result.size {
     every i in 0..j { result[i].article != result[j].article }
