@@ -6,9 +6,9 @@ import ./src/page { Page }
 import ./src/pins { find_conflicts, place_pins }
 import ./src/promises {
   accounts_for_every_article, accounts_for_every_pin, explains_conflicts, explains_omissions,
-  has_no_event_twice, has_nothing_barred, is_page_for, is_valid, is_within_limits,
-  never_favors_the_weaker, omits_at_true_strength, pinned_part, places_at_true_strength,
-  wastes_no_slot,
+  fills_slots_in_order, has_no_event_twice, has_nothing_barred, is_page_for, is_valid,
+  is_within_limits, lists_omissions_in_order, never_favors_the_weaker, omits_at_true_strength,
+  pinned_part, places_at_true_strength, wastes_no_slot,
 }
 import ./src/request { Request }
 import ./src/validation { Problem, validate }
@@ -31,12 +31,19 @@ export fn select(request: Request) -> Page fails Problem {
   }
 
   claim if succeeds { explains_omissions(request, result.slots, result.omissions) }
-  claim if succeeds { never_favors_the_weaker(result.slots, result.omissions) }
+  claim if succeeds {
+    never_favors_the_weaker(request, result.slots, result.omissions)
+  }
+
   claim if succeeds { wastes_no_slot(request, result.slots) }
 
   // Each strength that's reported is the article's score, discounted for its age.
   claim if succeeds { places_at_true_strength(request, result.slots) }
   claim if succeeds { omits_at_true_strength(request, result.omissions) }
+
+  // The ranking, with its ties, decides who gets which slot and how the omissions are listed.
+  claim if succeeds { fills_slots_in_order(request, result.slots) }
+  claim if succeeds { lists_omissions_in_order(request, result.omissions) }
 
   // No pin is dropped in silence, or gives way to an article that no editor chose.
   claim if succeeds {

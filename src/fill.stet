@@ -5,9 +5,9 @@ import ./lemmas
 import ./obstacles { obstacles, slot_of }
 import ./page { Omission, Placement }
 import ./promises {
-  accounts_for_every_article, explains_omissions, fits, is_full, is_legal, never_favors_the_weaker,
-  omits_at_true_strength, outranks, pinned_part, places_at_true_strength, times_omitted,
-  times_placed, wastes_no_slot,
+  accounts_for_every_article, explains_omissions, fills_slots_in_order, fits, goes_before, is_full,
+  is_legal, lists_omissions_in_order, never_favors_the_weaker, omits_at_true_strength, outranks,
+  pinned_part, places_at_true_strength, times_omitted, times_placed, wastes_no_slot,
 }
 import ./ranking { Candidate, rank }
 import ./request { Request }
@@ -22,33 +22,40 @@ pub fn fill(request: Request, bars: Bars, edit slots: [Placement?]) -> List<Omis
     if held is some(placed) { placed.is_pinned }
   }
 
-  claim never_favors_the_weaker(slots, result)
+  claim never_favors_the_weaker(request, slots, result)
   claim is_legal(request, slots) and wastes_no_slot(request, slots)
   claim accounts_for_every_article(request, slots, result)
   claim explains_omissions(request, slots, result)
   claim identical(pinned_part(slots), pinned_part(old slots))
   claim places_at_true_strength(request, slots) and omits_at_true_strength(request, result)
+  claim fills_slots_in_order(request, slots) and lists_omissions_in_order(request, result)
 
   prove every at in 0..request.articles.size { times_placed(slots, at) <= 1 } by {
     lemmas.is_placed_at_most_once(request, slots, at)
   }
 
   var omissions = List<Omission>()
-  ranked = rank(request.articles, request.half_life)
+  ranked = rank(request)
   for turn, candidate in ranked {
     // The page is legal after every turn, and what was said of earlier articles stays true of it.
     invariant is_legal(request, slots) and explains_omissions(request, slots, omissions)
     invariant identical(pinned_part(slots), pinned_part(old slots))
     invariant places_at_true_strength(request, slots) and omits_at_true_strength(request, omissions)
-    invariant never_favors_the_weaker(slots, omissions)
+    invariant never_favors_the_weaker(request, slots, omissions)
     invariant every held in slots {
       every later in ranked[turn..] {
-        if held is some(placed) { outranks(placed, later.strength) }
+        if held is some(placed) { outranks(request, placed, later.article, later.strength) }
       }
     }
 
     invariant is_full(slots)
       or every done in ranked[..turn] { not fits(request, slots, request.articles[done.article]) }
+
+    // No article that's still waiting goes before one whose turn has come.
+    invariant fills_slots_in_order(request, slots) and lists_omissions_in_order(request, omissions)
+    invariant every later in ranked[turn..] {
+      every omission in omissions { not goes_before(request, later.article, omission.article) }
+    }
 
     // Each article whose turn has come is on the page or in the omissions, and never both.
     invariant every at in 0..request.articles.size {

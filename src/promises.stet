@@ -196,19 +196,60 @@ pub spec fn omits_at_true_strength(request: Request, omissions: [Omission]) -> B
   every omission in omissions { is_strength_of(request, omission.article, omission.strength) }
 }
 
-// Each slot that's blamed for an omission holds a pin, or an article that's at least as strong.
-pub spec fn never_favors_the_weaker(slots: [Placement?], omissions: [Omission]) -> Bool {
-  every omission in omissions {
-    every reason in omission.reasons {
-      every slot, held in slots {
-        if blames(reason, slot) { held is some(placed) and outranks(placed, omission.strength) }
+// The article at the first position is stronger, or as strong and newer, or the same in both and
+// has the lower id.
+pub spec fn goes_before(request: Request, first: Int, second: Int) -> Bool {
+  a = request.articles.get(first) else return false
+  b = request.articles.get(second) else return false
+  strength_a = strength_of(a, request.half_life)
+  strength_b = strength_of(b, request.half_life)
+  if strength_a != strength_b { return strength_a > strength_b }
+  if age_of(a) != age_of(b) { return age_of(a) < age_of(b) }
+  a.id < b.id
+}
+
+// An article that no editor pinned is never below an empty slot, or below another such article
+// that it goes before.
+pub spec fn fills_slots_in_order(request: Request, slots: [Placement?]) -> Bool {
+  every j in 0..slots.size {
+    every i in 0..j {
+      if slots[j] is some(lower) and not lower.is_pinned {
+        slots[i] is some(upper)
+          and (upper.is_pinned or not goes_before(request, lower.article, upper.article))
       }
     }
   }
 }
 
-pub spec fn outranks(placed: Placement, strength: F64) -> Bool {
-  placed.is_pinned or not (placed.strength < strength)
+pub spec fn lists_omissions_in_order(request: Request, omissions: [Omission]) -> Bool {
+  every j in 0..omissions.size {
+    every i in 0..j {
+      not goes_before(request, omissions[j].article, omissions[i].article)
+    }
+  }
+}
+
+// Each slot that's blamed for an omission holds a pin, or an article that's at least as strong and
+// doesn't lose the tie.
+pub spec fn never_favors_the_weaker(
+  request: Request,
+  slots: [Placement?],
+  omissions: [Omission],
+) -> Bool {
+  every omission in omissions {
+    every reason in omission.reasons {
+      every slot, held in slots {
+        if blames(reason, slot) {
+          held is some(placed) and outranks(request, placed, omission.article, omission.strength)
+        }
+      }
+    }
+  }
+}
+
+pub spec fn outranks(request: Request, placed: Placement, article: Int, strength: F64) -> Bool {
+  placed.is_pinned
+    or not (placed.strength < strength or goes_before(request, article, placed.article))
 }
 
 spec fn blames(reason: Reason, slot: Int) -> Bool {

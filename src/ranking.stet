@@ -1,7 +1,7 @@
 // Discounts stale coverage, and puts the articles in order.
 
-import ./promises { strength_of }
-import ./request { Article, HalfLife }
+import ./promises { goes_before, is_strength_of, strength_of }
+import ./request { Article, HalfLife, Request }
 
 // An article's position in the request, and its score after the discount for its age.
 pub data Candidate { article: Size, strength: F64 }
@@ -17,28 +17,33 @@ pub fn strength(article: Article, half_life: HalfLife) -> F64 {
 
 // Returns every article, strongest first. Ties go to the newer article and then to the lower id, so
 // that the page doesn't depend on the order in which the feeds were fetched.
-pub fn rank(articles: [Article], half_life: HalfLife) -> List<Candidate> {
+pub fn rank(request: Request) -> List<Candidate> {
+  claim every j in 0..result.size {
+    every i in 0..j {
+      not goes_before(request, result[j].article, result[i].article)
+    }
+  }
+
   claim every j in 0..result.size {
     every i in 0..j { not (result[i].strength < result[j].strength) }
   }
 
-  claim every candidate in result { candidate.article < articles.size }
   claim every candidate in result {
-    identical(candidate.strength, strength_of(articles[candidate.article], half_life))
+    is_strength_of(request, candidate.article, candidate.strength)
   }
 
-  claim every at in 0..articles.size { result.any(candidate => candidate.article == at) }
+  claim every at in 0..request.articles.size { result.any(candidate => candidate.article == at) }
   claim every j in 0..result.size {
     every i in 0..j { result[i].article != result[j].article }
   }
 
-  var candidates = List.filled_by(articles.size, at => Candidate {
+  var candidates = List.filled_by(request.articles.size, at => Candidate {
     article: at,
-    strength: strength(articles[at], half_life),
+    strength: strength(request.articles[at], request.half_life),
   })
 
   candidates.sort_by(candidate => {
-    article = articles[candidate.article]
+    article = request.articles[candidate.article]
     (-candidate.strength, max(article.age, 0s), article.id[..])
   })
 

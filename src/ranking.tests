@@ -1,7 +1,7 @@
-import ./samples { story }
+import ./samples { request_for, story }
 
 fn ranked_ids(articles: [Article]) -> List<Text> {
-  rank(articles, 6h).map(candidate => articles[candidate.article].id)
+  rank(request_for(0, articles)).map(candidate => articles[candidate.article].id)
 }
 
 test "a score halves with each half-life" {
