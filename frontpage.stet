@@ -7,8 +7,8 @@ import ./src/pins { find_conflicts, place_pins }
 import ./src/promises {
   accounts_for_every_article, accounts_for_every_pin, explains_conflicts, explains_omissions,
   fills_slots_in_order, has_no_event_twice, has_nothing_barred, is_page_for, is_valid,
-  is_within_limits, lists_omissions_in_order, never_favors_the_weaker, omits_at_true_strength,
-  pinned_part, places_at_true_strength, wastes_no_slot,
+  is_within_limits, leaves_out_no_reason, lists_omissions_in_order, never_favors_the_weaker,
+  omits_at_true_strength, pinned_part, places_at_true_strength, wastes_no_slot,
 }
 import ./src/request { Request }
 import ./src/validation { Problem, validate }
@@ -28,6 +28,10 @@ export fn select(request: Request) -> Page fails Problem {
   // No article is lost or left off without cause.
   claim if succeeds {
     accounts_for_every_article(request, result.slots, result.omissions)
+  }
+
+  claim if succeeds {
+    leaves_out_no_reason(request, result.slots, result.omissions)
   }
 
   claim if succeeds { explains_omissions(request, result.slots, result.omissions) }

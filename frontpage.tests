@@ -249,3 +249,24 @@ test "excluding a retraction doesn't bring back what it retracts" {
   request = request_for(1, [story("a", 9.0), story("notice", 1.0, retracts: ["a"])])
   expect layout(Request { ..request, exclusions: ["notice"] }) == ["-"]
 }
+
+test "an article that breaks every rule gets every reason, and the first notice of each kind" {
+  var request = request_for(1, [
+    story("a", 1.0, event: "b", publisher: "b", region: "b", topic: "b"),
+    story("b", 9.0, corrects: ["a"]),
+    story("c", 0.0, corrects: ["a"], retracts: ["a"]),
+    story("d", 0.0, retracts: ["a"]),
+  ])
+  one = Limit { usual: 1 }
+  request = Request { ..request, publishers: one, regions: one, topics: one, exclusions: ["a"] }
+  expect left_off(request)[0].1 == [
+    :retracted(2),
+    :corrected(1),
+    :excluded,
+    :same_event(0),
+    :limit_reached(:publisher, [0]),
+    :limit_reached(:region, [0]),
+    :limit_reached(:topic, [0]),
+    :page_full,
+  ]
+}

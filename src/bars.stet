@@ -16,7 +16,7 @@ pub spec fn Bars.are_for(self, request: Request) -> Bool {
   }
 }
 
-// The notices that are recorded for the id really do withdraw it.
+// The notices that are recorded for the id really do withdraw it, and no earlier ones do.
 spec fn cite_real_notices(
   request: Request,
   corrections: Map<Text, Size>,
@@ -24,10 +24,14 @@ spec fn cite_real_notices(
   id: Str,
 ) -> Bool {
   (if corrections.get(id) is some(at) {
-    at < request.articles.size and request.articles[at].corrects.has(id)
+    at < request.articles.size
+      and request.articles[at].corrects.has(id)
+      and every earlier in 0..at { not request.articles[earlier].corrects.has(id) }
   })
     and (if retractions.get(id) is some(at) {
-      at < request.articles.size and request.articles[at].retracts.has(id)
+      at < request.articles.size
+        and request.articles[at].retracts.has(id)
+        and every earlier in 0..at { not request.articles[earlier].retracts.has(id) }
     })
 }
 

@@ -5,9 +5,10 @@ import ./lemmas
 import ./obstacles { obstacles, slot_of }
 import ./page { Omission, Placement }
 import ./promises {
-  accounts_for_every_article, explains_omissions, fills_slots_in_order, fits, goes_before, is_full,
-  is_legal, lists_omissions_in_order, never_favors_the_weaker, omits_at_true_strength, outranks,
-  pinned_part, places_at_true_strength, times_omitted, times_placed, wastes_no_slot,
+  accounts_for_every_article, ahead_of, explains_omissions, fills_slots_in_order, fits, goes_before,
+  is_full, is_legal, leaves_out_no_reason, lists_omissions_in_order, never_favors_the_weaker,
+  omits_at_true_strength, outranks, pinned_part, places_at_true_strength, times_omitted,
+  times_placed, wastes_no_slot,
 }
 import ./ranking { Candidate, rank }
 import ./request { Request }
@@ -25,7 +26,7 @@ pub fn fill(request: Request, bars: Bars, edit slots: [Placement?]) -> List<Omis
   claim never_favors_the_weaker(request, slots, result)
   claim is_legal(request, slots) and wastes_no_slot(request, slots)
   claim accounts_for_every_article(request, slots, result)
-  claim explains_omissions(request, slots, result)
+  claim explains_omissions(request, slots, result) and leaves_out_no_reason(request, slots, result)
   claim identical(pinned_part(slots), pinned_part(old slots))
   claim places_at_true_strength(request, slots) and omits_at_true_strength(request, result)
   claim fills_slots_in_order(request, slots) and lists_omissions_in_order(request, result)
@@ -39,6 +40,7 @@ pub fn fill(request: Request, bars: Bars, edit slots: [Placement?]) -> List<Omis
   for turn, candidate in ranked {
     // The page is legal after every turn, and what was said of earlier articles stays true of it.
     invariant is_legal(request, slots) and explains_omissions(request, slots, omissions)
+    invariant leaves_out_no_reason(request, slots, omissions)
     invariant identical(pinned_part(slots), pinned_part(old slots))
     invariant places_at_true_strength(request, slots) and omits_at_true_strength(request, omissions)
     invariant never_favors_the_weaker(request, slots, omissions)
@@ -80,9 +82,17 @@ pub fn fill(request: Request, bars: Bars, edit slots: [Placement?]) -> List<Omis
       placed = Placement { article, strength, is_pinned: false }
       proof lemmas.placing_keeps_it_legal(request, slots, slot, placed)
       proof lemmas.placing_removes_no_obstacle(request, slots, slot, placed)
+      prove every omission in omissions {
+        identical(
+          ahead_of(request, slots.with_item_at(slot, placed), omission.article),
+          ahead_of(request, slots, omission.article),
+        )
+      }
+
       slots[slot] = placed
     } else {
       if free is none { reasons.push(:page_full) }
+      proof lemmas.fewer_articles_raise_no_obstacle(request, slots, article, reasons)
       omissions.push(Omission { article, strength, reasons })
     }
   }

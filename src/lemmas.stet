@@ -1,8 +1,11 @@
 // Facts that the proofs about pins and about filling share.
 
 import ./page { Placement, Reason }
-import ./promises { covers, fits, has_no_event_twice, is_legal, is_true, times_placed }
-import ./request { Request }
+import ./promises {
+  ahead_of, covers, fits, has_no_event_twice, is_legal, is_true, lists_every_obstacle, share,
+  times_placed,
+}
+import ./request { Facet, Request }
 
 pub proof fn placing_keeps_it_legal(
   request: Request,
@@ -33,6 +36,26 @@ pub proof fn placing_removes_no_obstacle(
   claim every article in request.articles {
     every reason: Reason {
       if is_true(request, slots, article, reason) { is_true(request, after, article, reason) }
+    }
+  }
+}
+
+// Reasons that are complete for a page are complete for the part of it that's ahead of the article.
+pub proof fn fewer_articles_raise_no_obstacle(
+  request: Request,
+  slots: [Placement?],
+  article: Size,
+  reasons: [Reason],
+) {
+  require article < request.articles.size
+  require lists_every_obstacle(request, slots, request.articles[article], reasons)
+
+  spec ahead = ahead_of(request, slots, article)
+  claim lists_every_obstacle(request, ahead, request.articles[article], reasons)
+
+  prove every facet: Facet {
+    every tag: Text {
+      share(request, ahead, facet, tag) <= share(request, slots, facet, tag)
     }
   }
 }

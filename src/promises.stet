@@ -150,6 +150,67 @@ pub spec fn is_true(
   }
 }
 
+// Each omission lists all that stood in the article's way when its turn came.
+pub spec fn leaves_out_no_reason(
+  request: Request,
+  slots: [Placement?],
+  omissions: [Omission],
+) -> Bool {
+  every omission in omissions {
+    lists_all_in_the_way(request, ahead_of(request, slots, omission.article), omission)
+  }
+}
+
+// The page with only the pins, and the articles that go before the one at this position.
+pub spec fn ahead_of(request: Request, slots: [Placement?], article: Int) -> [Placement?] {
+  slots.map(
+    held => if held is some(placed)
+        and (placed.is_pinned or goes_before(request, placed.article, article)) {
+      held
+    } else {
+      none
+    }
+  )
+}
+
+pub spec fn lists_all_in_the_way(
+  request: Request,
+  slots: [Placement?],
+  omission: Omission,
+) -> Bool {
+  omission.article < request.articles.size
+    and lists_every_obstacle(request, slots, request.articles[omission.article], omission.reasons)
+    and (if is_full(slots) { omission.reasons.has(:page_full) })
+}
+
+// Each rule that adding the article to this page would break is among the reasons.
+pub spec fn lists_every_obstacle(
+  request: Request,
+  slots: [Placement?],
+  article: Article,
+  reasons: [Reason],
+) -> Bool {
+  lists_every_bar(request, article.id, reasons)
+    and (if slots.any(held => covers(request, held, article.event)) {
+      reasons.any(reason => reason is :same_event(_))
+    })
+    and every facet: Facet {
+      has_room(request, slots, facet, tag_of(article, facet))
+        or reasons.any(reason => reason is :limit_reached(reached, _) and reached == facet)
+    }
+}
+
+// Of several retractions or several corrections, it's the first in the input that has to be named.
+pub spec fn lists_every_bar(request: Request, id: Str, reasons: [Reason]) -> Bool {
+  (if request.articles.find_where(notice => notice.retracts.has(id)) is some(first) {
+    reasons.any(reason => reason is :retracted(at) and at == first)
+  })
+    and (if request.articles.find_where(notice => notice.corrects.has(id)) is some(first) {
+      reasons.any(reason => reason is :corrected(at) and at == first)
+    })
+    and (if request.exclusions.has(id) { reasons.has(:excluded) })
+}
+
 // These are different slots, and each has an article with the tag.
 pub spec fn all_have_tag(
   request: Request,
