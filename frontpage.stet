@@ -8,7 +8,8 @@ import ./src/promises {
   accounts_for_every_article, accounts_for_every_pin, explains_conflicts, explains_omissions,
   fills_slots_in_order, has_no_event_twice, has_nothing_barred, is_page_for, is_valid,
   is_within_limits, leaves_out_no_reason, lists_omissions_in_order, never_favors_the_weaker,
-  omits_at_true_strength, pinned_part, places_at_true_strength, wastes_no_slot,
+  omits_at_true_strength, pinned_part, places_at_true_strength, reports_conflicts_in_full,
+  wastes_no_slot,
 }
 import ./src/request { Request }
 import ./src/validation { Problem, validate }
@@ -56,6 +57,10 @@ export fn select(request: Request) -> Page fails Problem {
 
   claim if succeeds {
     explains_conflicts(request, pinned_part(result.slots), result.conflicts)
+  }
+
+  claim if succeeds {
+    reports_conflicts_in_full(request, pinned_part(result.slots), result.conflicts)
   }
 
   validate(request)

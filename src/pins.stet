@@ -6,7 +6,8 @@ import ./obstacles { obstacles, slot_of }
 import ./page { Conflict, Placement, Reason }
 import ./promises {
   accounts_for_every_pin, explains_conflicts, fits, has_only_pins, has_unique_names, is_followed,
-  is_legal, is_true_of_pin, places_at_true_strength,
+  is_legal, is_true_of_pin, lists_every_objection, places_at_true_strength,
+  reports_conflicts_in_full,
 }
 import ./ranking { strength }
 import ./request { Pin, Request }
@@ -58,6 +59,7 @@ pub fn find_conflicts(request: Request, bars: Bars, slots: [Placement?]) -> List
   proved require every pin in request.pins { not could_be_added(request, slots, pin) }
   claim accounts_for_every_pin(request, slots, result)
   claim explains_conflicts(request, slots, result)
+  claim reports_conflicts_in_full(request, slots, result)
 
   var conflicts = List<Conflict>()
   for at, pin in request.pins {
@@ -65,6 +67,9 @@ pub fn find_conflicts(request: Request, bars: Bars, slots: [Placement?]) -> List
       conflicts.count(conflict => conflict.pin == i)
         == Int(i < at and not is_followed(request, slots, request.pins[i]))
     }
+
+    invariant reports_conflicts_in_full(request, slots, conflicts)
+    invariant every conflict in conflicts { conflict.pin < at }
 
     reasons = objections(request, bars, slots, pin)
     if not reasons.is_empty() { conflicts.push(Conflict { pin: at, reasons }) }
@@ -80,6 +85,7 @@ fn objections(request: Request, bars: Bars, slots: [Placement?], pin: Pin) -> Li
   proved require not could_be_added(request, slots, pin)
   claim result.is_empty() == is_followed(request, slots, pin)
   claim every reason in result { is_true_of_pin(request, slots, pin, reason) }
+  claim result.is_empty() or lists_every_objection(request, slots, pin, result)
 
   article = request.find_article(pin.article) else return [:unknown_article]
   slot = request.find_slot(pin.slot) else return [:unknown_slot]

@@ -419,3 +419,39 @@ pub spec fn is_true_of_pin(
       }
   }
 }
+
+// The conflicts are in the order of their pins, and each lists all that its pin conflicts with.
+pub spec fn reports_conflicts_in_full(
+  request: Request,
+  pinned: [Placement?],
+  conflicts: [Conflict],
+) -> Bool {
+  (every i in 1..conflicts.size { conflicts[i - 1].pin < conflicts[i].pin })
+    and every conflict in conflicts {
+      conflict.pin < request.pins.size
+        and lists_every_objection(request, pinned, request.pins[conflict.pin], conflict.reasons)
+    }
+}
+
+pub spec fn lists_every_objection(
+  request: Request,
+  pinned: [Placement?],
+  pin: Pin,
+  reasons: [Reason],
+) -> Bool {
+  article = request.articles.first_where(each => each.id == pin.article)
+    else return reasons.size == 1 and reasons.has(:unknown_article)
+
+  slot = request.slots.find_where(name => name == pin.slot)
+    else return reasons.size == 1 and reasons.has(:unknown_slot)
+
+  is_taken = slot < pinned.size and pinned[slot] is not none
+  if is_taken and not reasons.any(reason => reason is :slot_taken(_)) { return false }
+
+  // An article that's already on the page isn't set against itself.
+  if pinned.any(held => article_in(request, held) is some(shown) and shown.id == pin.article) {
+    return reasons.any(reason => reason is :pinned_elsewhere(_))
+  }
+
+  lists_every_obstacle(request, pinned, article, reasons)
+}
