@@ -9,7 +9,7 @@ import ./src/promises {
   fills_slots_in_order, has_no_event_twice, has_nothing_barred, is_page_for, is_valid,
   is_within_limits, leaves_out_no_reason, lists_omissions_in_order, never_favors_the_weaker,
   omits_at_true_strength, pinned_part, places_at_true_strength, reports_conflicts_in_full,
-  wastes_no_slot,
+  wastes_no_slot, yields_only_to_earlier_pins,
 }
 import ./src/request { Request }
 import ./src/validation { Problem, validate }
@@ -61,6 +61,10 @@ export fn select(request: Request) -> Page fails Problem {
 
   claim if succeeds {
     reports_conflicts_in_full(request, pinned_part(result.slots), result.conflicts)
+  }
+
+  claim if succeeds {
+    yields_only_to_earlier_pins(request, pinned_part(result.slots))
   }
 
   validate(request)

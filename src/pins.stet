@@ -5,33 +5,30 @@ import ./lemmas
 import ./obstacles { obstacles, slot_of }
 import ./page { Conflict, Placement, Reason }
 import ./promises {
-  accounts_for_every_pin, explains_conflicts, fits, has_only_pins, has_unique_names, is_followed,
-  is_legal, is_true_of_pin, lists_every_objection, places_at_true_strength,
-  reports_conflicts_in_full,
+  accounts_for_every_pin, could_be_added, explains_conflicts, pinned_before,
+  yields_only_to_earlier_pins, has_only_pins, has_unique_names, is_followed, is_legal,
+  is_true_of_pin, lists_every_objection, places_at_true_strength, reports_conflicts_in_full,
 }
 import ./ranking { strength }
 import ./request { Pin, Request }
 
-// The pin's slot is free, and its article would break no rule.
-spec fn could_be_added(request: Request, slots: [Placement?], pin: Pin) -> Bool {
-  request.find_article(pin.article) is some(article)
-    and request.find_slot(pin.slot) is some(slot)
-    and slot < slots.size
-    and slots[slot] is none
-    and fits(request, slots, request.articles[article])
-}
-
 // Returns a page that has only the pins. Of two that conflict, the earlier one stands.
 pub fn place_pins(request: Request, bars: Bars) -> List<Placement?> {
-  proved require bars.are_for(request)
+  proved require bars.are_for(request), has_unique_names(request)
   claim is_legal(request, result) and has_only_pins(request, result)
   claim places_at_true_strength(request, result)
+  claim yields_only_to_earlier_pins(request, result)
   claim every pin in request.pins { not could_be_added(request, result, pin) }
 
   var slots = List<Placement?>.filled(request.slots.size, none)
   for at, pin in request.pins {
     invariant is_legal(request, slots) and has_only_pins(request, slots)
     invariant every done in request.pins[..at] { not could_be_added(request, slots, done) }
+    invariant identical(pinned_before(request, slots, at), slots)
+    invariant every i in 0..at {
+      is_followed(request, slots, request.pins[i])
+        or not could_be_added(request, pinned_before(request, slots, i), request.pins[i])
+    }
 
     article = request.find_article(pin.article) else continue
     slot = request.find_slot(pin.slot) else continue
@@ -44,6 +41,13 @@ pub fn place_pins(request: Request, bars: Bars) -> List<Placement?> {
 
       proof lemmas.placing_keeps_it_legal(request, slots, slot, placed)
       proof lemmas.placing_removes_no_obstacle(request, slots, slot, placed)
+      prove every i in 0..=at {
+        identical(
+          pinned_before(request, slots.with_item_at(slot, placed), i),
+          pinned_before(request, slots, i),
+        )
+      }
+
       slots[slot] = placed
     }
   }

@@ -377,6 +377,33 @@ pub spec fn is_in_slot(request: Request, pinned: [Placement?], pin: Pin, slot: I
     and article.id == pin.article
 }
 
+// A pin is only refused if it's invalid, or conflicts with earlier pins that are in place.
+pub spec fn yields_only_to_earlier_pins(request: Request, pinned: [Placement?]) -> Bool {
+  every at, pin in request.pins {
+    is_followed(request, pinned, pin)
+      or not could_be_added(request, pinned_before(request, pinned, at), pin)
+  }
+}
+
+// The page with only what the pins before this position put there.
+pub spec fn pinned_before(request: Request, pinned: [Placement?], at: Int) -> [Placement?] {
+  range_list(0, pinned.size)
+    .map(slot => if is_pinned_before(request, pinned, slot, at) { pinned[slot] } else { none })
+}
+
+pub spec fn is_pinned_before(request: Request, pinned: [Placement?], slot: Int, at: Int) -> Bool {
+  any earlier, pin in request.pins { earlier < at and is_in_slot(request, pinned, pin, slot) }
+}
+
+// The pin's slot is free, and its article would break no rule.
+pub spec fn could_be_added(request: Request, slots: [Placement?], pin: Pin) -> Bool {
+  request.articles.first_where(each => each.id == pin.article) is some(article)
+    and request.slots.find_where(name => name == pin.slot) is some(slot)
+    and slot < slots.size
+    and slots[slot] is none
+    and fits(request, slots, article)
+}
+
 pub spec fn explains_conflicts(
   request: Request,
   pinned: [Placement?],
