@@ -6,7 +6,7 @@ import ./src/page { Page }
 import ./src/pins { find_conflicts, place_pins }
 import ./src/promises {
   accounts_for_every_article, accounts_for_every_pin, explains_conflicts, explains_omissions,
-  fills_slots_in_order, has_no_event_twice, has_nothing_barred, is_page_for, is_valid,
+  fills_slots_in_order, has_no_event_twice, has_nothing_barred, has_problem, is_page_for, is_valid,
   is_within_limits, leaves_out_no_reason, lists_omissions_in_order, never_favors_the_weaker,
   omits_at_true_strength, pinned_part, places_at_true_strength, reports_conflicts_in_full,
   wastes_no_slot, yields_only_to_earlier_pins,
@@ -19,6 +19,7 @@ export fn select(request: Request) -> Page fails Problem {
   claim never panics
   claim terminates
   claim succeeds == is_valid(request)
+  claim if fails Problem(problem) { has_problem(request, problem) }
 
   // The page keeps the variety rules, and has nothing that was withdrawn or excluded.
   claim if succeeds { is_page_for(request, result.slots) }

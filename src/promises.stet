@@ -3,6 +3,7 @@
 
 import ./page { Conflict, Omission, Placement, Reason }
 import ./request { Article, Facet, HalfLife, Pin, Request }
+import ./validation { Problem }
 
 // The page has the request's slots, and breaks none of the rules.
 pub spec fn is_legal(request: Request, slots: [Placement?]) -> Bool {
@@ -340,6 +341,21 @@ pub spec fn has_unique_names(request: Request) -> Bool {
     and every j in 0..request.slots.size {
       every i in 0..j { request.slots[i] != request.slots[j] }
     }
+}
+
+// The article or the slot that the problem names really has that fault.
+pub spec fn has_problem(request: Request, problem: Problem) -> Bool {
+  articles = request.articles
+  match problem {
+    :no_id(at) => at < articles.size and articles[at].id == ""
+    :no_event(at) => at < articles.size and articles[at].event == ""
+    :no_publisher(at) => at < articles.size and articles[at].publisher == ""
+    :bad_score(at) =>
+      at < articles.size and not (articles[at].score.is_finite() and articles[at].score >= 0.0)
+    :repeated_id(at) => at < articles.size and any i in 0..at { articles[i].id == articles[at].id }
+    :repeated_slot(at) => at < request.slots.size
+      and any i in 0..at { request.slots[i] == request.slots[at] }
+  }
 }
 
 // The page as it would be with only what editors put there.

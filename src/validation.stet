@@ -1,6 +1,6 @@
 // Refuses a request that the rules can't be applied to.
 
-import ./promises { is_valid }
+import ./promises { has_problem, is_valid }
 import ./request { Article, Request }
 
 // Each case has a position in the request's articles or slots.
@@ -27,15 +27,24 @@ Problem is Shown {
 
 pub fn validate(request: Request) fails Problem {
   claim succeeds == is_valid(request)
+  claim if fails Problem(problem) { has_problem(request, problem) }
 
   var ids = Set<Str>()
   for at, article in request.articles {
+    invariant every id: Text {
+      ids.has(id) == any i in 0..at { request.articles[i].id == id }
+    }
+
     validate_article(article, at)
     if not ids.add(article.id) { fail :repeated_id(at) }
   }
 
   var names = Set<Str>()
   for at, name in request.slots {
+    invariant every text: Text {
+      names.has(text) == any i in 0..at { request.slots[i] == text }
+    }
+
     if not names.add(name) { fail :repeated_slot(at) }
   }
 }
