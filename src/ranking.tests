@@ -36,3 +36,23 @@ test "age never makes an article stronger" (score: u32, age: Duration, half_life
   later = strength(story("a", F64(score), age: age + 1s), half_life)
   expect 0.0 <= later <= now <= F64(score)
 }
+
+// The claims about order say nothing of a strength that's NaN, and the prover can't follow exp2.
+fn has_sound_strength(score: F64, age: Duration, half_life: HalfLife) -> Bool {
+  0.0 <= strength(story("a", score, age: age), half_life) <= score
+}
+
+test "a strength is a number from zero to the score" (
+  score: F64,
+  age: Duration,
+  half_life: HalfLife,
+) {
+  // select refuses the other scores.
+  if score.is_finite() { expect has_sound_strength(score.abs(), age, half_life) }
+}
+
+test "a strength is a number from zero to the score, at the ends of every range" {
+  longest = Duration.from_seconds(Int.max_value())
+  score = each(0.0, F64.from_bits(1), 1.0, F64.max_value())
+  expect has_sound_strength(score, each(-longest, 0s, 1us, longest), each(1us, longest))
+}
