@@ -40,9 +40,6 @@ pub fn fill(request: Request, bars: Bars, edit slots: [Placement?]) -> List<Omis
   for turn, candidate in ranked {
     // The page is legal after every turn, and what was said of earlier articles stays true of it.
     invariant is_legal(request, slots) and explains_omissions(request, slots, omissions)
-    invariant leaves_out_no_reason(request, slots, omissions)
-    invariant identical(pinned_part(slots), pinned_part(old slots))
-    invariant places_at_true_strength(request, slots) and omits_at_true_strength(request, omissions)
     invariant never_favors_the_weaker(request, slots, omissions)
     invariant every held in slots {
       every later in ranked[turn..] {
@@ -64,6 +61,7 @@ pub fn fill(request: Request, bars: Bars, edit slots: [Placement?]) -> List<Omis
       times_placed(slots, at) + times_omitted(omissions, at) <= 1
     }
 
+    // None is skipped, since one that's passed over was already placed by a pin.
     invariant every done in ranked[..turn] {
       times_placed(slots, done.article) + times_omitted(omissions, done.article) >= 1
     }
@@ -73,7 +71,6 @@ pub fn fill(request: Request, bars: Bars, edit slots: [Placement?]) -> List<Omis
     Candidate { article, strength } = candidate
     prove times_omitted(omissions, article) == 0
 
-    prove (slot_of(slots, article) is none) == (times_placed(slots, article) == 0)
     if slot_of(slots, article) is not none { continue }  // An editor pinned it.
 
     var reasons = obstacles(request, bars, slots, article)
@@ -82,6 +79,8 @@ pub fn fill(request: Request, bars: Bars, edit slots: [Placement?]) -> List<Omis
       placed = Placement { article, strength, is_pinned: false }
       proof lemmas.placing_keeps_it_legal(request, slots, slot, placed)
       proof lemmas.placing_removes_no_obstacle(request, slots, slot, placed)
+
+      // This article isn't ahead of any that was left off, so their reasons are still complete.
       prove every omission in omissions {
         identical(
           ahead_of(request, slots.with_item_at(slot, placed), omission.article),

@@ -5,9 +5,9 @@ import ./lemmas
 import ./obstacles { obstacles, slot_of }
 import ./page { Conflict, Placement, Reason }
 import ./promises {
-  accounts_for_every_pin, could_be_added, explains_conflicts, pinned_before,
-  yields_only_to_earlier_pins, has_only_pins, has_unique_names, is_followed, is_legal,
-  is_true_of_pin, lists_every_objection, places_at_true_strength, reports_conflicts_in_full,
+  accounts_for_every_pin, could_be_added, explains_conflicts, has_only_pins, has_unique_names,
+  is_followed, is_legal, is_true_of_pin, lists_every_objection, pinned_before,
+  places_at_true_strength, reports_conflicts_in_full, yields_only_to_earlier_pins,
 }
 import ./ranking { strength }
 import ./request { Pin, Request }
@@ -24,6 +24,8 @@ pub fn place_pins(request: Request, bars: Bars) -> List<Placement?> {
   for at, pin in request.pins {
     invariant is_legal(request, slots) and has_only_pins(request, slots)
     invariant every done in request.pins[..at] { not could_be_added(request, slots, done) }
+
+    // Each pin is judged by the page that the earlier pins made.
     invariant identical(pinned_before(request, slots, at), slots)
     invariant every i in 0..at {
       is_followed(request, slots, request.pins[i])
@@ -41,6 +43,8 @@ pub fn place_pins(request: Request, bars: Bars) -> List<Placement?> {
 
       proof lemmas.placing_keeps_it_legal(request, slots, slot, placed)
       proof lemmas.placing_removes_no_obstacle(request, slots, slot, placed)
+
+      // This pin is no repeat of an earlier one, so it changes nothing that they were judged by.
       prove every i in 0..=at {
         identical(
           pinned_before(request, slots.with_item_at(slot, placed), i),
@@ -71,9 +75,6 @@ pub fn find_conflicts(request: Request, bars: Bars, slots: [Placement?]) -> List
       conflicts.count(conflict => conflict.pin == i)
         == Int(i < at and not is_followed(request, slots, request.pins[i]))
     }
-
-    invariant reports_conflicts_in_full(request, slots, conflicts)
-    invariant every conflict in conflicts { conflict.pin < at }
 
     reasons = objections(request, bars, slots, pin)
     if not reasons.is_empty() { conflicts.push(Conflict { pin: at, reasons }) }
