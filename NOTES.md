@@ -11,18 +11,23 @@
 2. No publisher has more slots than it's allowed, and nor does a region or a topic.
 3. An article whose correction or retraction is in the input is never on the page, even if an editor pinned it.
 4. An editor's valid choice stays in place: a pinned article is in its slot, and an excluded one is off the page.
-5. A pin that isn't followed is reported, with what it conflicts with.
-6. Every article that's left off has a reason, and the reason is true.
+5. A pin that isn't followed is reported, with what it conflicts with. It only gives way to earlier pins.
+6. Every article that's left off has a reason. Its reasons are true, and are all that stood in its way at its turn.
 7. A slot is only empty if no article could go in it.
+8. Each strength that's reported is the article's score, discounted for its age, whether or not it's pinned.
 
 ## Other rules that a user would notice
 - Ids, slot names and tags are compared byte for byte. Two spellings of an Arabic name are two publishers, so pass stable keys.
 - An empty region or topic is a tag like any other, so untagged articles share one limit.
 - A negative age counts as zero, so a postdated article gains nothing. No article is too old to fill a slot.
-- Of two articles that are equally strong, the newer goes first, and then the one whose id sorts first.
+- Of two articles that are equally strong, the newer goes first, and then the one whose id sorts first. Strengths are floats and are compared exactly, so rounding may part two that are equal on paper.
+- Ages and the half-life count in whole microseconds, and anything finer is dropped.
 - A correction or a retraction counts whatever its age, event or publisher, and even if it's excluded or withdrawn itself. If there are several of one kind, the reason names the first in the input.
 - Corrections, retractions and exclusions may name ids that aren't in the input, and that isn't reported.
 - The same pin given twice is no conflict.
 - A refused pin holds nothing. Its slot is filled like any other, and its article still competes.
 - A refused pin is reported against the pins that stand, and not against other refused pins.
-- A pin of an unknown article or slot gets only that reason.
+- A pin of an unknown article or slot gets only that reason. If both are unknown, it's the article that's reported.
+- A pin of an article that's already pinned elsewhere gets only that reason, and that its slot is taken if it is.
+- Reasons are listed in this order: retracted, corrected, excluded, same event, the publisher's, region's and topic's limits, pinned elsewhere, and last a full page or a taken slot.
+- A slot's name may be empty.

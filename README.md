@@ -45,20 +45,47 @@ A stronger article is never moved aside to fit in more weak ones, so under tight
 
 `Select` returns an error that wraps `ErrInvalidRequest` for an article with no id, event or publisher, a repeated id or slot name, a score that's negative or not finite, a negative limit, a half-life under a microsecond, or text that isn't UTF-8.
 
-A call takes about 3 ms for 1,000 articles and 20 slots, and 0.6 s and 300 MB for 100,000 articles and 100 slots. Its time grows with articles × slots.
+A call takes about 3 ms for 1,000 articles and 20 slots, and 0.6 s and 300 MB for 100,000 articles and 100 slots. Its time grows with articles × (slots + pins).
 
 ## What's proved
-These are proved of `select` in frontpage.stet, for every request. Their terms are defined in src/promises.stet.
+These are proved of `select` in frontpage.stet, for every request. Their terms are defined in src/promises.stet, which calls none of the code that it judges.
+
+The page:
 - An event appears at most once.
 - No publisher, region or topic has more slots than its limit.
 - No article is on the page if its correction or retraction is in the input, or an editor excluded it.
-- Each pin is either in its slot or reported once as a conflict. Each reason for a conflict is true, and is about the pin itself or about other pins that are in place, so a pin never gives way to an automatic choice.
-- Each article is either in one slot or omitted once. An omission has at least one reason, and each is true.
-- A slot that's blamed for an omission holds a pin, or an article whose reported strength is at least as high.
 - If a slot is empty, no article could be added to the page without breaking a rule.
-- It ends without a panic, given enough memory, and only refuses a request for the faults in its articles and slots that are listed above.
+
+Pins:
+- Each pin is either in its slot or reported once as a conflict, in the order of the pins.
+- A pin is only refused if it's invalid, or conflicts with earlier pins that are in place. So it never gives way to a later pin or to an automatic choice.
+- Each reason for a conflict is true, and none is left out, apart from the shorter lists that NOTES.md gives for a pin that's unknown or already placed elsewhere.
+
+Omissions:
+- Each article is either in one slot or omitted once.
+- An omission has at least one reason, and each is true. A slot that it blames holds a pin or an article that ranks higher.
+- No reason is left out. Every bar is listed, with the first notice of each kind, and so is every rule that the pins and the higher articles leave no room under.
+
+Ranking:
+- Each reported strength, pinned or not, is the article's score × 2^(−age ÷ half-life), worked out in floats. A negative age counts as zero.
+- Articles rank by strength, then the newer first, then by id. Those that aren't pinned take the free slots in that order, from the top and with no gap. The omissions are in that order too.
+
+Calls:
+- It ends without a panic, given enough memory.
+- It refuses a request just when its articles or slots have one of the faults listed above, and the refusal points to one that has that fault.
+
+### Where the proofs stop
+- They end at the Stet function. Nothing about the Go package is proved.
+- The prover can't follow `exp2`, so nothing is proved about the size of a strength. What's proved about rank holds for strengths that are numbers, and that none is NaN is only tested.
+- They rely on Stet's compiler, and on what its standard library says of itself, some of which is assumed and not proved.
+
+## What's checked on each call
+The Go package refuses a negative limit, a half-life under a microsecond, and text that isn't UTF-8.
 
 ## What's only tested
-- The discount for age, how ties are broken, which slot an unpinned article gets, the order of the omissions, and that the earlier of two conflicting pins stands. These are compared with a slow model on drawn requests, in tests/model.tests.
-- That a list of reasons leaves none out. Examples test this.
-- The Go package, which translates requests and pages, and checks limits, the half-life and UTF-8 on each call. test/hosts.sh runs its tests, which include concurrent calls and a request of 100,000 articles.
+- That a strength is a number from zero to the score, halves with each half-life, and never grows with age (src/ranking.tests).
+- That the order of the articles doesn't change the page (tests/model.tests).
+- The order of the reasons in a list, that none is repeated, and the wording of reasons and errors.
+- That the Go package passes on the whole request and returns the whole page. Every field of its answer is compared with a slow model on 3,000 drawn requests (hosts/go/frontpage/model_test.go). Other tests try extreme values, concurrent calls and a request of 100,000 articles. test/hosts.sh runs them all.
+
+No test checks the times above, or that a call frees its memory. Those were measured by hand.
