@@ -26,6 +26,10 @@ test "a tie goes to the newer article, and then to the lower id" {
   expect ranked_ids(articles) == ["b", "c", "a"]
 }
 
+test "a tie goes to the newer article, though neither age is a whole number of half-lives" {
+  expect ranked_ids([story("a", 80.0, age: 6h + 7m), story("b", 40.0, age: 7m)]) == ["b", "a"]
+}
+
 test "articles that have faded to nothing are ranked newest first" {
   articles = [story("a", 90.0, age: 90_000h), story("b", 10.0, age: 80_000h)]
   expect ranked_ids(articles) == ["b", "a"]
