@@ -41,6 +41,19 @@ test "age never makes an article stronger" (score: u32, age: Duration, half_life
   expect 0.0 <= later <= now <= F64(score)
 }
 
+// Part of a half-life discounts by an irrational factor, so these are all the ties that there are.
+test "twice the score makes up exactly for each half-life of age" (
+  score: u32,
+  age: u32,
+  half_life: u32,
+  halvings: u8,
+) {
+  period = 1us * (Int(half_life) + 1)
+  newer = story("b", F64(score), age: 1us * Int(age))
+  older = story("a", newer.score * F64.powi(2.0, halvings), age: newer.age + period * Int(halvings))
+  expect strength(older, period) == strength(newer, period)
+}
+
 // The claims about order say nothing of a strength that's NaN, and the prover can't follow exp2.
 fn has_sound_strength(score: F64, age: Duration, half_life: HalfLife) -> Bool {
   0.0 <= strength(story("a", score, age: age), half_life) <= score
