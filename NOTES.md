@@ -20,7 +20,7 @@
 - Ids, slot names and tags are compared byte for byte. Two spellings of an Arabic name are two publishers, so pass stable keys.
 - An empty region or topic is a tag like any other, so untagged articles share one limit.
 - A negative age counts as zero, so a postdated article gains nothing. No article is too old to fill a slot.
-- Of two articles that are equally strong, the newer goes first, and then the one whose id sorts first. Strengths are floats and are compared exactly, so rounding may part two that are equal on paper.
+- Of two articles that are equally strong, the newer goes first, and then the one whose id sorts first. Two that are equal on paper do tie. Two that only differ in about the sixteenth digit may be ranked either way.
 - Ages and the half-life count in whole microseconds, and anything finer is dropped.
 - A correction or a retraction counts whatever its age, event or publisher, and even if it's excluded or withdrawn itself. If there are several of one kind, the reason names the first in the input.
 - Corrections, retractions and exclusions may name ids that aren't in the input, and that isn't reported.

@@ -236,7 +236,8 @@ pub spec fn wastes_no_slot(request: Request, slots: [Placement?]) -> Bool {
 
 // The article's score, halved for each half-life of its age. A negative age counts as zero.
 pub spec fn strength_of(article: Article, half_life: HalfLife) -> F64 {
-  article.score * (-F64(age_of(article).micros()) / F64(half_life.micros())).exp2()
+  rest = F64((age_of(article) % half_life).micros()) / F64(half_life.micros())
+  (article.score * (-rest).exp2()).ldexp(-(age_of(article) / half_life))
 }
 
 spec fn age_of(article: Article) -> Duration {

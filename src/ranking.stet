@@ -12,7 +12,10 @@ pub fn strength(article: Article, half_life: HalfLife) -> F64 {
 
   // A publisher whose clock is ahead, or who postdates an article, mustn't gain by it.
   age = max(article.age, 0s)
-  article.score * (-F64(age.micros()) / F64(half_life.micros())).exp2()
+
+  // Whole half-lives are taken off exactly, so that rounding can't part two articles that tie.
+  rest = F64((age % half_life).micros()) / F64(half_life.micros())
+  (article.score * (-rest).exp2()).ldexp(-(age / half_life))
 }
 
 // Returns every article, strongest first. Ties go to the newer article and then to the lower id, so
