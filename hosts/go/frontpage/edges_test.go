@@ -31,6 +31,25 @@ func TestExtremeScoresAndTimes(t *testing.T) {
 	}
 }
 
+func TestScoresStillCountWhenStrengthsAreTooSmallForAFloat(t *testing.T) {
+	const twelveDays = 12 * 24 * time.Hour
+	undated := time.Since(time.Time{})
+	for _, c := range []struct {
+		weakScore          float64
+		weakAge, strongAge time.Duration
+	}{
+		{1, twelveDays, twelveDays},
+		{1, twelveDays, twelveDays + time.Second},
+		{1, undated, undated},
+		{0, time.Hour, twelveDays},
+	} {
+		weak, strong := story("a", c.weakScore), story("b", 99)
+		weak.Age, strong.Age = c.weakAge, c.strongAge
+		page := mustSelect(t, Request{Articles: []Article{weak, strong}, Slots: []string{"lead"}, HalfLife: 15 * time.Minute})
+		expectEqual(t, page.Placements, []Placement{{Slot: "lead", Article: "b"}})
+	}
+}
+
 func TestNegativeZeroTiesWithZero(t *testing.T) {
 	articles := []Article{story("c", math.Copysign(0, -1)), story("b", 0), story("a", math.Copysign(0, -1))}
 	page := mustSelect(t, Request{Articles: articles, Slots: []string{"1", "2", "3"}, HalfLife: time.Hour})
