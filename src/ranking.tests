@@ -54,6 +54,18 @@ test "twice the score makes up exactly for each half-life of age" (
   expect strength(older, period) == strength(newer, period)
 }
 
+test "of two articles of one age, the higher score goes first" (
+  score: F64,
+  age: Duration,
+  half_life: HalfLife,
+) {
+  // select refuses the other scores.
+  if score.is_finite() and score != 0.0 {
+    articles = [story("a", score.abs() / 2.0, age: age), story("b", score.abs(), age: age)]
+    expect rank(Request { ..request_for(0, articles), half_life })[0].article == 1
+  }
+}
+
 // The claims about order say nothing of a strength that's NaN, and the prover can't follow exp2.
 fn has_sound_strength(score: F64, age: Duration, half_life: HalfLife) -> Bool {
   0.0 <= strength(story("a", score, age: age), half_life) <= score

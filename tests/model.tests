@@ -124,6 +124,20 @@ test "the order of the articles doesn't change the page" (seed: u64) {
   expect layout(shuffled) == layout(request)
 }
 
+// Waiting discounts every article by the same factor, so it can't change which is stronger.
+test "the page is the same however long all of its articles have waited" (seed: u64, wait: u16) {
+  request = draw_request(seed)
+  var later = copy request
+
+  // The middle range is where strengths lose their digits, and then become zero.
+  half_lives = each(Int(wait), 1060 + Int(wait) % 30, 100_000_000)
+  for edit article in later.articles {
+    article.age = max(article.age, 0s) + request.half_life * half_lives
+  }
+
+  expect layout(later) == layout(request)
+}
+
 test "pinning a whole page gives that page, with no conflict" (seed: u64) {
   var request = draw_request(seed)
   page = layout(request)
