@@ -21,6 +21,7 @@
 - An empty region or topic is a tag like any other, so untagged articles share one limit.
 - A negative age counts as zero, so a postdated article gains nothing. No article is too old to fill a slot.
 - Of two articles that are equally strong, the newer goes first, and then the one whose id sorts first. Two that are equal on paper do tie. Two that only differ in about the sixteenth digit may be ranked either way.
+- After about a thousand half-lives an article's strength is reported as zero, but it still ranks by its true strength, above any article whose score is zero.
 - Ages and the half-life count in whole microseconds, and anything finer is dropped.
 - A correction or a retraction counts whatever its age, event or publisher, and even if it's excluded or withdrawn itself. If there are several of one kind, the reason names the first in the input.
 - Corrections, retractions and exclusions may name ids that aren't in the input, and that isn't reported.

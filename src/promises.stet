@@ -236,8 +236,16 @@ pub spec fn wastes_no_slot(request: Request, slots: [Placement?]) -> Bool {
 
 // The article's score, halved for each half-life of its age. A negative age counts as zero.
 pub spec fn strength_of(article: Article, half_life: HalfLife) -> F64 {
+  (fraction, exponent) = split_strength_of(article, half_life)
+  fraction.ldexp(exponent)
+}
+
+// The same as fraction × 2^exponent, before it's rounded to a float that may be too small for it.
+pub spec fn split_strength_of(article: Article, half_life: HalfLife) -> (F64, Int) {
   rest = F64((age_of(article) % half_life).micros()) / F64(half_life.micros())
-  (article.score * (-rest).exp2()).ldexp(-(age_of(article) / half_life))
+  (score, scale) = article.score.frexp()
+  (fraction, carry) = (score * (-rest).exp2()).frexp()
+  (fraction, scale + carry - age_of(article) / half_life)
 }
 
 spec fn age_of(article: Article) -> Duration {
@@ -267,6 +275,15 @@ pub spec fn goes_before(request: Request, first: Int, second: Int) -> Bool {
   strength_a = strength_of(a, request.half_life)
   strength_b = strength_of(b, request.half_life)
   if strength_a != strength_b { return strength_a > strength_b }
+
+  // One may be stronger though both have faded to the same float.
+  (fraction_a, exponent_a) = split_strength_of(a, request.half_life)
+  (fraction_b, exponent_b) = split_strength_of(b, request.half_life)
+  if (a.score == 0.0) != (b.score == 0.0) { return b.score == 0.0 }
+  if exponent_a != exponent_b { return exponent_a > exponent_b }
+  (bits_a, bits_b) = (fraction_a.abs().bits(), fraction_b.abs().bits())
+  if bits_a != bits_b { return bits_a > bits_b }
+
   if age_of(a) != age_of(b) { return age_of(a) < age_of(b) }
   a.id < b.id
 }

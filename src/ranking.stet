@@ -1,6 +1,6 @@
 // Discounts stale coverage, and puts the articles in order.
 
-import ./promises { goes_before, is_strength_of, strength_of }
+import ./promises { goes_before, is_strength_of, split_strength_of, strength_of }
 import ./request { Article, HalfLife, Request }
 
 // An article's position in the request, and its score after the discount for its age.
@@ -10,12 +10,23 @@ pub data Candidate { article: Size, strength: F64 }
 pub fn strength(article: Article, half_life: HalfLife) -> F64 {
   claim identical(result, strength_of(article, half_life))
 
+  (fraction, exponent) = split_strength(article, half_life)
+  fraction.ldexp(exponent)
+}
+
+// Returns the strength as fraction × 2^exponent, which keeps its digits however old the article is.
+// The fraction is from a half to under one, or is zero if the score is.
+fn split_strength(article: Article, half_life: HalfLife) -> (F64, Int) {
+  claim identical(result, split_strength_of(article, half_life))
+
   // A publisher whose clock is ahead, or who postdates an article, mustn't gain by it.
   age = max(article.age, 0s)
 
   // Whole half-lives are taken off exactly, so that rounding can't part two articles that tie.
   rest = F64((age % half_life).micros()) / F64(half_life.micros())
-  (article.score * (-rest).exp2()).ldexp(-(age / half_life))
+  (score, scale) = article.score.frexp()
+  (fraction, carry) = (score * (-rest).exp2()).frexp()
+  (fraction, scale + carry - age / half_life)
 }
 
 // Returns every article, strongest first. Ties go to the newer article and then to the lower id, so
@@ -47,7 +58,12 @@ pub fn rank(request: Request) -> List<Candidate> {
 
   candidates.sort_by(candidate => {
     article = request.articles[candidate.article]
-    (-candidate.strength, max(article.age, 0s), article.id[..])
+
+    // A float is zero after about 1,075 half-lives, so the split form tells old articles apart. The
+    // fraction's bits sort as it does, and spare the proof from showing that it's never NaN.
+    (fraction, exponent) = split_strength(article, request.half_life)
+    weakness = (-candidate.strength, article.score == 0.0, -exponent, ~fraction.abs().bits())
+    (weakness, max(article.age, 0s), article.id[..])
   })
 
   candidates

@@ -30,9 +30,10 @@ test "a tie goes to the newer article, though neither age is a whole number of h
   expect ranked_ids([story("a", 80.0, age: 6h + 7m), story("b", 40.0, age: 7m)]) == ["b", "a"]
 }
 
-test "articles that have faded to nothing are ranked newest first" {
+test "articles that have faded to nothing are still ranked by strength" {
   articles = [story("a", 90.0, age: 90_000h), story("b", 10.0, age: 80_000h)]
   expect ranked_ids(articles) == ["b", "a"]
+  expect ranked_ids(articles + [story("c", 90.0, age: 80_001h)]) == ["c", "b", "a"]
 }
 
 test "age never makes an article stronger" (score: u32, age: Duration, half_life: HalfLife) {
