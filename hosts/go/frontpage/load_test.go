@@ -3,6 +3,7 @@ package frontpage
 import (
 	"fmt"
 	"math/rand"
+	"runtime"
 	"sync"
 	"testing"
 	"time"
@@ -77,6 +78,37 @@ func TestALargeRequestKeepsTheRules(t *testing.T) {
 		}
 	}
 	expectEqual(t, pinned+len(page.Conflicts), len(request.Pins))
+}
+
+// allocated returns how many bytes of Go's memory the work asks for. Unlike its time, that's the
+// same on a slow machine.
+func allocated(work func()) uint64 {
+	var before, after runtime.MemStats
+	runtime.ReadMemStats(&before)
+	work()
+	runtime.ReadMemStats(&after)
+	return after.TotalAlloc - before.TotalAlloc
+}
+
+func TestThousandsOfPublishersMayEachHaveTheirOwnLimit(t *testing.T) {
+	const publishers = 5_000
+	limit := AtMost(0)
+	bytes := allocated(func() {
+		for i := range publishers {
+			limit = limit.Except(fmt.Sprint(i), i%2)
+		}
+	})
+	if bytes > 1_000*publishers {
+		t.Errorf("each exception took %d bytes", bytes/publishers)
+	}
+
+	page := mustSelect(t, Request{
+		Articles:   []Article{story("0", 4), story("1", 3), story("4998", 2), story("4999", 1)},
+		Slots:      []string{"lead", "side"},
+		HalfLife:   time.Hour,
+		Publishers: limit,
+	})
+	expectEqual(t, page.Placements, []Placement{{"lead", "1", 3, false}, {"side", "4999", 1, false}})
 }
 
 func TestGoroutinesDoNotDisturbEachOther(t *testing.T) {
