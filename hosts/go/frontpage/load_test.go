@@ -111,6 +111,35 @@ func TestThousandsOfPublishersMayEachHaveTheirOwnLimit(t *testing.T) {
 	expectEqual(t, page.Placements, []Placement{{"lead", "1", 3, false}, {"side", "4999", 1, false}})
 }
 
+func TestGoMemoryGrowsInStepWithEachPartOfARequest(t *testing.T) {
+	for part, add := range map[string]func(r *Request, name string){
+		"Articles":   func(r *Request, name string) { r.Articles = append(r.Articles, story(name, 1)) },
+		"Corrects":   func(r *Request, name string) { r.Articles[0].Corrects = append(r.Articles[0].Corrects, name) },
+		"Retracts":   func(r *Request, name string) { r.Articles[0].Retracts = append(r.Articles[0].Retracts, name) },
+		"Slots":      func(r *Request, name string) { r.Slots = append(r.Slots, name) },
+		"Publishers": func(r *Request, name string) { r.Publishers = r.Publishers.Except(name, 1) },
+		"Regions":    func(r *Request, name string) { r.Regions = r.Regions.Except(name, 1) },
+		"Topics":     func(r *Request, name string) { r.Topics = r.Topics.Except(name, 1) },
+		"Pins":       func(r *Request, name string) { r.Pins = append(r.Pins, Pin{name, "slot-0"}) },
+		"Exclusions": func(r *Request, name string) { r.Exclusions = append(r.Exclusions, name) },
+	} {
+		cost := func(size int) uint64 {
+			request := busyDay(1, 10, 4)
+			return allocated(func() {
+				for i := range size {
+					add(&request, fmt.Sprint("added-", i))
+				}
+				mustSelect(t, request)
+			})
+		}
+
+		// A cost that grew with the square of the size would be a hundred times as much.
+		if small, large := cost(300), cost(3_000); large > 30*small {
+			t.Errorf("ten times the %s took %d times the memory", part, large/small)
+		}
+	}
+}
+
 func TestGoroutinesDoNotDisturbEachOther(t *testing.T) {
 	var group sync.WaitGroup
 	for seed := range int64(16) {
