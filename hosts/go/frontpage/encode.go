@@ -67,13 +67,17 @@ func (e *encoder) limit(l Limit) (out C.frontpage_Limit) {
 		out.usual = C.frontpage_IntOrNone{is_some: true, value: e.allowance(*l.usual)}
 	}
 
-	var names []string
-	for name := range l.exceptions {
-		names = append(names, name)
+	var latest []*exception
+	seen := map[string]bool{}
+	for x := l.exceptions; x != nil; x = x.earlier {
+		if !seen[x.name] {
+			seen[x.name] = true
+			latest = append(latest, x)
+		}
 	}
 	var entries C.frontpage_TextIntTupleList
-	entries.data, entries.size = lend(e, names, func(name string) C.frontpage_TextIntTuple {
-		return C.frontpage_TextIntTuple{item0: e.text(name), item1: e.allowance(l.exceptions[name])}
+	entries.data, entries.size = lend(e, latest, func(x *exception) C.frontpage_TextIntTuple {
+		return C.frontpage_TextIntTuple{item0: e.text(x.name), item1: e.allowance(x.slots)}
 	})
 
 	var exceptions C.frontpage_MapTextSize

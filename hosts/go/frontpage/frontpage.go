@@ -47,20 +47,23 @@ type Pin struct{ Article, Slot string }
 // allows any number.
 type Limit struct {
 	usual      *int
-	exceptions map[string]int
+	exceptions *exception
+}
+
+// exception is a link in a list, newest first. It never changes, so Limits can share it.
+type exception struct {
+	name    string
+	slots   int
+	earlier *exception
 }
 
 // AtMost returns a Limit that allows each one this many slots.
 func AtMost(slots int) Limit { return Limit{usual: &slots} }
 
 // Except returns a copy of the Limit in which the one with this name is allowed this many slots.
+// That replaces any earlier exception for the name.
 func (l Limit) Except(name string, slots int) Limit {
-	exceptions := make(map[string]int, len(l.exceptions)+1)
-	for other, allowed := range l.exceptions {
-		exceptions[other] = allowed
-	}
-	exceptions[name] = slots
-	return Limit{l.usual, exceptions}
+	return Limit{l.usual, &exception{name, slots, l.exceptions}}
 }
 
 // Page is what Select chose, and why.

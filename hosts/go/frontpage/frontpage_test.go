@@ -108,6 +108,7 @@ func TestLimits(t *testing.T) {
 	base := AtMost(0).Except("p", 1)
 	expectEqual(t, placed(base.Except("p", 2)), 2)
 	expectEqual(t, placed(base.Except("other", 2)), 1)
+	expectEqual(t, placed(base.Except("p", -1).Except("other", 2).Except("p", 0)), 0)
 	expectEqual(t, placed(base), 1)
 }
 
