@@ -19,7 +19,7 @@
 ## Other rules that a user would notice
 - Ids, slot names and tags are compared byte for byte. Two spellings of an Arabic name are two publishers, so pass stable keys.
 - An empty region or topic is a tag like any other, so untagged articles share one limit.
-- A negative age counts as zero, so a postdated article gains nothing. No article is too old to fill a slot.
+- A negative age counts as zero, so a postdated article has its full score, and no more, until its date comes. No article is too old to fill a slot.
 - Of two articles that are equally strong, the newer goes first, and then the one whose id sorts first. Two that are equal on paper do tie. Two that only differ in about the sixteenth digit may be ranked either way.
 - After about a thousand half-lives an article's strength is reported as zero, but it still ranks by its true strength, above any article whose score is zero.
 - Ages and the half-life count in whole microseconds, and anything finer is dropped.

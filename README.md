@@ -35,7 +35,7 @@ fmt.Println(page.Conflicts)  // []
 A limit that you leave out allows any number of slots. Each reason has a stable `Kind`, which can key an Arabic message, and names the notice or the placements that caused it. Any number of goroutines may call `Select` at once.
 
 ## How it chooses
-1. An article is barred if another's `Corrects` or `Retracts` names it, or if it's in the editors' `Exclusions`.
+1. An article is barred if any article's `Corrects` or `Retracts` names it, even its own, or if it's in the editors' `Exclusions`.
 2. Pins are placed in the order given. One that would break a rule, or names an unknown article or slot, goes in `Conflicts`.
 3. An article's *strength* is its score, halved for each `HalfLife` of its age.
 4. Strongest first, each article takes the most prominent free slot, unless it's barred, its event is covered, or its publisher, region or topic is at its limit. So an event is represented by its strongest article that the rules let in.
@@ -45,7 +45,7 @@ A stronger article is never moved aside to fit in more weak ones, so under tight
 
 `Select` returns an error that wraps `ErrInvalidRequest` for an article with no id, event or publisher, a repeated id or slot name, a score that's negative or not finite, a negative limit, a half-life under a microsecond, or text that isn't UTF-8.
 
-A call takes about 3 ms for 1,000 articles and 20 slots, and 0.6 s and 300 MB for 100,000 articles and 100 slots. Its time grows with articles × (slots + pins).
+A call takes about 3 ms for 1,000 articles and 20 slots. For 100,000 articles and 100 slots it takes 0.6 s and 300 MB with limits of 3 to 25, and up to 2 s and 2 GB with limits near 100. Its time grows with articles × (slots + pins). Its memory grows with articles × limits, since a reason lists every placement that used up a limit.
 
 ## What's proved
 These are proved of `select` in frontpage.stet, for every request. Their terms are defined in src/promises.stet, which calls none of the code that it judges.
@@ -67,7 +67,7 @@ Omissions:
 - No reason is left out. Every bar is listed, with the first notice of each kind, and so is every rule that the pins and the higher articles leave no room under.
 
 Ranking:
-- Each reported strength, pinned or not, is the article's score × 2^(−age ÷ half-life), worked out in floats. A negative age counts as zero.
+- Each reported strength, pinned or not, comes from the article's own score and age, by one formula. A negative age counts as zero.
 - Articles rank by strength, then the newer first, then by id. Those that aren't pinned take the free slots in that order, from the top and with no gap. The omissions are in that order too.
 
 Calls:
@@ -76,7 +76,7 @@ Calls:
 
 ### Where the proofs stop
 - They end at the Stet function. Nothing about the Go package is proved.
-- The prover can't follow `exp2`, so nothing is proved about the size of a strength. What's proved about rank holds for strengths that are numbers, and that none is NaN is only tested.
+- The prover can't follow `exp2`, so nothing is proved about the size of a strength. The claims repeat the code's formula, and it's only tested that this gives score × 2^(−age ÷ half-life). What's proved about rank holds for strengths that are numbers, and that none is NaN is only tested.
 - They rely on Stet's compiler, and on what its standard library says of itself, some of which is assumed and not proved.
 
 ## What's checked on each call
@@ -84,8 +84,9 @@ The Go package refuses a negative limit, a half-life under a microsecond, and te
 
 ## What's only tested
 - That a strength is a number from zero to the score, halves with each half-life, and never grows with age (src/ranking.tests).
-- That the order of the articles doesn't change the page (tests/model.tests).
+- That strengths which are equal on paper tie, and that scores still count at any age (src/ranking.tests).
+- That the page doesn't change with the order of the articles, or when they all age by whole half-lives (tests/model.tests).
 - The order of the reasons in a list, that none is repeated, and the wording of reasons and errors.
-- That the Go package passes on the whole request and returns the whole page. Every field of its answer is compared with a slow model on 3,000 drawn requests (hosts/go/frontpage/model_test.go). Other tests try extreme values, concurrent calls and a request of 100,000 articles. test/hosts.sh runs them all.
+- That the Go package passes on the whole request and returns the whole page. Every field of its answer is compared with a slow model on 3,000 drawn requests (hosts/go/frontpage/model_test.go). Other tests try extreme values, concurrent calls, a request of 100,000 articles, and how Go's memory grows with each part of a request. test/hosts.sh runs them all.
 
 No test checks the times above, or that a call frees its memory. Those were measured by hand.

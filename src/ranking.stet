@@ -19,7 +19,7 @@ pub fn strength(article: Article, half_life: HalfLife) -> F64 {
 fn split_strength(article: Article, half_life: HalfLife) -> (F64, Int) {
   claim identical(result, split_strength_of(article, half_life))
 
-  // A publisher whose clock is ahead, or who postdates an article, mustn't gain by it.
+  // A wrong clock or a date in the future mustn't lift an article above its score.
   age = max(article.age, 0s)
 
   // Whole half-lives are taken off exactly, so that rounding can't part two articles that tie.
