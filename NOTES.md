@@ -4,7 +4,12 @@
 1. **Do the region and topic limits bind editors?** The spec only makes the publisher limit absolute. Here all three bind everyone: a pin that would pass a limit is refused and reported, and a slot stays empty rather than pass one.
 2. **Which of two conflicting pins stands?** Here the earlier in the list does, and an exclusion beats any pin. So the caller should list pins by authority.
 3. **May a correction or a retraction notice be on the page itself?** Here it competes on its own score, like any article. It doesn't inherit a pin from the article that it withdraws.
-4. **Does a correction bar other publishers' copies of the same story?** Here it only bars the ids that it names.
+4. **Does a correction bar other publishers' copies of the same story?** Here it only bars the ids that it names. So when a wire story is retracted, another publisher's copy of it may take its slot.
+5. **Should a stronger article give way, to fill an empty slot?** Here it doesn't. With one slot for each publisher, WAM's summit story (9) shuts out both WAM's final (8) and Bayan's summit story (7), and the second slot stays empty, though those two would fill the page. The alternative is to search for the fullest page, which may drop the best story.
+6. **Should an article that's dated in the future be trusted?** Here it counts as new until its date comes. So a score of 60 that's dated next year beats an honest 90 that's four hours old, at a half-life of six hours, and a feed that labels Dubai time as UTC gains four hours. The alternative is to leave such an article off, with a reason. Until then, the caller should count age from when it first saw the article, if that's earlier.
+7. **Should one bad article cost the whole page?** Here it does: an article that's fetched twice, or has no event, gets the request refused. The alternative is to leave that article off, with a reason, and still honor what it corrects or retracts.
+8. **Should untagged articles share a limit?** Here an empty region or topic is a tag like any other, so they do, and that can leave slots empty. The alternative is to exempt them, which a caller can do now by `Except("", math.MaxInt)`.
+9. **What of an article that's corrected in place?** If it keeps its id and names that id in `Corrects`, here it bars itself, and the corrected text never shows. The alternative is to ignore an article's mention of itself.
 
 ## Rules that must always hold
 1. An event appears on the page at most once.
@@ -18,7 +23,6 @@
 
 ## Other rules that a user would notice
 - Ids, slot names and tags are compared byte for byte. Two spellings of an Arabic name are two publishers, so pass stable keys.
-- An empty region or topic is a tag like any other, so untagged articles share one limit.
 - A negative age counts as zero, so a postdated article has its full score, and no more, until its date comes. No article is too old to fill a slot.
 - Of two articles that are equally strong, the newer goes first, and then the one whose id sorts first. Two that are equal on paper do tie. Two that only differ in about the sixteenth digit may be ranked either way.
 - After about a thousand half-lives an article's strength is reported as zero, but it still ranks by its true strength, above any article whose score is zero.
