@@ -14,7 +14,7 @@ pub fn strength(article: Article, half_life: HalfLife) -> F64 {
   fraction.ldexp(exponent)
 }
 
-// Returns the strength as fraction × 2^exponent, which keeps its digits however old the article is.
+// Returns the strength as fraction × 2^exponent, which keeps its digits at any age.
 // The fraction is from a half to under one, or is zero if the score is.
 fn split_strength(article: Article, half_life: HalfLife) -> (F64, Int) {
   claim identical(result, split_strength_of(article, half_life))
