@@ -88,5 +88,6 @@ The Go package refuses a negative limit, a half-life under a microsecond, and te
 - That the page doesn't change with the order of the articles, or when they all age by whole half-lives (tests/model.tests).
 - The order of the reasons in a list, that none is repeated, and the wording of reasons and errors.
 - That the Go package passes on the whole request and returns the whole page. Every field of its answer is compared with a slow model on 3,000 drawn requests (hosts/go/frontpage/model_test.go). Other tests try extreme values, concurrent calls, a request of 100,000 articles, and how Go's memory grows with each part of a request. test/hosts.sh runs them all.
+- That a call frees its memory, even if it's refused. A process may hold at most 8 MB more after 1,000 calls than after 100, so a leak of under 9 KB a call would pass (hosts/go/leaks, on Linux only).
 
-No test checks the times above, or that a call frees its memory. Those were measured by hand.
+No test checks the times and sizes above. Those were measured by hand.
