@@ -34,6 +34,11 @@ fmt.Println(page.Conflicts)  // []
 
 A limit that you leave out allows any number of slots. Each reason has a stable `Kind`, which can key an Arabic message, and names the notice or the placements that caused it. Any number of goroutines may call `Select` at once.
 
+When you prepare the articles:
+- **Have a notice name each publisher's copy of a wire story.** It bars only the ids that it names, so a copy that it leaves out may take the story's slot.
+- **Untagged articles share a limit,** since an empty region or topic is a tag like any other. To exempt them, use `Except("", math.MaxInt)`.
+- **An article that's corrected in place mustn't name its own id** in `Corrects`. It would bar itself, and the corrected text would never show. Pass just the new version, under the old id.
+
 ## How it chooses
 1. An article is barred if any article's `Corrects` or `Retracts` names it, even its own, or if it's in the editors' `Exclusions`.
 2. Pins are placed in the order given. One that would break a rule, or names an unknown article or slot, goes in `Conflicts`.

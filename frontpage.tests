@@ -119,6 +119,20 @@ test "regions and topics have limits of their own" {
   ]
 }
 
+test "untagged articles share a limit, unless they're exempted" {
+  var request = request_for(2, [story("a", 9.0, region: ""), story("b", 8.0, region: "")])
+  request.regions.usual = 1
+  expect layout(request) == ["a", "-"]
+  request.regions.exceptions[""] = 2
+  expect layout(request) == ["a", "b"]
+}
+
+test "a notice bars only the copies of a story that it names" {
+  copies = [story("a", 9.0, event: "wire"), story("b", 8.0, event: "wire")]
+  expect layout(request_for(1, copies + [story("n", 1.0, retracts: ["a"])])) == ["b"]
+  expect layout(request_for(1, copies + [story("n", 1.0, retracts: ["a", "b"])])) == ["n"]
+}
+
 test "a correction takes the place of its original, wherever it is in the input" {
   original = story("a", 9.0, event: "fire")
   correction = story("b", 1.0, event: "fire", corrects: ["a"])
