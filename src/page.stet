@@ -21,6 +21,18 @@ pub data Omission { article: Size, strength: F64, reasons: List<Reason> }
 
 pub data Conflict { pin: Size, reasons: List<Reason> }
 
+// An article that the page was made without, and every fault that it has, in the order below.
+pub data SetAside { article: Size, faults: List<Fault> }
+
+pub type Fault =
+  | no_id
+  | no_event
+  | no_publisher
+  // Its score is negative, infinite or not a number.
+  | bad_score
+  // An earlier article, which wasn't set aside, has its id.
+  | repeated_id
+
 pub type Reason =
   // The article at this position retracts it.
   | retracted(Size)

@@ -1,7 +1,7 @@
 // The terms that select's claims use. They're written from the spec, and call none of the code that
 // they judge, so that one slip can't change both.
 
-import ./page { Conflict, Omission, Placement, Reason }
+import ./page { Conflict, Fault, Omission, Placement, Reason, SetAside }
 import ./request { Article, Facet, HalfLife, Pin, Request }
 import ./validation { Problem }
 
@@ -338,6 +338,68 @@ spec fn blames(reason: Reason, slot: Int) -> Bool {
     :limit_reached(_, held) => held.any(other => other == slot)
     :page_full => true
     :retracted(_) | :corrected(_) | :excluded | :unknown_article | :unknown_slot => false
+  }
+}
+
+// Nothing is wrong with the article by itself.
+pub spec fn is_sound(article: Article) -> Bool {
+  article.id != ""
+    and article.event != ""
+    and article.publisher != ""
+    and article.score.is_finite()
+    and article.score >= 0.0
+}
+
+// The article at this position is the first sound one with its id, so it isn't set aside.
+pub spec fn stands(request: Request, at: Int) -> Bool {
+  0 <= at < request.articles.size and is_sound(request.articles[at]) and every earlier in 0..at {
+    request.articles[earlier].id != request.articles[at].id
+      or not is_sound(request.articles[earlier])
+  }
+}
+
+pub spec fn has_fault(request: Request, at: Int, fault: Fault) -> Bool {
+  article = request.articles.get(at) else return false
+  match fault {
+    :no_id => article.id == ""
+    :no_event => article.event == ""
+    :no_publisher => article.publisher == ""
+    :bad_score => not (article.score.is_finite() and article.score >= 0.0)
+    :repeated_id => any earlier in 0..at {
+      request.articles[earlier].id == article.id and stands(request, earlier)
+    }
+  }
+}
+
+// These are the positions of the articles that stand, each once and in order.
+pub spec fn are_all_that_stand(request: Request, positions: [Size]) -> Bool {
+  (every at in positions { stands(request, at) })
+    and (every at in 0..request.articles.size {
+      if stands(request, at) { positions.any(each => each == at) }
+    })
+    and every j in 0..positions.size {
+      every i in 0..j { positions[i] < positions[j] }
+    }
+}
+
+pub spec fn times_set_aside(set_aside: [SetAside], article: Int) -> Int {
+  set_aside.count(entry => entry.article == article)
+}
+
+// Each article that doesn't stand is listed once, in the order of the input, and no other is.
+pub spec fn sets_aside_the_faulty(request: Request, set_aside: [SetAside]) -> Bool {
+  (every i in 1..set_aside.size { set_aside[i - 1].article < set_aside[i].article })
+    and every at in 0..request.articles.size {
+      times_set_aside(set_aside, at) == Int(not stands(request, at))
+    }
+}
+
+// Each article that's set aside has a fault, and is listed with just the faults that it has.
+pub spec fn has_true_faults(request: Request, set_aside: [SetAside]) -> Bool {
+  every entry in set_aside {
+    not entry.faults.is_empty() and every fault: Fault {
+      entry.faults.has(fault) == has_fault(request, entry.article, fault)
+    }
   }
 }
 

@@ -1,0 +1,41 @@
+// Finds the faulty articles, so that the page can be made from the rest.
+
+import ./page { Fault, SetAside }
+import ./promises { are_all_that_stand, has_true_faults, is_sound, sets_aside_the_faulty, stands }
+import ./request { Article, Request }
+
+// Returns the positions of the articles that stand, and the articles that are set aside.
+pub fn screen(request: Request) -> (List<Size>, List<SetAside>) {
+  claim are_all_that_stand(request, result.0)
+  claim sets_aside_the_faulty(request, result.1) and has_true_faults(request, result.1)
+
+  var standing = List<Size>(), set_aside = List<SetAside>(), ids = Set<Str>()
+  for at, article in request.articles {
+    // A faulty copy doesn't take its id, so it can't cost a later sound copy its place.
+    var faults = own_faults(article)
+    if ids.has(article.id) { faults.push(:repeated_id) }
+
+    if faults.is_empty() {
+      ids.add(article.id)
+      standing.push(at)
+    } else {
+      set_aside.push(SetAside { article: at, faults })
+    }
+  }
+
+  (standing, set_aside)
+}
+
+// Returns the faults that an article has whatever else is in the request.
+fn own_faults(article: Article) -> List<Fault> {
+  var faults = List<Fault>()
+  if article.id.is_empty() { faults.push(:no_id) }
+
+  // An article without one of these could repeat an event, or get around its publisher's limit.
+  if article.event.is_empty() { faults.push(:no_event) }
+  if article.publisher.is_empty() { faults.push(:no_publisher) }
+
+  // The discount would raise a negative score, and the others can't be ranked.
+  if not article.score.is_finite() or article.score < 0.0 { faults.push(:bad_score) }
+  faults
+}
