@@ -6,12 +6,14 @@ import ./src/page { Page }
 import ./src/pins { find_conflicts, place_pins }
 import ./src/promises {
   accounts_for_every_article, accounts_for_every_pin, explains_conflicts, explains_omissions,
-  fills_slots_in_order, has_no_event_twice, has_nothing_barred, has_problem, is_page_for, is_valid,
-  is_within_limits, leaves_out_no_reason, lists_omissions_in_order, never_favors_the_weaker,
-  omits_at_true_strength, pinned_part, places_at_true_strength, reports_conflicts_in_full,
-  wastes_no_slot, yields_only_to_earlier_pins,
+  fills_slots_in_order, has_no_event_twice, has_nothing_barred, has_nothing_set_aside, has_problem,
+  has_true_faults, sets_aside_the_faulty, is_page_for, is_valid, is_within_limits,
+  leaves_out_no_reason, lists_omissions_in_order, never_favors_the_weaker, omits_at_true_strength,
+  pinned_part, places_at_true_strength, reports_conflicts_in_full, wastes_no_slot,
+  yields_only_to_earlier_pins,
 }
 import ./src/request { Request }
+import ./src/screening { screen }
 import ./src/validation { Problem, validate }
 
 // Returns the page for a request. Editors' pins are placed first, and the ranking fills the rest.
@@ -27,9 +29,14 @@ export fn select(request: Request) -> Page fails Problem {
   claim if succeeds { is_within_limits(request, result.slots) }
   claim if succeeds { has_nothing_barred(request, result.slots) }
 
+  // Just the faulty articles are set aside, each with all of its faults, and none is on the page.
+  claim if succeeds { sets_aside_the_faulty(request, result.set_aside) }
+  claim if succeeds { has_true_faults(request, result.set_aside) }
+  claim if succeeds { has_nothing_set_aside(request, result.slots) }
+
   // No article is lost or left off without cause.
   claim if succeeds {
-    accounts_for_every_article(request, result.slots, result.omissions)
+    accounts_for_every_article(request, result.slots, result.omissions, result.set_aside)
   }
 
   claim if succeeds {
@@ -70,11 +77,12 @@ export fn select(request: Request) -> Page fails Problem {
 
   validate(request)
 
+  (standing, set_aside) = screen(request)
   bars = Bars(request)
   var slots = place_pins(request, bars)
   conflicts = find_conflicts(request, bars, slots)
-  omissions = fill(request, bars, edit slots)
-  Page { slots, omissions, conflicts }
+  omissions = fill(request, bars, standing, edit slots)
+  Page { slots, omissions, conflicts, set_aside }
 }
 
 // Returns a message that says why a request was refused.

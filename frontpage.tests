@@ -1,4 +1,4 @@
-import ./src/page { Reason }
+import ./src/page { Fault, Reason }
 import ./src/request { Article, Limit, Pin }
 import ./src/samples { request_for, story }
 
@@ -11,6 +11,10 @@ fn layout(request: Request) -> List<Text> {
 fn left_off(request: Request) -> List<(Text, List<Reason>)> {
   select(request).omissions
     .map(omission => (request.articles[omission.article].id, omission.reasons))
+}
+
+fn faulty(request: Request) -> List<(Size, List<Fault>)> {
+  select(request).set_aside.map(entry => (entry.article, entry.faults))
 }
 
 test "the strongest articles get the most prominent slots" {
@@ -47,16 +51,16 @@ test "a page may have no articles, or no slots" {
 fn after_a_good_one(article: Article) -> Request { request_for(1, [story("a", 1.0), article]) }
 
 test "an article needs an id of its own, an event and a publisher" {
-  expect select(after_a_good_one(story("", 1.0))) fails :no_id(1)
-  expect select(after_a_good_one(story("a", 2.0))) fails :repeated_id(1)
-  expect select(after_a_good_one(story("b", 1.0, event: ""))) fails :no_event(1)
-  expect select(after_a_good_one(story("b", 1.0, publisher: ""))) fails :no_publisher(1)
+  expect faulty(after_a_good_one(story("", 1.0))) == [(1, [:no_id, :no_event, :no_publisher])]
+  expect faulty(after_a_good_one(story("a", 2.0))) == [(1, [:repeated_id])]
+  expect faulty(after_a_good_one(story("b", 1.0, event: ""))) == [(1, [:no_event])]
+  expect faulty(after_a_good_one(story("b", 1.0, publisher: ""))) == [(1, [:no_publisher])]
   expect layout(after_a_good_one(story("b", 2.0, region: "", topic: ""))) == ["b"]
 }
 
 test "a score has to be a finite number that isn't negative" {
   bad = each(-0.5, F64.infinity(), -F64.infinity(), 0.0 / 0.0)
-  expect select(after_a_good_one(story("b", bad))) fails :bad_score(1)
+  expect faulty(after_a_good_one(story("b", bad))) == [(1, [:bad_score])]
   expect layout(request_for(2, [story("a", 0.0), story("b", F64.max_value())])) == ["b", "a"]
 }
 
@@ -283,4 +287,49 @@ test "an article that breaks every rule gets every reason, and the first notice 
     :limit_reached(:topic, [0]),
     :page_full,
   ]
+}
+
+fn lead_and_side(articles: [Article]) -> Request {
+  Request { ..request_for(0, articles), slots: ["lead", "side"] }
+}
+
+test "an article that's fetched twice is set aside, and its first copy stands" {
+  request = lead_and_side([story("a", 60.0), story("a", 95.0), story("h", 90.0)])
+  expect layout(request) == ["h", "a"] and select(request).slots[1]?.strength == 60.0
+  expect faulty(request) == [(1, [:repeated_id])] and left_off(request) == []
+}
+
+test "an article that's set aside still retracts, even against a pin" {
+  articles = [story("w", 90.0), story("o", 50.0), story("n", 99.0, event: "", retracts: ["w"])]
+  request = with_pins(lead_and_side(articles), [("w", "lead")])
+  expect layout(request) == ["o", "-"]
+  expect left_off(request) == [("w", [:retracted(2)])]
+  expect conflicts(request) == [(0, [:retracted(2)])]
+  expect faulty(request) == [(2, [:no_event])]
+}
+
+test "a second copy that corrects its own id bars the first" {
+  request = lead_and_side([story("a", 60.0), story("a", 60.0, corrects: ["a"]), story("h", 9.0)])
+  expect layout(request) == ["h", "-"]
+  expect left_off(request) == [("a", [:corrected(1)])]
+  expect faulty(request) == [(1, [:repeated_id])]
+}
+
+test "articles with no id aren't repeats of each other, and don't hide a repeated slot" {
+  request = lead_and_side([
+    story("", 1.0, event: "e", publisher: "p"),
+    story("", 2.0, event: "f", publisher: "q"),
+  ])
+  expect layout(request) == ["-", "-"] and left_off(request) == []
+  expect faulty(request) == [(0, [:no_id]), (1, [:no_id])]
+  expect select(Request { ..request, slots: ["lead", "lead"] }) fails :repeated_slot(1)
+}
+
+test "a pin or an exclusion means the copy that stands" {
+  request = lead_and_side([story("a", -1.0), story("a", 5.0), story("a", 9.0), story("h", 1.0)])
+  pinned = with_pins(request, [("a", "side")])
+  expect select(pinned).slots.map(held => held?.article) == [3, 1] and conflicts(pinned) == []
+
+  excluded = Request { ..request, exclusions: ["a"] }
+  expect layout(excluded) == ["h", "-"] and left_off(excluded) == [("a", [:excluded])]
 }

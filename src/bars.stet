@@ -35,7 +35,8 @@ spec fn cite_real_notices(
     })
 }
 
-// A notice counts even if it's withdrawn itself, since that doesn't make the original right.
+// A notice counts even if it's withdrawn or set aside itself, since that doesn't make the original
+// right.
 pub fn Bars.new(request: Request) -> Bars {
   claim result.are_for(request)
 

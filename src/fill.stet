@@ -5,19 +5,25 @@ import ./lemmas
 import ./obstacles { obstacles, slot_of }
 import ./page { Omission, Placement }
 import ./promises {
-  accounts_for_every_article, ahead_of, explains_omissions, fills_slots_in_order, fits, goes_before,
-  is_full, is_legal, leaves_out_no_reason, lists_omissions_in_order, never_favors_the_weaker,
-  omits_at_true_strength, outranks, pinned_part, places_at_true_strength, times_omitted,
-  times_placed, wastes_no_slot,
+  accounts_for_all_that_stand, ahead_of, are_all_that_stand, explains_omissions,
+  fills_slots_in_order, fits, goes_before, is_full, is_legal, leaves_out_no_reason,
+  lists_omissions_in_order, never_favors_the_weaker, omits_at_true_strength, outranks, pinned_part,
+  places_at_true_strength, times_omitted, times_placed, wastes_no_slot,
 }
 import ./ranking { Candidate, rank }
 import ./request { Request }
 
-// Gives each article in turn, strongest first, the most prominent slot that's free. So an event is
-// represented by its strongest article that the rules let in. Returns the articles that got no
-// slot.
-pub fn fill(request: Request, bars: Bars, edit slots: [Placement?]) -> List<Omission> {
+// Gives each standing article in turn, strongest first, the most prominent slot that's free. So an
+// event is represented by its strongest article that the rules let in. Returns the articles that
+// got no slot.
+pub fn fill(
+  request: Request,
+  bars: Bars,
+  standing: [Size],
+  edit slots: [Placement?],
+) -> List<Omission> {
   proved require bars.are_for(request), is_legal(request, slots)
+  proved require are_all_that_stand(request, standing)
   proved require places_at_true_strength(request, slots)
   proved require every held in slots {
     if held is some(placed) { placed.is_pinned }
@@ -25,7 +31,7 @@ pub fn fill(request: Request, bars: Bars, edit slots: [Placement?]) -> List<Omis
 
   claim never_favors_the_weaker(request, slots, result)
   claim is_legal(request, slots) and wastes_no_slot(request, slots)
-  claim accounts_for_every_article(request, slots, result)
+  claim accounts_for_all_that_stand(request, slots, result)
   claim explains_omissions(request, slots, result) and leaves_out_no_reason(request, slots, result)
   claim identical(pinned_part(slots), pinned_part(old slots))
   claim places_at_true_strength(request, slots) and omits_at_true_strength(request, result)
@@ -36,7 +42,7 @@ pub fn fill(request: Request, bars: Bars, edit slots: [Placement?]) -> List<Omis
   }
 
   var omissions = List<Omission>()
-  ranked = rank(request)
+  ranked = rank(request, standing)
   for turn, candidate in ranked {
     // The page is legal after every turn, and what was said of earlier articles stays true of it.
     invariant is_legal(request, slots) and explains_omissions(request, slots, omissions)

@@ -3,7 +3,7 @@
 import ./page { Placement, Reason }
 import ./promises {
   ahead_of, covers, fits, has_no_event_twice, is_legal, is_true, lists_every_obstacle, share,
-  times_placed,
+  stands, times_placed,
 }
 import ./request { Facet, Request }
 
@@ -14,7 +14,7 @@ pub proof fn placing_keeps_it_legal(
   placed: Placement,
 ) {
   require is_legal(request, slots), slot < slots.size, slots[slot] is none
-  require placed.article < request.articles.size
+  require stands(request, placed.article)
   require fits(request, slots, request.articles[placed.article])
   claim is_legal(request, slots.with_item_at(slot, placed))
 }

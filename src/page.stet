@@ -7,11 +7,14 @@ pub data Page {
   // What's in each of the request's slots.
   slots: List<Placement?>,
 
-  // Every article that isn't on the page, strongest first.
+  // Every article that isn't on the page or set aside, strongest first.
   omissions: List<Omission>,
 
   // Every pin that wasn't followed, in the request's order.
   conflicts: List<Conflict>,
+
+  // Every article that has a fault, in the request's order.
+  set_aside: List<SetAside>,
 }
 
 pub data Placement { article: Size, strength: F64, is_pinned: Bool }

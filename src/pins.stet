@@ -5,16 +5,17 @@ import ./lemmas
 import ./obstacles { obstacles, slot_of }
 import ./page { Conflict, Placement, Reason }
 import ./promises {
-  accounts_for_every_pin, could_be_added, explains_conflicts, has_only_pins, has_unique_names,
-  is_followed, is_legal, is_true_of_pin, lists_every_objection, pinned_before,
-  places_at_true_strength, reports_conflicts_in_full, yields_only_to_earlier_pins,
+  accounts_for_every_pin, could_be_added, explains_conflicts, has_only_pins, is_valid, is_followed,
+  is_legal, is_true_of_pin, lists_every_objection, pinned_before, places_at_true_strength,
+  reports_conflicts_in_full, yields_only_to_earlier_pins,
 }
 import ./ranking { strength }
 import ./request { Pin, Request }
+import ./screening { find_standing }
 
 // Returns a page that has only the pins. Of two that conflict, the earlier one stands.
 pub fn place_pins(request: Request, bars: Bars) -> List<Placement?> {
-  proved require bars.are_for(request), has_unique_names(request)
+  proved require bars.are_for(request), is_valid(request)
   claim is_legal(request, result) and has_only_pins(request, result)
   claim places_at_true_strength(request, result)
   claim yields_only_to_earlier_pins(request, result)
@@ -32,7 +33,7 @@ pub fn place_pins(request: Request, bars: Bars) -> List<Placement?> {
         or not could_be_added(request, pinned_before(request, slots, i), request.pins[i])
     }
 
-    article = request.find_article(pin.article) else continue
+    article = find_standing(request, pin.article) else continue
     slot = request.find_slot(pin.slot) else continue
     if slots[slot] is none and obstacles(request, bars, slots, article).is_empty() {
       placed = Placement {
@@ -62,7 +63,7 @@ pub fn place_pins(request: Request, bars: Bars) -> List<Placement?> {
 // Returns the pins that aren't in place. Each is compared with all the pins that stand, even the
 // later ones, so that an editor who mends one conflict isn't surprised by another.
 pub fn find_conflicts(request: Request, bars: Bars, slots: [Placement?]) -> List<Conflict> {
-  proved require bars.are_for(request), is_legal(request, slots), has_unique_names(request)
+  proved require bars.are_for(request), is_legal(request, slots), is_valid(request)
   proved require has_only_pins(request, slots)
   proved require every pin in request.pins { not could_be_added(request, slots, pin) }
   claim accounts_for_every_pin(request, slots, result)
@@ -86,13 +87,13 @@ pub fn find_conflicts(request: Request, bars: Bars, slots: [Placement?]) -> List
 // Returns nothing for a pin that's in place, so two editors who make the same choice don't
 // conflict.
 fn objections(request: Request, bars: Bars, slots: [Placement?], pin: Pin) -> List<Reason> {
-  proved require bars.are_for(request), is_legal(request, slots), has_unique_names(request)
+  proved require bars.are_for(request), is_legal(request, slots), is_valid(request)
   proved require not could_be_added(request, slots, pin)
   claim result.is_empty() == is_followed(request, slots, pin)
   claim every reason in result { is_true_of_pin(request, slots, pin, reason) }
   claim result.is_empty() or lists_every_objection(request, slots, pin, result)
 
-  article = request.find_article(pin.article) else return [:unknown_article]
+  article = find_standing(request, pin.article) else return [:unknown_article]
   slot = request.find_slot(pin.slot) else return [:unknown_slot]
   if slots[slot] is some(placed) and placed.article == article { return [] }
 

@@ -11,6 +11,7 @@ pub spec fn is_legal(request: Request, slots: [Placement?]) -> Bool {
     and has_no_event_twice(request, slots)
     and is_within_limits(request, slots)
     and has_nothing_barred(request, slots)
+    and has_nothing_set_aside(request, slots)
 }
 
 pub spec fn is_page_for(request: Request, slots: [Placement?]) -> Bool {
@@ -36,6 +37,12 @@ pub spec fn is_within_limits(request: Request, slots: [Placement?]) -> Bool {
 pub spec fn has_nothing_barred(request: Request, slots: [Placement?]) -> Bool {
   every held in slots {
     if article_in(request, held) is some(article) { not is_barred(request, article.id) }
+  }
+}
+
+pub spec fn has_nothing_set_aside(request: Request, slots: [Placement?]) -> Bool {
+  every held in slots {
+    if held is some(placed) { stands(request, placed.article) }
   }
 }
 
@@ -111,9 +118,20 @@ pub spec fn accounts_for_every_article(
   request: Request,
   slots: [Placement?],
   omissions: [Omission],
+  set_aside: [SetAside],
 ) -> Bool {
-  every article in 0..request.articles.size {
-    times_placed(slots, article) + times_omitted(omissions, article) == 1
+  every at in 0..request.articles.size {
+    times_placed(slots, at) + times_omitted(omissions, at) + times_set_aside(set_aside, at) == 1
+  }
+}
+
+pub spec fn accounts_for_all_that_stand(
+  request: Request,
+  slots: [Placement?],
+  omissions: [Omission],
+) -> Bool {
+  every at in 0..request.articles.size {
+    times_placed(slots, at) + times_omitted(omissions, at) == Int(stands(request, at))
   }
 }
 
@@ -229,9 +247,11 @@ pub spec fn is_full(slots: [Placement?]) -> Bool {
   every held in slots { held is not none }
 }
 
-// If a slot is empty, no article could be added to the page as it stands.
+// If a slot is empty, no article that stands could be added to the page as it is.
 pub spec fn wastes_no_slot(request: Request, slots: [Placement?]) -> Bool {
-  is_full(slots) or every article in request.articles { not fits(request, slots, article) }
+  is_full(slots) or every at, article in request.articles {
+    if stands(request, at) { not fits(request, slots, article) }
+  }
 }
 
 // The article's score, halved for each half-life of its age. A negative age counts as zero.
@@ -358,6 +378,11 @@ pub spec fn stands(request: Request, at: Int) -> Bool {
   }
 }
 
+// The article that a pin of the id means.
+spec fn standing_under(request: Request, id: Str) -> Article? {
+  request.articles.first_where(each => each.id == id and is_sound(each))
+}
+
 pub spec fn has_fault(request: Request, at: Int, fault: Fault) -> Bool {
   article = request.articles.get(at) else return false
   match fault {
@@ -405,34 +430,14 @@ pub spec fn has_true_faults(request: Request, set_aside: [SetAside]) -> Bool {
 
 // The requests that select has to accept.
 pub spec fn is_valid(request: Request) -> Bool {
-  has_unique_names(request) and every article in request.articles {
-    article.id != ""
-      and article.event != ""
-      and article.publisher != ""
-      and article.score.is_finite()
-      and article.score >= 0.0
+  every j in 0..request.slots.size {
+    every i in 0..j { request.slots[i] != request.slots[j] }
   }
 }
 
-pub spec fn has_unique_names(request: Request) -> Bool {
-  (every j in 0..request.articles.size {
-    every i in 0..j { request.articles[i].id != request.articles[j].id }
-  })
-    and every j in 0..request.slots.size {
-      every i in 0..j { request.slots[i] != request.slots[j] }
-    }
-}
-
-// The article or the slot that the problem names really has that fault.
+// The slot that the problem names really has that fault.
 pub spec fn has_problem(request: Request, problem: Problem) -> Bool {
-  articles = request.articles
   match problem {
-    :no_id(at) => at < articles.size and articles[at].id == ""
-    :no_event(at) => at < articles.size and articles[at].event == ""
-    :no_publisher(at) => at < articles.size and articles[at].publisher == ""
-    :bad_score(at) =>
-      at < articles.size and not (articles[at].score.is_finite() and articles[at].score >= 0.0)
-    :repeated_id(at) => at < articles.size and any i in 0..at { articles[i].id == articles[at].id }
     :repeated_slot(at) => at < request.slots.size
       and any i in 0..at { request.slots[i] == request.slots[at] }
   }
@@ -493,7 +498,7 @@ pub spec fn is_pinned_before(request: Request, pinned: [Placement?], slot: Int, 
 
 // The pin's slot is free, and its article would break no rule.
 pub spec fn could_be_added(request: Request, slots: [Placement?], pin: Pin) -> Bool {
-  request.articles.first_where(each => each.id == pin.article) is some(article)
+  standing_under(request, pin.article) is some(article)
     and request.slots.find_where(name => name == pin.slot) is some(slot)
     and slot < slots.size
     and slots[slot] is none
@@ -533,13 +538,9 @@ pub spec fn is_true_of_pin(
       and article_in(request, pinned[slot]) is some(article)
       and article.id == pin.article
     :page_full => false
-    :retracted(_)
-      | :corrected(_)
-      | :excluded
-      | :same_event(_)
-      | :limit_reached(_, _) => any article in request.articles {
-        article.id == pin.article and is_true(request, pinned, article, reason)
-      }
+    :retracted(_) | :corrected(_) | :excluded | :same_event(_) | :limit_reached(_, _) =>
+      standing_under(request, pin.article) is some(article)
+        and is_true(request, pinned, article, reason)
   }
 }
 
@@ -562,7 +563,7 @@ pub spec fn lists_every_objection(
   pin: Pin,
   reasons: [Reason],
 ) -> Bool {
-  article = request.articles.first_where(each => each.id == pin.article)
+  article = standing_under(request, pin.article)
     else return reasons.size == 1 and reasons.has(:unknown_article)
 
   slot = request.slots.find_where(name => name == pin.slot)

@@ -29,9 +29,14 @@ fn split_strength(article: Article, half_life: HalfLife) -> (F64, Int) {
   (fraction, scale + carry - age / half_life)
 }
 
-// Returns every article, strongest first. Ties go to the newer article and then to the lower id, so
-// that the page doesn't depend on the order in which the feeds were fetched.
-pub fn rank(request: Request) -> List<Candidate> {
+// Returns the articles at these positions, strongest first. Ties go to the newer article and then
+// to the lower id, so that the page doesn't depend on the order in which the feeds were fetched.
+pub fn rank(request: Request, positions: [Size]) -> List<Candidate> {
+  proved require every at in positions { at < request.articles.size }
+  proved require every j in 0..positions.size {
+    every i in 0..j { positions[i] < positions[j] }
+  }
+
   claim every j in 0..result.size {
     every i in 0..j {
       not goes_before(request, result[j].article, result[i].article)
@@ -46,12 +51,13 @@ pub fn rank(request: Request) -> List<Candidate> {
     is_strength_of(request, candidate.article, candidate.strength)
   }
 
-  claim every at in 0..request.articles.size { result.any(candidate => candidate.article == at) }
+  claim every at in positions { result.any(candidate => candidate.article == at) }
+  claim every candidate in result { positions.has(candidate.article) }
   claim every j in 0..result.size {
     every i in 0..j { result[i].article != result[j].article }
   }
 
-  var candidates = List.filled_by(request.articles.size, at => Candidate {
+  var candidates = positions.map(at => Candidate {
     article: at,
     strength: strength(request.articles[at], request.half_life),
   })

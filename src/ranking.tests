@@ -1,7 +1,8 @@
 import ./samples { request_for, story }
 
 fn ranked_ids(articles: [Article]) -> List<Text> {
-  rank(request_for(0, articles)).map(candidate => articles[candidate.article].id)
+  positions = List<Size>.filled_by(articles.size, at => at)
+  rank(request_for(0, articles), positions).map(candidate => articles[candidate.article].id)
 }
 
 test "a score halves with each half-life" {
@@ -60,10 +61,10 @@ test "of two articles of one age, the higher score goes first" (
   age: Duration,
   half_life: HalfLife,
 ) {
-  // select refuses the other scores.
+  // select sets aside an article with any other score.
   if score.is_finite() and score != 0.0 {
     articles = [story("a", score.abs() / 2.0, age: age), story("b", score.abs(), age: age)]
-    expect rank(Request { ..request_for(0, articles), half_life })[0].article == 1
+    expect rank(Request { ..request_for(0, articles), half_life }, [0, 1])[0].article == 1
   }
 }
 
@@ -77,7 +78,7 @@ test "a strength is a number from zero to the score" (
   age: Duration,
   half_life: HalfLife,
 ) {
-  // select refuses the other scores.
+  // select sets aside an article with any other score.
   if score.is_finite() { expect has_sound_strength(score.abs(), age, half_life) }
 }
 

@@ -61,10 +61,6 @@ pub data Request {
   exclusions: List<Text> = [],
 }
 
-pub fn Request.find_article(self, id: Str) -> Size? {
-  @articles.find_where(article => article.id == id)
-}
-
 pub fn Request.find_slot(self, name: Str) -> Size? { @slots.find_where(slot => slot == name) }
 
 // Returns how many slots the articles with this tag may have, or none if there's no limit.

@@ -26,8 +26,15 @@ pub fn screen(request: Request) -> (List<Size>, List<SetAside>) {
   (standing, set_aside)
 }
 
+// Returns the position of the article that stands under the id, which is its first sound copy.
+pub fn find_standing(request: Request, id: Str) -> Size? {
+  request.articles.find_where(article => article.id == id and own_faults(article).is_empty())
+}
+
 // Returns the faults that an article has whatever else is in the request.
 fn own_faults(article: Article) -> List<Fault> {
+  claim result.is_empty() == is_sound(article)
+
   var faults = List<Fault>()
   if article.id.is_empty() { faults.push(:no_id) }
 

@@ -46,7 +46,30 @@ func decodePage(request Request, in *C.frontpage_Page) (page Page) {
 			Reasons: d.reasons(conflict.reasons),
 		})
 	}
+	for _, entry := range unsafe.Slice(in.set_aside.data, in.set_aside.size) {
+		page.SetAside = append(page.SetAside, SetAside{
+			Index:   int(entry.article),
+			Article: request.Articles[entry.article].ID,
+			Faults:  decodeFaults(entry.faults),
+		})
+	}
 	return page
+}
+
+var faults = map[C.frontpage_Fault]Fault{
+	C.frontpage_Fault_no_id:        NoID,
+	C.frontpage_Fault_no_event:     NoEvent,
+	C.frontpage_Fault_no_publisher: NoPublisher,
+	C.frontpage_Fault_bad_score:    BadScore,
+	C.frontpage_Fault_repeated_id:  RepeatedID,
+}
+
+func decodeFaults(list C.frontpage_FaultList) []Fault {
+	out := make([]Fault, list.size)
+	for i, fault := range unsafe.Slice(list.data, list.size) {
+		out[i] = faults[fault]
+	}
+	return out
 }
 
 func (d decoder) reasons(list C.frontpage_ReasonList) []Reason {

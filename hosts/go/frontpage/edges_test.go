@@ -56,11 +56,14 @@ func TestNegativeZeroTiesWithZero(t *testing.T) {
 	expectEqual(t, page.Placements, []Placement{{"1", "a", 0, false}, {"2", "b", 0, false}, {"3", "c", 0, false}})
 }
 
-func TestBadScoresAndHalfLivesAreRefusedAndNotMended(t *testing.T) {
+func TestBadScoresAreSetAsideAndNotMended(t *testing.T) {
 	for _, score := range []float64{-math.SmallestNonzeroFloat64, math.Inf(1), math.Inf(-1)} {
-		expectRefusal(t, Request{Articles: []Article{story("a", score)}, HalfLife: time.Hour},
-			"articles[0] has a score that's negative, infinite or not a number")
+		page := mustSelect(t, Request{Articles: []Article{story("a", score)}, HalfLife: time.Hour})
+		expectEqual(t, page, Page{SetAside: []SetAside{{0, "a", []Fault{BadScore}}}})
 	}
+}
+
+func TestBadHalfLivesAreRefusedAndNotMended(t *testing.T) {
 	for _, halfLife := range []time.Duration{time.Microsecond - 1, -time.Hour} {
 		expectRefusal(t, Request{HalfLife: halfLife},
 			"the half-life is "+halfLife.String()+", and has to be at least a microsecond")
@@ -88,6 +91,9 @@ func TestEveryTextIsCheckedForUTF8(t *testing.T) {
 		t.Run(field, func(t *testing.T) {
 			request := Request{Articles: []Article{story("a", 1)}, HalfLife: time.Hour}
 			spoil(&request)
+			expectRefusal(t, request, `"قم\xd8" isn't valid UTF-8`)
+
+			request.Articles[0].Score = -1 // Being set aside doesn't excuse an article's text.
 			expectRefusal(t, request, `"قم\xd8" isn't valid UTF-8`)
 		})
 	}

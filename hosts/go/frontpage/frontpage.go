@@ -30,7 +30,7 @@ type Request struct {
 
 // Article is a candidate for the page. Its ID and tags are compared byte for byte.
 type Article struct {
-	// ID, Event and Publisher are required, and no two articles may have one ID.
+	// ID, Event and Publisher are required, and the ID is unique. An article with a Fault is set aside.
 	ID, Event, Publisher string
 	Region, Topic        string
 	// Score is how good the article would be if it were new. It's finite and not negative.
@@ -71,10 +71,13 @@ type Page struct {
 	// Placements and EmptySlots are in the order of the request's slots.
 	Placements []Placement
 	EmptySlots []string
-	// Omissions has every article that isn't on the page, strongest first.
+	// Omissions has every article that isn't on the page or set aside, strongest first.
 	Omissions []Omission
 	// Conflicts has every pin that wasn't followed, in the request's order.
 	Conflicts []Conflict
+	// SetAside has every article that has a fault, in the request's order. What they correct or
+	// retract still counts.
+	SetAside []SetAside
 }
 
 // Placement is an article in a slot. Strength is its score after the discount for its age.
@@ -98,10 +101,32 @@ type Conflict struct {
 	Reasons []Reason
 }
 
+// SetAside is an article that the page was made without. Index is its position in the request's
+// articles, and Faults has every fault that it has, in the order of the constants.
+type SetAside struct {
+	Index   int
+	Article string
+	Faults  []Fault
+}
+
+// Fault is something that's wrong with an article. Its text is stable, so it can key a translation.
+type Fault string
+
+const (
+	NoID        Fault = "no_id"
+	NoEvent     Fault = "no_event"
+	NoPublisher Fault = "no_publisher"
+	// BadScore is a score that's negative, infinite or not a number.
+	BadScore Fault = "bad_score"
+	// RepeatedID is the ID of an earlier article that wasn't set aside.
+	RepeatedID Fault = "repeated_id"
+)
+
 // Reason is one thing that stood in the way of an article or a pin.
 type Reason struct {
 	Kind Kind
-	// Notice is the ID of the retraction or the correction, for Retracted and Corrected.
+	// Notice is the ID of the retraction or the correction, for Retracted and Corrected. It's
+	// empty if that article has no ID.
 	Notice string
 	// Rivals are the placements that hold the event, the slot or the whole of an allowance.
 	Rivals []Placement

@@ -114,19 +114,12 @@ func TestLimits(t *testing.T) {
 
 func TestInvalidRequests(t *testing.T) {
 	for message, spoil := range map[string]func(*Request){
-		"articles[1] has no id":                        func(r *Request) { r.Articles[1].ID = "" },
-		"articles[1] has no event":                     func(r *Request) { r.Articles[1].Event = "" },
-		"articles[0] has no publisher":                 func(r *Request) { r.Articles[0].Publisher = "" },
-		"articles[1] has the id of an earlier article": func(r *Request) { r.Articles[1].ID = "a" },
-		"slots[1] has the name of an earlier slot":     func(r *Request) { r.Slots[1] = "lead" },
-		`"\xff" isn't valid UTF-8`:                     func(r *Request) { r.Articles[0].Topic = "\xff" },
-		"a limit of -1 slots is negative":              func(r *Request) { r.Regions = AtMost(-1) },
-		"a limit of -2 slots is negative":              func(r *Request) { r.Topics = Limit{}.Except("a", -2) },
+		"slots[1] has the name of an earlier slot": func(r *Request) { r.Slots[1] = "lead" },
+		`"\xff" isn't valid UTF-8`:                 func(r *Request) { r.Articles[0].Topic = "\xff" },
+		"a limit of -1 slots is negative":          func(r *Request) { r.Regions = AtMost(-1) },
+		"a limit of -2 slots is negative":          func(r *Request) { r.Topics = Limit{}.Except("a", -2) },
 
 		"the half-life is 0s, and has to be at least a microsecond": func(r *Request) { r.HalfLife = 0 },
-		"articles[0] has a score that's negative, infinite or not a number": func(r *Request) {
-			r.Articles[0].Score = math.NaN()
-		},
 	} {
 		request := Request{
 			Articles: []Article{story("a", 1), story("b", 2)},
@@ -135,5 +128,31 @@ func TestInvalidRequests(t *testing.T) {
 		}
 		spoil(&request)
 		expectRefusal(t, request, message)
+	}
+}
+
+// Callers key their translations by a Fault's text, so it's written out here.
+func TestEachFaultCrossesOver(t *testing.T) {
+	for fault, spoil := range map[Fault]func(*Article){
+		"no_id":        func(a *Article) { a.ID = "" },
+		"no_event":     func(a *Article) { a.Event = "" },
+		"no_publisher": func(a *Article) { a.Publisher = "" },
+		"bad_score":    func(a *Article) { a.Score = math.NaN() },
+		"repeated_id":  func(a *Article) { a.ID = "a" },
+	} {
+		bad := story("b", 9)
+		bad.Retracts = []string{"c"}
+		spoil(&bad)
+		page := mustSelect(t, Request{
+			Articles: []Article{story("a", 1), bad, story("c", 2)},
+			Slots:    []string{"lead", "side"},
+			HalfLife: time.Hour,
+		})
+		expectEqual(t, page, Page{
+			Placements: []Placement{{"lead", "a", 1, false}},
+			EmptySlots: []string{"side"},
+			Omissions:  []Omission{{"c", 2, []Reason{{Kind: Retracted, Notice: bad.ID}}}},
+			SetAside:   []SetAside{{1, bad.ID, []Fault{fault}}},
+		})
 	}
 }

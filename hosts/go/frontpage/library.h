@@ -2,6 +2,7 @@
 
 // The header defines each of these types as a macro for itself, which cgo reports as inconsistent
 // when the Go code is in several files.
+#undef frontpage_FaultList
 #undef frontpage_MapTextSize
 #undef frontpage_ReasonList
 #undef frontpage_TextList

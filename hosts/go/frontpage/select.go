@@ -18,7 +18,7 @@ import (
 var _ string
 
 // Select returns the page for a request. It keeps no state, so any number of goroutines may call
-// it at once. Conflicts among pins are part of the Page, and aren't errors.
+// it at once. Faulty articles and conflicts among pins are part of the Page, and aren't errors.
 func Select(request Request) (Page, error) {
 	// The library records why a call stopped on the thread that made it.
 	runtime.LockOSThread()
