@@ -333,3 +333,17 @@ test "a pin or an exclusion means the copy that stands" {
   excluded = Request { ..request, exclusions: ["a"] }
   expect layout(excluded) == ["h", "-"] and left_off(excluded) == [("a", [:excluded])]
 }
+
+test "a pin of an article that's set aside holds nothing, and gets one reason whatever its slot" {
+  articles = [story("x", 90.0, publisher: ""), story("a", 60.0), story("h", 50.0)]
+  request = with_pins(lead_and_side(articles), [("x", "lead"), ("h", "lead"), ("x", "banner")])
+  expect layout(request) == ["h", "a"]
+  expect select(request).slots.map(held => held?.is_pinned) == [true, false]
+  expect conflicts(request) == [(0, [:set_aside]), (2, [:set_aside])]
+  expect faulty(request) == [(0, [:no_publisher])]
+}
+
+test "a pin of the empty id means an article that has no id" {
+  request = with_pins(lead_and_side([story("", 1.0)]), [("", "lead")])
+  expect conflicts(request) == [(0, [:set_aside])]
+}

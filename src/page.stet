@@ -49,6 +49,8 @@ pub type Reason =
   | page_full
   // The rest are only given for pins.
   | unknown_article
+  // Only articles that were set aside have the id.
+  | set_aside
   | unknown_slot
   // Another pin has this slot.
   | slot_taken(Size)

@@ -93,7 +93,11 @@ fn objections(request: Request, bars: Bars, slots: [Placement?], pin: Pin) -> Li
   claim every reason in result { is_true_of_pin(request, slots, pin, reason) }
   claim result.is_empty() or lists_every_objection(request, slots, pin, result)
 
-  article = find_standing(request, pin.article) else return [:unknown_article]
+  article = find_standing(request, pin.article) else {
+    is_known = request.articles.any(each => each.id == pin.article)
+    return if is_known { [:set_aside] } else { [:unknown_article] }
+  }
+
   slot = request.find_slot(pin.slot) else return [:unknown_slot]
   if slots[slot] is some(placed) and placed.article == article { return [] }
 

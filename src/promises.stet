@@ -165,7 +165,7 @@ pub spec fn is_true(
       and held.size >= limit
       and all_have_tag(request, slots, held, facet, tag_of(article, facet))
     :page_full => is_full(slots)
-    :unknown_article | :unknown_slot | :slot_taken(_) | :pinned_elsewhere(_) => false
+    :unknown_article | :set_aside | :unknown_slot | :slot_taken(_) | :pinned_elsewhere(_) => false
   }
 }
 
@@ -357,7 +357,8 @@ spec fn blames(reason: Reason, slot: Int) -> Bool {
     :same_event(other) | :slot_taken(other) | :pinned_elsewhere(other) => other == slot
     :limit_reached(_, held) => held.any(other => other == slot)
     :page_full => true
-    :retracted(_) | :corrected(_) | :excluded | :unknown_article | :unknown_slot => false
+    :retracted(_) | :corrected(_) | :excluded | :unknown_article | :set_aside | :unknown_slot =>
+      false
   }
 }
 
@@ -528,6 +529,10 @@ pub spec fn is_true_of_pin(
 ) -> Bool {
   match reason {
     :unknown_article => not request.articles.any(article => article.id == pin.article)
+    :set_aside => request.articles.any(article => article.id == pin.article)
+      and every at, article in request.articles {
+        if article.id == pin.article { not stands(request, at) }
+      }
     :unknown_slot => not request.slots.has(pin.slot)
     :slot_taken(slot) => slot < min(pinned.size, request.slots.size)
       and request.slots[slot] == pin.slot
@@ -564,7 +569,7 @@ pub spec fn lists_every_objection(
   reasons: [Reason],
 ) -> Bool {
   article = standing_under(request, pin.article)
-    else return reasons.size == 1 and reasons.has(:unknown_article)
+    else return reasons.size == 1 and (reasons.has(:unknown_article) or reasons.has(:set_aside))
 
   slot = request.slots.find_where(name => name == pin.slot)
     else return reasons.size == 1 and reasons.has(:unknown_slot)

@@ -108,6 +108,8 @@ func (d decoder) reason(in *C.frontpage_Reason) Reason {
 		return Reason{Kind: PageFull}
 	case C.frontpage_Reason_unknown_article:
 		return Reason{Kind: UnknownArticle}
+	case C.frontpage_Reason_set_aside:
+		return Reason{Kind: ArticleSetAside}
 	case C.frontpage_Reason_unknown_slot:
 		return Reason{Kind: UnknownSlot}
 	case C.frontpage_Reason_slot_taken:

@@ -4,6 +4,7 @@ import (
 	"fmt"
 	"math"
 	"math/rand"
+	"slices"
 	"strings"
 	"time"
 )
@@ -23,7 +24,7 @@ var lookalikes = []string{
 type drawer struct{ *rand.Rand }
 
 // drawRequest returns a valid request, with so few names that clashes are common. One in fifty is
-// large, so that a list that's cut short is noticed too.
+// large, so that a list that's cut short is noticed too. Half get faulty articles as well.
 func drawRequest(seed int64) (r drawnRequest) {
 	d := drawer{rand.New(rand.NewSource(seed))}
 	scale := 1
@@ -60,7 +61,30 @@ func drawRequest(seed int64) (r drawnRequest) {
 		}
 		r.Articles = append(r.Articles, article)
 	}
+	if d.Intn(2) == 0 {
+		d.addFaultyCopies(&r.Request, ids, scale)
+	}
 	return r
+}
+
+// addFaultyCopies puts damaged copies of some articles anywhere in the request. One that escapes
+// damage is a plain repeat, which displaces its original if it comes first.
+func (d drawer) addFaultyCopies(r *Request, ids []string, scale int) {
+	for range min(len(r.Articles), 1+d.Intn(4*scale)) {
+		article := pick(d, r.Articles)
+		for _, damage := range []func(){
+			func() { article.ID = pick(d, []string{"", pick(d, ids), ids[len(ids)-1]}) },
+			func() { article.Event = "" },
+			func() { article.Publisher = "" },
+			func() { article.Score = pick(d, []float64{-1, math.Inf(1), math.Inf(-1), math.NaN()}) },
+			func() { article.Corrects, article.Retracts = d.some(ids, 3), d.some(ids, 3) },
+		} {
+			if d.Intn(3) == 0 {
+				damage()
+			}
+		}
+		r.Articles = slices.Insert(r.Articles, d.Intn(len(r.Articles)+1), article)
+	}
 }
 
 // names returns different names, in no order.

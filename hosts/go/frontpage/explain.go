@@ -12,6 +12,7 @@ var explanations = map[Kind]string{
 	TopicLimit:      "its topic is allowed no more slots",
 	PageFull:        "the page is full",
 	UnknownArticle:  "no article has that ID",
+	ArticleSetAside: "the article was set aside",
 	UnknownSlot:     "no slot has that name",
 	SlotTaken:       "another pin has the slot",
 	PinnedElsewhere: "it's pinned to another slot",

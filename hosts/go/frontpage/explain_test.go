@@ -19,6 +19,7 @@ func TestEachKindKeepsItsTextAndExplanation(t *testing.T) {
 		{Reason{TopicLimit, "", []Placement{}}, "topic_limit", "its topic is allowed no more slots"},
 		{Reason{PageFull, "", nil}, "page_full", "the page is full"},
 		{Reason{UnknownArticle, "", nil}, "unknown_article", "no article has that ID"},
+		{Reason{ArticleSetAside, "", nil}, "set_aside", "the article was set aside"},
 		{Reason{UnknownSlot, "", nil}, "unknown_slot", "no slot has that name"},
 		{Reason{SlotTaken, "", []Placement{lead}}, "slot_taken", "another pin has the slot (a in lead)"},
 		{Reason{PinnedElsewhere, "", []Placement{side}}, "pinned_elsewhere", "it's pinned to another slot (b in side)"},

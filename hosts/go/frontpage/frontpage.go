@@ -147,6 +147,7 @@ const (
 
 	// These are only given for pins.
 	UnknownArticle  Kind = "unknown_article"
+	ArticleSetAside Kind = "set_aside"
 	UnknownSlot     Kind = "unknown_slot"
 	SlotTaken       Kind = "slot_taken"
 	PinnedElsewhere Kind = "pinned_elsewhere"

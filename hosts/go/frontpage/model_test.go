@@ -5,6 +5,7 @@ package frontpage
 
 import (
 	"cmp"
+	"fmt"
 	"math"
 	"slices"
 	"testing"
@@ -12,12 +13,40 @@ import (
 
 type model struct {
 	drawnRequest
+	standing  []Article
 	strengths map[string]float64
 	page      map[string]Placement // By the slot's name.
 }
 
+func screen(articles []Article) (standing []Article, setAside []SetAside) {
+	for i, a := range articles {
+		var found []Fault
+		for _, rule := range []struct {
+			fault   Fault
+			applies bool
+		}{
+			{NoID, a.ID == ""},
+			{NoEvent, a.Event == ""},
+			{NoPublisher, a.Publisher == ""},
+			{BadScore, a.Score < 0 || math.IsInf(a.Score, 0) || math.IsNaN(a.Score)},
+			{RepeatedID, slices.ContainsFunc(standing, hasID(a.ID))},
+		} {
+			if rule.applies {
+				found = append(found, rule.fault)
+			}
+		}
+		if found == nil {
+			standing = append(standing, a)
+		} else {
+			setAside = append(setAside, SetAside{i, a.ID, found})
+		}
+	}
+	return standing, setAside
+}
+
 func modelPage(request drawnRequest, strengths map[string]float64) (page Page) {
-	m := model{request, strengths, map[string]Placement{}}
+	m := model{drawnRequest: request, strengths: strengths, page: map[string]Placement{}}
+	m.standing, page.SetAside = screen(m.Articles)
 	for _, pin := range m.Pins {
 		if m.objections(pin) == nil {
 			m.page[pin.Slot] = Placement{pin.Slot, pin.Article, strengths[pin.Article], true}
@@ -54,7 +83,7 @@ func modelPage(request drawnRequest, strengths map[string]float64) (page Page) {
 }
 
 func (m model) strongestFirst() []Article {
-	articles := slices.Clone(m.Articles)
+	articles := slices.Clone(m.standing)
 	slices.SortFunc(articles, func(a, b Article) int {
 		return cmp.Or(
 			cmp.Compare(m.strengths[b.ID], m.strengths[a.ID]),
@@ -66,11 +95,13 @@ func (m model) strongestFirst() []Article {
 }
 
 func (m model) objections(pin Pin) (reasons []Reason) {
-	article, isKnown := m.first(func(a Article) bool { return a.ID == pin.Article })
+	article, stands := first(m.standing, hasID(pin.Article))
 	holder, isTaken := m.page[pin.Slot]
 	switch {
-	case !isKnown:
+	case !slices.ContainsFunc(m.Articles, hasID(pin.Article)):
 		return []Reason{{Kind: UnknownArticle}}
+	case !stands:
+		return []Reason{{Kind: ArticleSetAside}}
 	case !slices.Contains(m.Slots, pin.Slot):
 		return []Reason{{Kind: UnknownSlot}}
 	case isTaken && holder.Article == pin.Article:
@@ -89,10 +120,10 @@ func (m model) objections(pin Pin) (reasons []Reason) {
 }
 
 func (m model) obstacles(article Article) (reasons []Reason) {
-	if notice, ok := m.first(func(a Article) bool { return slices.Contains(a.Retracts, article.ID) }); ok {
+	if notice, ok := first(m.Articles, func(a Article) bool { return slices.Contains(a.Retracts, article.ID) }); ok {
 		reasons = append(reasons, Reason{Kind: Retracted, Notice: notice.ID})
 	}
-	if notice, ok := m.first(func(a Article) bool { return slices.Contains(a.Corrects, article.ID) }); ok {
+	if notice, ok := first(m.Articles, func(a Article) bool { return slices.Contains(a.Corrects, article.ID) }); ok {
 		reasons = append(reasons, Reason{Kind: Corrected, Notice: notice.ID})
 	}
 	if slices.Contains(m.Exclusions, article.ID) {
@@ -118,12 +149,16 @@ func (m model) obstacles(article Article) (reasons []Reason) {
 
 func idOf(a Article) string { return a.ID }
 
+func hasID(id string) func(Article) bool {
+	return func(a Article) bool { return a.ID == id }
+}
+
 // holding returns the placements whose articles have the tag, in the order of their slots.
 func (m model) holding(tagOf func(Article) string, tag string) []Placement {
 	found := []Placement{}
 	for _, slot := range m.Slots {
 		if placed, ok := m.page[slot]; ok {
-			if article, _ := m.first(func(a Article) bool { return a.ID == placed.Article }); tagOf(article) == tag {
+			if article, _ := first(m.standing, hasID(placed.Article)); tagOf(article) == tag {
 				found = append(found, placed)
 			}
 		}
@@ -140,9 +175,9 @@ func (m model) freeSlots() (free []string) {
 	return free
 }
 
-func (m model) first(matches func(Article) bool) (Article, bool) {
-	if i := slices.IndexFunc(m.Articles, matches); i >= 0 {
-		return m.Articles[i], true
+func first(articles []Article, matches func(Article) bool) (Article, bool) {
+	if i := slices.IndexFunc(articles, matches); i >= 0 {
+		return articles[i], true
 	}
 	return Article{}, false
 }
@@ -157,7 +192,8 @@ func checkedStrengths(t *testing.T, request Request, page Page) map[string]float
 	for _, omission := range page.Omissions {
 		strengths[omission.Article] = omission.Strength
 	}
-	for _, article := range request.Articles {
+	standing, _ := screen(request.Articles)
+	for _, article := range standing {
 		want := article.Score * math.Pow(0.5, float64(max(article.Age, 0))/float64(request.HalfLife))
 		if got := strengths[article.ID]; !(math.Abs(got-want) <= want*1e-14) {
 			t.Errorf("the strength of %q is %v, want %v", article.ID, got, want)
@@ -166,14 +202,21 @@ func checkedStrengths(t *testing.T, request Request, page Page) map[string]float
 	return strengths
 }
 
+// expectUnchanged compares two requests exactly, though a NaN score isn't equal to itself.
+func expectUnchanged(t *testing.T, got, want Request) {
+	expectEqual(t, fmt.Sprintf("%#v", got.Articles), fmt.Sprintf("%#v", want.Articles))
+	got.Articles, want.Articles = nil, nil
+	expectEqual(t, got, want)
+}
+
 func TestThePageIsTheModels(t *testing.T) {
-	kinds := map[Kind]bool{}
+	kinds, faultsMet := map[Kind]bool{}, map[Fault]bool{}
 	for seed := range int64(3000) {
 		// Each gets its own copy, so Select can't change what the model reads.
 		given, request := drawRequest(seed).Request, drawRequest(seed)
 		page := mustSelect(t, given)
 		expectEqual(t, page, modelPage(request, checkedStrengths(t, request.Request, page)))
-		expectEqual(t, given, request.Request)
+		expectUnchanged(t, given, request.Request)
 		if t.Failed() {
 			t.Fatalf("with seed %d, which draws %+v", seed, request)
 		}
@@ -188,8 +231,13 @@ func TestThePageIsTheModels(t *testing.T) {
 				kinds[reason.Kind] = true
 			}
 		}
+		for _, entry := range page.SetAside {
+			for _, fault := range entry.Faults {
+				faultsMet[fault] = true
+			}
+		}
 	}
-	if len(kinds) != len(explanations) {
-		t.Errorf("the drawn requests only reached %v", kinds)
+	if len(kinds) != len(explanations) || len(faultsMet) != len(faults) {
+		t.Errorf("the drawn requests only reached %v and %v", kinds, faultsMet)
 	}
 }
