@@ -299,6 +299,29 @@ test "an article that's fetched twice is set aside, and its first copy stands" {
   expect faulty(request) == [(1, [:repeated_id])] and left_off(request) == []
 }
 
+test "a faulty copy doesn't cost a later one its place, and every fault is given" {
+  request = lead_and_side([
+    story("a", 0.0 / 0.0),
+    story("a", 60.0),
+    story("x", -1.0, event: "", publisher: "", age: -48h),
+    story("h", 90.0),
+  ])
+  expect layout(request) == ["h", "a"] and left_off(request) == []
+  expect faulty(request)
+    == [(0, [:bad_score]), (2, [:no_event, :no_publisher, :bad_score, :postdated])]
+}
+
+test "an article that's dated 24 hours ahead is new, and one a second later is set aside" {
+  request = lead_and_side([
+    story("f", 60.0, age: -24h),
+    story("g", 99.0, age: -24h - 1s),
+    story("h", 90.0, age: 6h),
+  ])
+  expect layout(request) == ["f", "h"] and left_off(request) == []
+  expect select(request).slots.map(held => held?.strength) == [60.0, 45.0]
+  expect faulty(request) == [(1, [:postdated])]
+}
+
 test "an article that's set aside still retracts, even against a pin" {
   articles = [story("w", 90.0), story("o", 50.0), story("n", 99.0, event: "", retracts: ["w"])]
   request = with_pins(lead_and_side(articles), [("w", "lead")])

@@ -33,6 +33,8 @@ pub type Fault =
   | no_publisher
   // Its score is negative, infinite or not a number.
   | bad_score
+  // It's dated more than 24 hours ahead.
+  | postdated
   // An earlier article, which wasn't set aside, has its id.
   | repeated_id
 

@@ -369,6 +369,7 @@ pub spec fn is_sound(article: Article) -> Bool {
     and article.publisher != ""
     and article.score.is_finite()
     and article.score >= 0.0
+    and article.age >= -24h
 }
 
 // The article at this position is the first sound one with its id, so it isn't set aside.
@@ -391,6 +392,7 @@ pub spec fn has_fault(request: Request, at: Int, fault: Fault) -> Bool {
     :no_event => article.event == ""
     :no_publisher => article.publisher == ""
     :bad_score => not (article.score.is_finite() and article.score >= 0.0)
+    :postdated => article.age < -24h
     :repeated_id => any earlier in 0..at {
       request.articles[earlier].id == article.id and stands(request, earlier)
     }

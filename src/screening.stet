@@ -4,6 +4,9 @@ import ./page { Fault, SetAside }
 import ./promises { are_all_that_stand, has_true_faults, is_sound, sets_aside_the_faulty, stands }
 import ./request { Article, Request }
 
+// Feeds get time zones wrong, so an article may be dated this far ahead and still count as new.
+const furthest_ahead = 24h
+
 // Returns the positions of the articles that stand, and the articles that are set aside.
 pub fn screen(request: Request) -> (List<Size>, List<SetAside>) {
   claim are_all_that_stand(request, result.0)
@@ -44,5 +47,8 @@ fn own_faults(article: Article) -> List<Fault> {
 
   // The discount would raise a negative score, and the others can't be ranked.
   if not article.score.is_finite() or article.score < 0.0 { faults.push(:bad_score) }
+
+  // It would keep its full score until its date came.
+  if article.age < -furthest_ahead { faults.push(:postdated) }
   faults
 }

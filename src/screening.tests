@@ -17,6 +17,12 @@ test "a score has to be a finite number that isn't negative" {
   expect faults_in([story("a", 0.0), story("b", -0.0), story("c", F64.max_value())]) == []
 }
 
+test "an article may be dated up to 24 hours ahead, and may be any age" {
+  longest = Duration.from_seconds(Int.max_value())
+  expect faults_in([story("a", 1.0, age: each(-24h, 0s, longest))]) == []
+  expect faults_in([story("a", 1.0, age: each(-24h - 1us, -longest))]) == [(0, [:postdated])]
+}
+
 test "the first sound copy stands, and a faulty one after it is a repeat too" {
   copies = [story("a", -1.0), story("a", -1.0), story("a", 1.0), story("a", 9.0), story("a", -1.0)]
   expect screen(request_for(0, copies)).0 == [2]
@@ -25,5 +31,8 @@ test "the first sound copy stands, and a faulty one after it is a repeat too" {
 }
 
 test "an article gets every fault that it has, in order" {
-  expect faults_in([story("", -1.0)]) == [(0, [:no_id, :no_event, :no_publisher, :bad_score])]
+  expect faults_in([story("", -1.0, age: -25h)])
+    == [(0, [:no_id, :no_event, :no_publisher, :bad_score, :postdated])]
+  expect faults_in([story("a", 1.0), story("a", 1.0, age: -25h)])
+    == [(1, [:postdated, :repeated_id])]
 }

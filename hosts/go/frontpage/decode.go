@@ -61,6 +61,7 @@ var faults = map[C.frontpage_Fault]Fault{
 	C.frontpage_Fault_no_event:     NoEvent,
 	C.frontpage_Fault_no_publisher: NoPublisher,
 	C.frontpage_Fault_bad_score:    BadScore,
+	C.frontpage_Fault_postdated:    Postdated,
 	C.frontpage_Fault_repeated_id:  RepeatedID,
 }
 

@@ -77,6 +77,7 @@ func (d drawer) addFaultyCopies(r *Request, ids []string, scale int) {
 			func() { article.Event = "" },
 			func() { article.Publisher = "" },
 			func() { article.Score = pick(d, []float64{-1, math.Inf(1), math.Inf(-1), math.NaN()}) },
+			func() { article.Age = -24*time.Hour - pick(d, []time.Duration{0, time.Microsecond, 9000 * time.Hour}) },
 			func() { article.Corrects, article.Retracts = d.some(ids, 3), d.some(ids, 3) },
 		} {
 			if d.Intn(3) == 0 {

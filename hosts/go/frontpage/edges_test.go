@@ -19,7 +19,8 @@ func TestExtremeScoresAndTimes(t *testing.T) {
 		{8, time.Microsecond - 1, time.Microsecond, 8},
 		{8, longest, longest, 4},
 		{8, longest, time.Microsecond, 0},
-		{8, math.MinInt64, time.Microsecond, 8},
+		{8, -24 * time.Hour, time.Microsecond, 8},
+		{8, -24*time.Hour - (time.Microsecond - 1), time.Microsecond, 8},
 		{math.MaxFloat64, 0, time.Hour, math.MaxFloat64},
 		{math.MaxFloat64, longest, time.Microsecond, 0},
 		{math.SmallestNonzeroFloat64, 0, time.Hour, math.SmallestNonzeroFloat64},
@@ -60,6 +61,15 @@ func TestBadScoresAreSetAsideAndNotMended(t *testing.T) {
 	for _, score := range []float64{-math.SmallestNonzeroFloat64, math.Inf(1), math.Inf(-1)} {
 		page := mustSelect(t, Request{Articles: []Article{story("a", score)}, HalfLife: time.Hour})
 		expectEqual(t, page, Page{SetAside: []SetAside{{0, "a", []Fault{BadScore}}}})
+	}
+}
+
+func TestAnArticleMoreThanADayAheadIsSetAside(t *testing.T) {
+	for _, age := range []time.Duration{-24*time.Hour - time.Microsecond, math.MinInt64} {
+		article := story("a", 8)
+		article.Age = age
+		page := mustSelect(t, Request{Articles: []Article{article}, Slots: []string{"lead"}, HalfLife: time.Microsecond})
+		expectEqual(t, page, Page{EmptySlots: []string{"lead"}, SetAside: []SetAside{{0, "a", []Fault{Postdated}}}})
 	}
 }
 

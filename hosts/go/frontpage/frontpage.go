@@ -35,7 +35,8 @@ type Article struct {
 	Region, Topic        string
 	// Score is how good the article would be if it were new. It's finite and not negative.
 	Score float64
-	Age   time.Duration
+	// Age is negative for a date in the future. Up to 24 hours ahead counts as new.
+	Age time.Duration
 	// Corrects and Retracts have the IDs of the articles that this one withdraws.
 	Corrects, Retracts []string
 }
@@ -118,6 +119,8 @@ const (
 	NoPublisher Fault = "no_publisher"
 	// BadScore is a score that's negative, infinite or not a number.
 	BadScore Fault = "bad_score"
+	// Postdated is a date more than 24 hours ahead.
+	Postdated Fault = "postdated"
 	// RepeatedID is the ID of an earlier article that wasn't set aside.
 	RepeatedID Fault = "repeated_id"
 )

@@ -138,6 +138,7 @@ func TestEachFaultCrossesOver(t *testing.T) {
 		"no_event":     func(a *Article) { a.Event = "" },
 		"no_publisher": func(a *Article) { a.Publisher = "" },
 		"bad_score":    func(a *Article) { a.Score = math.NaN() },
+		"postdated":    func(a *Article) { a.Age = -25 * time.Hour },
 		"repeated_id":  func(a *Article) { a.ID = "a" },
 	} {
 		bad := story("b", 9)

@@ -9,6 +9,7 @@ import (
 	"math"
 	"slices"
 	"testing"
+	"time"
 )
 
 type model struct {
@@ -29,6 +30,7 @@ func screen(articles []Article) (standing []Article, setAside []SetAside) {
 			{NoEvent, a.Event == ""},
 			{NoPublisher, a.Publisher == ""},
 			{BadScore, a.Score < 0 || math.IsInf(a.Score, 0) || math.IsNaN(a.Score)},
+			{Postdated, a.Age < -24*time.Hour},
 			{RepeatedID, slices.ContainsFunc(standing, hasID(a.ID))},
 		} {
 			if rule.applies {
