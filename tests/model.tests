@@ -2,7 +2,9 @@
 
 import random
 import /frontpage { select }
+import /src/page { Page }
 import /src/request { Article, Limit, Pin, Request }
+import /src/samples { story }
 
 // A request is drawn from a seed, with so few tags and scores that clashes and ties are common.
 fn draw_request(seed: u64) -> Request {
@@ -22,6 +24,26 @@ fn draw_request(seed: u64) -> Request {
     }),
     exclusions: draw_ids(edit rng, size),
   }
+}
+
+// The same with faulty articles too, in any position. Their ids may be other articles', or new.
+fn draw_faulty_request(seed: u64) -> Request {
+  var request = draw_request(seed), rng = random.new(~seed)
+  size = request.articles.size
+  for _ in 0..rng.below(6) {
+    var article = draw_article(edit rng, rng.below(size + 1), size)
+    if rng.below(6) == 0 { article.id = "" }
+    if rng.below(6) == 0 { article.event = "" }
+    if rng.below(6) == 0 { article.publisher = "" }
+    if rng.below(6) == 0 {
+      article.score = [-1.0, F64.infinity(), 0.0 / 0.0][rng.below(3)]
+    }
+
+    if rng.below(6) == 0 { article.age = -24h - 1us * rng.below(3) }
+    request.articles.insert(rng.below(request.articles.size + 1), article)
+  }
+
+  request
 }
 
 fn draw_article(edit rng: random.Rng, at: Size, size: Size) -> Article {
@@ -80,11 +102,26 @@ fn strongest_first(articles: [Article]) -> List<Article> {
   })
 }
 
+fn standing(request: Request) -> List<Article> {
+  var kept = List<Article>()
+  for article in request.articles {
+    is_faulty = article.id == ""
+      or article.event == ""
+      or article.publisher == ""
+      or not (0.0 <= article.score <= F64.max_value())
+      or article.age + 24h < 0s
+      or kept.any(earlier => earlier.id == article.id)
+    if not is_faulty { kept.push(article) }
+  }
+
+  kept
+}
+
 fn model_page(request: Request) -> List<Article?> {
   var page = List<Article?>.filled(request.slots.size, none)
   for pin in request.pins {
     for slot, name in request.slots {
-      for article in request.articles {
+      for article in standing(request) {
         if pin == Pin { article: article.id, slot: name } {
           try_placing(request, edit page, slot, article)
         }
@@ -93,7 +130,7 @@ fn model_page(request: Request) -> List<Article?> {
   }
 
   for slot in 0..page.size {
-    for article in strongest_first(request.articles) {
+    for article in strongest_first(standing(request)) {
       try_placing(request, edit page, slot, article)
     }
   }
@@ -106,15 +143,47 @@ fn layout(request: Request) -> List<Text?> {
 }
 
 test "the page is the model's" (seed: u64) {
-  request = draw_request(seed)
+  request = each(draw_request(seed), draw_faulty_request(seed))
   expect layout(request) == model_page(request).map(held => held.map(article => article.id))
 }
 
-test "the omissions are all the other articles, strongest first" (seed: u64) {
-  request = draw_request(seed)
+test "the omissions are all the other articles that stand, strongest first" (seed: u64) {
+  request = each(draw_request(seed), draw_faulty_request(seed))
   page = model_page(request)
-  others = strongest_first(request.articles).filter(article => not page.has(article))
+  others = strongest_first(standing(request)).filter(article => not page.has(article))
   expect select(request).omissions.map(omission => request.articles[omission.article]) == others
+}
+
+// Returns the page by its positions and strengths, without the articles that were set aside.
+fn outcome(request: Request) -> Page { Page { ..select(request), set_aside: [] } }
+
+test "an article that's set aside changes the page only by what it corrects or retracts" (
+  seed: u64,
+) {
+  request = draw_faulty_request(seed)
+
+  // Each keeps its notices, and the id that a pin may be reported against, and loses all else.
+  var blanked = copy request
+  for entry in select(request).set_aside {
+    Article { id, corrects, retracts, .. } = request.articles[entry.article]
+    blanked.articles[entry.article] = Article { ..story("", 0.0), id, corrects, retracts }
+  }
+
+  expect outcome(blanked) == outcome(request)
+}
+
+test "the page is the same without the articles that are set aside, if their notices are kept" (
+  seed: u64,
+) {
+  request = draw_faulty_request(seed)
+  withdrawn = request.articles.flat_map(article => article.corrects + article.retracts)
+  without = Request {
+    ..request,
+    articles: standing(request),
+    exclusions: request.exclusions + withdrawn,
+  }
+
+  expect select(without).set_aside.is_empty() and layout(without) == layout(request)
 }
 
 test "the order of the articles doesn't change the page" (seed: u64) {
@@ -151,16 +220,18 @@ test "pinning a whole page gives that page, with no conflict" (seed: u64) {
   expect layout(request) == page and select(request).conflicts.is_empty()
 }
 
-test "the drawn requests reach every kind of reason" {
+test "the drawn requests reach every kind of reason and of fault" {
   var kinds = Set<Text>()
   for seed in 0..300 {
-    page = select(draw_request(u64(seed)))
+    page = select(draw_faulty_request(u64(seed)))
     reasons =
       page.omissions.flat_map(each => each.reasons) + page.conflicts.flat_map(each => each.reasons)
     for reason in reasons {
       kinds.add(if reason is :limit_reached(facet, _) { facet.name } else { "{reason}".cut('(').0 })
     }
+
+    for entry in page.set_aside { kinds.extend(entry.faults.map(fault => "{fault}")) }
   }
 
-  expect kinds.size == 12
+  expect kinds.size == 13 + 6
 }
