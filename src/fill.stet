@@ -8,7 +8,7 @@ import ./promises {
   accounts_for_all_that_stand, ahead_of, are_all_that_stand, explains_omissions,
   fills_slots_in_order, fits, goes_before, is_full, is_legal, leaves_out_no_reason,
   lists_omissions_in_order, never_favors_the_weaker, omits_at_true_strength, outranks, pinned_part,
-  places_at_true_strength, times_omitted, times_placed, wastes_no_slot,
+  places_at_true_strength, stands, times_omitted, times_placed, wastes_no_slot,
 }
 import ./ranking { Candidate, rank }
 import ./request { Request }
@@ -43,6 +43,10 @@ pub fn fill(
 
   var omissions = List<Omission>()
   ranked = rank(request, standing)
+  prove every at in 0..request.articles.size {
+    stands(request, at) == ranked.any(candidate => candidate.article == at)
+  }
+
   for turn, candidate in ranked {
     // The page is legal after every turn, and what was said of earlier articles stays true of it.
     invariant is_legal(request, slots) and explains_omissions(request, slots, omissions)
@@ -72,6 +76,7 @@ pub fn fill(
       times_placed(slots, done.article) + times_omitted(omissions, done.article) >= 1
     }
 
+    invariant every omission in omissions { stands(request, omission.article) }
     invariant every later in ranked[turn..] { times_omitted(omissions, later.article) == 0 }
 
     Candidate { article, strength } = candidate
@@ -100,6 +105,11 @@ pub fn fill(
       proof lemmas.fewer_articles_raise_no_obstacle(request, slots, article, reasons)
       omissions.push(Omission { article, strength, reasons })
     }
+  }
+
+  // An article that's set aside had no turn, so it's neither on the page nor in the omissions.
+  prove every at in 0..request.articles.size {
+    stands(request, at) or (times_placed(slots, at) == 0 and times_omitted(omissions, at) == 0)
   }
 
   omissions

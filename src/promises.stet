@@ -422,12 +422,15 @@ pub spec fn sets_aside_the_faulty(request: Request, set_aside: [SetAside]) -> Bo
     }
 }
 
-// Each article that's set aside has a fault, and is listed with just the faults that it has.
+// Each article that's set aside has a fault, and is listed with just the faults that it has, each
+// once and in order.
 pub spec fn has_true_faults(request: Request, set_aside: [SetAside]) -> Bool {
   every entry in set_aside {
-    not entry.faults.is_empty() and every fault: Fault {
-      entry.faults.has(fault) == has_fault(request, entry.article, fault)
-    }
+    not entry.faults.is_empty()
+      and (every i in 1..entry.faults.size { Int(entry.faults[i - 1]) < Int(entry.faults[i]) })
+      and every fault: Fault {
+        entry.faults.has(fault) == has_fault(request, entry.article, fault)
+      }
   }
 }
 

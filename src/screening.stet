@@ -1,7 +1,9 @@
 // Finds the faulty articles, so that the page can be made from the rest.
 
 import ./page { Fault, SetAside }
-import ./promises { are_all_that_stand, has_true_faults, is_sound, sets_aside_the_faulty, stands }
+import ./promises {
+  are_all_that_stand, has_true_faults, is_sound, sets_aside_the_faulty, stands, times_set_aside,
+}
 import ./request { Article, Request }
 
 // Feeds get time zones wrong, so an article may be dated this far ahead and still count as new.
@@ -14,6 +16,24 @@ pub fn screen(request: Request) -> (List<Size>, List<SetAside>) {
 
   var standing = List<Size>(), set_aside = List<SetAside>(), ids = Set<Str>()
   for at, article in request.articles {
+    // An id is taken once a sound copy has been met, since the first such copy stands.
+    invariant every id: Text {
+      ids.has(id) == any i in 0..at { request.articles[i].id == id and stands(request, i) }
+    }
+
+    invariant every i in 0..at {
+      if is_sound(request.articles[i]) { ids.has(request.articles[i].id) }
+    }
+
+    invariant every i in 0..at {
+      if stands(request, i) { standing.any(each => each == i) }
+    }
+
+    invariant has_true_faults(request, set_aside)
+    invariant every i in 0..request.articles.size {
+      times_set_aside(set_aside, i) == Int(i < at and not stands(request, i))
+    }
+
     // A faulty copy doesn't take its id, so it can't cost a later sound copy its place.
     var faults = own_faults(article)
     if ids.has(article.id) { faults.push(:repeated_id) }
