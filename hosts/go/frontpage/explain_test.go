@@ -30,3 +30,7 @@ func TestEachKindKeepsItsTextAndExplanation(t *testing.T) {
 		expectEqual(t, c.reason.String(), c.want)
 	}
 }
+
+func TestANoticeWithNoIDIsStillExplained(t *testing.T) {
+	expectEqual(t, Reason{Kind: Retracted}.String(), "it was retracted")
+}

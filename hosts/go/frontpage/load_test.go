@@ -3,6 +3,7 @@ package frontpage
 import (
 	"fmt"
 	"math/rand"
+	"reflect"
 	"runtime"
 	"sync"
 	"testing"
@@ -80,6 +81,19 @@ func TestALargeRequestKeepsTheRules(t *testing.T) {
 	expectEqual(t, pinned+len(page.Conflicts), len(request.Pins))
 }
 
+func TestALargeFeedThatIsFetchedTwiceGivesTheSamePage(t *testing.T) {
+	request := busyDay(1, 50_000, 100)
+	want := mustSelect(t, request)
+	for i, article := range request.Articles {
+		want.SetAside = append(want.SetAside, SetAside{50_000 + i, article.ID, []Fault{RepeatedID}})
+	}
+
+	request.Articles = append(request.Articles, request.Articles...)
+	if !reflect.DeepEqual(mustSelect(t, request), want) {
+		t.Error("the second copies weren't just set aside")
+	}
+}
+
 // allocated returns how many bytes of Go's memory the work asks for. Unlike its time, that's the
 // same on a slow machine.
 func allocated(work func()) uint64 {
@@ -114,6 +128,7 @@ func TestThousandsOfPublishersMayEachHaveTheirOwnLimit(t *testing.T) {
 func TestGoMemoryGrowsInStepWithEachPartOfARequest(t *testing.T) {
 	for part, add := range map[string]func(r *Request, name string){
 		"Articles":   func(r *Request, name string) { r.Articles = append(r.Articles, story(name, 1)) },
+		"SetAside":   func(r *Request, name string) { r.Articles = append(r.Articles, story(name, -1)) },
 		"Corrects":   func(r *Request, name string) { r.Articles[0].Corrects = append(r.Articles[0].Corrects, name) },
 		"Retracts":   func(r *Request, name string) { r.Articles[0].Retracts = append(r.Articles[0].Retracts, name) },
 		"Slots":      func(r *Request, name string) { r.Slots = append(r.Slots, name) },
