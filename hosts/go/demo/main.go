@@ -27,6 +27,8 @@ var articles = []frontpage.Article{
 		Score: 90, Age: 18 * time.Hour},
 	{ID: "bayan-books", Event: "معرض-الكتاب", Publisher: "البيان", Region: "gulf", Topic: "culture",
 		Score: 20},
+	{ID: "wam-oil", Event: "النفط", Publisher: "وام", Region: "world", Topic: "business", Score: 80},
+	{ID: "ahram-expo", Publisher: "الأهرام", Score: 85, Age: -365 * 24 * time.Hour},
 }
 
 func main() {
@@ -68,6 +70,11 @@ func main() {
 	for _, omission := range page.Omissions {
 		fmt.Printf("  %s, %.1f\n", omission.Article, omission.Strength)
 		printReasons(omission.Reasons)
+	}
+
+	fmt.Println("Set aside")
+	for _, entry := range page.SetAside {
+		fmt.Printf("  articles[%d], %s: %v\n", entry.Index, entry.Article, entry.Faults)
 	}
 }
 

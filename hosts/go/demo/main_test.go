@@ -26,4 +26,7 @@ func Example() {
 	//     - its publisher is allowed no more slots (bayan-books in feature)
 	//     - its region is allowed no more slots (wam-summit in lead, bayan-books in feature)
 	//     - the page is full
+	// Set aside
+	//   articles[9], wam-oil: [repeated_id]
+	//   articles[10], ahram-expo: [no_event postdated]
 }
