@@ -18,6 +18,7 @@ page, err := frontpage.Select(frontpage.Request{
 		{ID: "a", Event: "summit", Publisher: "wam", Region: "gulf", Topic: "politics", Score: 90, Age: 6 * time.Hour},
 		{ID: "b", Event: "summit", Publisher: "bayan", Region: "gulf", Topic: "politics", Score: 70},
 		{ID: "c", Event: "final", Publisher: "ahram", Region: "egypt", Topic: "sport", Score: 20},
+		{ID: "d", Publisher: "nahar", Score: 99},
 	},
 	Slots:      []string{"lead", "side"}, // Most prominent first.
 	HalfLife:   6 * time.Hour,
@@ -30,44 +31,57 @@ if err != nil {
 fmt.Println(page.Placements) // [{lead b 70 false} {side c 20 true}]
 fmt.Println(page.Omissions)  // [{a 45 [its event is already covered (b in lead) the page is full]}]
 fmt.Println(page.Conflicts)  // []
+fmt.Println(page.SetAside)   // [{3 d [no_event]}]
 ```
 
-A limit that you leave out allows any number of slots. Each reason has a stable `Kind`, which can key an Arabic message, and names the notice or the placements that caused it. Any number of goroutines may call `Select` at once.
+A limit that you leave out allows any number of slots. Each reason has a stable `Kind`, which can key an Arabic message, and names the notice or the placements that caused it. A faulty article isn't an error, so watch `SetAside` for a broken feed. If every article is faulty, the page is empty. Any number of goroutines may call `Select` at once.
 
 When you prepare the articles:
 - **Have a notice name each publisher's copy of a wire story.** It bars only the ids that it names, so a copy that it leaves out may take the story's slot.
 - **Untagged articles share a limit,** since an empty region or topic is a tag like any other. To exempt them, use `Except("", math.MaxInt)`.
-- **An article that's corrected in place mustn't name its own id** in `Corrects`. It would bar itself, and the corrected text would never show. Pass just the new version, under the old id.
+- **An article that's corrected in place mustn't name its own id** in `Corrects`. It would bar itself, and the corrected text would never show. Pass just the new version, under the old id, since of two sound copies the first stands.
 
 ## How it chooses
-1. An article is barred if any article's `Corrects` or `Retracts` names it, even its own, or if it's in the editors' `Exclusions`.
-2. Pins are placed in the order given. One that would break a rule, or names an unknown article or slot, goes in `Conflicts`.
-3. An article's *strength* is its score, halved for each `HalfLife` of its age.
-4. Strongest first, each article takes the most prominent free slot, unless it's barred, its event is covered, or its publisher, region or topic is at its limit. So an event is represented by its strongest article that the rules let in.
-5. The rest go in `Omissions`, strongest first, with all that stood in their way at their turn. Slots that nothing could fill are in `EmptySlots`.
+1. An article with any fault in the table below goes in `SetAside`, with its position, its id and all of its faults, and the page is made from the rest. It has no strength, takes no slot, and uses up no event or limit.
+2. An article is barred if any article's `Corrects` or `Retracts` names it, even its own or those of one that's set aside, or if it's in the editors' `Exclusions`.
+3. Pins are placed in the order given. One that would break a rule, names an unknown article or slot, or names only articles that were set aside, goes in `Conflicts`. A pin or an exclusion means the article that stands under its id.
+4. An article's *strength* is its score, halved for each `HalfLife` of its age.
+5. Strongest first, each article takes the most prominent free slot, unless it's barred, its event is covered, or its publisher, region or topic is at its limit. So an event is represented by its strongest article that the rules let in.
+6. The rest go in `Omissions`, strongest first, with all that stood in their way at their turn. Slots that nothing could fill are in `EmptySlots`.
+
+| Fault | The article |
+|-|-|
+| `no_id`, `no_event`, `no_publisher` | has that field empty |
+| `bad_score` | has a score that's negative, infinite or not a number |
+| `postdated` | is dated more than 24 hours ahead. Up to exactly 24 hours ahead, it counts as new |
+| `repeated_id` | has the id of an earlier article that wasn't set aside. So the first sound copy stands |
 
 A stronger article is never moved aside to fit in more weak ones, so under tight limits some other page might have filled more slots. NOTES.md has the finer rules.
 
-`Select` returns an error that wraps `ErrInvalidRequest` for an article with no id, event or publisher, a repeated id or slot name, a score that's negative or not finite, a negative limit, a half-life under a microsecond, or text that isn't UTF-8.
+`Select` returns an error that wraps `ErrInvalidRequest` for a repeated slot name, a negative limit, a half-life under a microsecond, or text that isn't UTF-8, even in an article that would be set aside.
 
 A call takes about 3 ms for 1,000 articles and 20 slots. For 100,000 articles and 100 slots it takes 0.6 s and 300 MB with limits of 3 to 25, and up to 2 s and 2 GB with limits near 100. Its time grows with articles × (slots + pins). Its memory grows with articles × limits, since a reason lists every placement that used up a limit.
 
 ## What's proved
 These are proved of `select` in frontpage.stet, for every request. Their terms are defined in src/promises.stet, which calls none of the code that it judges.
 
+Faulty articles:
+- An article is set aside just when it has a fault. Those articles are listed in the order of the input, each with all of its faults and no others, once each and in the table's order.
+- An article that's set aside is never on the page.
+- Each article in the input is placed, omitted or set aside, exactly once.
+
 The page:
 - An event appears at most once.
 - No publisher, region or topic has more slots than its limit.
-- No article is on the page if its correction or retraction is in the input, or an editor excluded it.
-- If a slot is empty, no article could be added to the page without breaking a rule.
+- No article is on the page if its correction or retraction is in the input, even in an article that's set aside, or an editor excluded it.
+- If a slot is empty, no article could be added to the page without breaking a rule, apart from those that are set aside.
 
 Pins:
 - Each pin is either in its slot or reported once as a conflict, in the order of the pins.
 - A pin is only refused if it's invalid, or conflicts with earlier pins that are in place. So it never gives way to a later pin or to an automatic choice.
-- Each reason for a conflict is true, and none is left out, apart from the shorter lists that NOTES.md gives for a pin that's unknown or already placed elsewhere.
+- Each reason for a conflict is true, and none is left out, apart from the shorter lists that NOTES.md gives for a pin that's unknown, set aside or already placed elsewhere.
 
 Omissions:
-- Each article is either in one slot or omitted once.
 - An omission has at least one reason, and each is true. A slot that it blames holds a pin or an article that ranks higher.
 - No reason is left out. Every bar is listed, with the first notice of each kind, and so is every rule that the pins and the higher articles leave no room under.
 
@@ -77,7 +91,7 @@ Ranking:
 
 Calls:
 - It ends without a panic, given enough memory.
-- It refuses a request just when its articles or slots have one of the faults listed above, and the refusal points to one that has that fault.
+- It refuses a request just when two slots have one name, and the refusal points to a slot that repeats an earlier one's.
 
 ### Where the proofs stop
 - They end at the Stet function. Nothing about the Go package is proved.
@@ -90,9 +104,10 @@ The Go package refuses a negative limit, a half-life under a microsecond, and te
 ## What's only tested
 - That a strength is a number from zero to the score, halves with each half-life, and never grows with age (src/ranking.tests).
 - That strengths which are equal on paper tie, and that scores still count at any age (src/ranking.tests).
-- That the page doesn't change with the order of the articles, or when they all age by whole half-lives (tests/model.tests).
+- That an article that's set aside changes the page only by what it corrects or retracts. The claims above are each about one request, so tests compare the page with the one that's made when such articles are blanked or removed (tests/model.tests).
+- That where no article is faulty, the page doesn't change with the order of the articles, or when they all age by whole half-lives (tests/model.tests).
 - The order of the reasons in a list, that none is repeated, and the wording of reasons and errors.
-- That the Go package passes on the whole request and returns the whole page. Every field of its answer is compared with a slow model on 3,000 drawn requests (hosts/go/frontpage/model_test.go). Other tests try extreme values, concurrent calls, a request of 100,000 articles, and how Go's memory grows with each part of a request. test/hosts.sh runs them all.
+- That the Go package passes on the whole request and returns the whole page. Every field of its answer is compared with a slow model on 3,000 drawn requests, about half of them with faulty articles (hosts/go/frontpage/model_test.go). Other tests try extreme values, concurrent calls, requests of 100,000 articles, and how Go's memory grows with each part of a request. test/hosts.sh runs them all.
 - That a call frees its memory, even if it's refused. A process may hold at most 8 MB more after 1,000 calls than after 100, so a leak of under 9 KB a call would pass (hosts/go/leaks, on Linux only).
 
 No test checks the times and sizes above. Those were measured by hand.
