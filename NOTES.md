@@ -1,7 +1,8 @@
 # Notes
 
 ## Open questions about the spec
-None.
+1. Should the slots that are left empty be released one at a time? The ticket releases them all at once, and that's what happens. But say that each region and each topic may have one slot, side takes only uae, box takes only sport, and the one article with either tag has both. It's shut out of both slots, so both are released. It then takes the lead, and both stay empty, though it could have filled one.
+2. Is a slot that takes sport and culture, and refuses culture, reserved for sport? For now it isn't, since only the list of what it takes is counted.
 
 ## Rules that must always hold
 1. An event appears on the page at most once.
@@ -10,18 +11,21 @@ None.
 4. An editor's valid choice stays in place: a pinned article is in its slot, and an excluded one is off the page.
 5. A pin that isn't followed is reported, with what it conflicts with. It only gives way to earlier pins.
 6. Every article that's omitted has a reason. Its reasons are true, and are all that stood in its way at its turn.
-7. A slot is only empty if no article could go in it, apart from those that are set aside.
+7. A slot is only empty if no omitted article that it accepts could be added to the finished page. For a flexible slot, that's no omitted article at all.
 8. Each strength that's reported is the article's score, discounted for its age, whether or not it's pinned.
 9. An article that's set aside is never on the page, and changes the page only by what it corrects or retracts.
 10. Every article in the input is placed, omitted or set aside, exactly once, and the faults given for it are true and complete.
 11. A call frees all of its memory.
+12. A slot holds only an article that meets its terms, unless an editor pinned it there or the slot is flexible. Just the slots whose terms aren't met are listed as unmet.
+13. Terms never get an article past an event, a limit, a notice or an exclusion, and never move a pin.
+14. Only `place_kept` may name a weaker article that isn't pinned.
 
 ## Other rules that a user would notice
 - Ids, slot names and tags are compared byte for byte. Two spellings of an Arabic name are two publishers, so pass stable keys.
-- An article that's dated up to exactly 24 hours ahead has its full score, and no more, until its date comes. One that's dated further ahead is set aside. No article is too old to fill a slot.
+- An article that's dated up to exactly 24 hours ahead has its full score, and no more, until its date comes. One that's dated further ahead is set aside. No article is too old for a slot that has no greatest age.
 - Of two articles that are equally strong, the newer goes first, and then the one whose id sorts first. Two that are equal on paper do tie. Two that only differ in about the sixteenth digit may be ranked either way.
 - After about a thousand half-lives an article's strength is reported as zero, but it still ranks by its true strength, above any article whose score is zero.
-- Ages and the half-life count in whole microseconds, and anything finer is dropped, even before an age is compared with the 24 hours.
+- Ages and the half-life count in whole microseconds, and anything finer is dropped, even before an age is compared with the 24 hours or with a slot's greatest age. A greatest age of under a microsecond is still a term, which only new articles meet, and any negative one is refused.
 - A correction or a retraction counts whatever its age, event or publisher, and even if it's excluded, withdrawn or set aside itself. If there are several of one kind, the reason names the first in the input, by its id, even an empty one.
 - A faulty copy of an article that already stands gets `repeated_id` as well as its own faults.
 - Corrections, retractions and exclusions may name ids that aren't in the input, and that isn't reported.
@@ -34,5 +38,10 @@ None.
 - A pin of an unknown article or slot gets only that reason. If both are unknown, it's the article that's reported.
 - A pin of an id that only articles that were set aside have gets only `set_aside`, whatever its slot. That goes for the empty id too, if an article has no id.
 - A pin of an article that's already pinned elsewhere gets only that reason, and that its slot is taken if it is.
-- Reasons are listed in this order: retracted, corrected, excluded, same event, the publisher's, region's and topic's limits, pinned elsewhere, and last a full page or a taken slot.
+- Reasons are listed in this order: retracted, corrected, excluded, same event, the publisher's, region's and topic's limits, pinned elsewhere, and last a full page, `no_slot`, `place_kept` or a taken slot.
 - A slot's name may be empty.
+- A slot that lists the same region or topic twice, and no other, takes exactly one, and so is reserved for it.
+- A slot that both takes and refuses a tag refuses it. Such terms aren't an error.
+- An article that's dated ahead meets any greatest age.
+- An empty slot is never unmet, and nor is a released one whose article meets the caller's terms.
+- Of several terms for slots that don't exist, the refusal names the one that sorts first.
