@@ -2,6 +2,7 @@
 
 import ./src/bars { Bars }
 import ./src/fill { fill }
+import ./src/layout { Layout }
 import ./src/page { Page }
 import ./src/pins { find_conflicts, place_pins }
 import ./src/promises {
@@ -81,7 +82,7 @@ export fn select(request: Request) -> Page fails Problem {
   bars = Bars(request)
   var slots = place_pins(request, bars)
   conflicts = find_conflicts(request, bars, slots)
-  omissions = fill(request, bars, standing, edit slots)
+  omissions = fill(request, bars, Layout(request), standing, edit slots)
   Page { slots, omissions, conflicts, set_aside }
 }
 

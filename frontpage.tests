@@ -1,5 +1,5 @@
 import ./src/page { Fault, Reason }
-import ./src/request { Article, Limit, Pin }
+import ./src/request { Article, Limit, Pin, Tags, Terms }
 import ./src/samples { request_for, story }
 
 // Returns the id in each slot, or "-" for an empty one.
@@ -369,4 +369,68 @@ test "a pin of an article that's set aside holds nothing, and gets one reason wh
 test "a pin of the empty id means an article that has no id" {
   request = with_pins(lead_and_side([story("", 1.0)]), [("", "lead")])
   expect conflicts(request) == [(0, [:set_aside])]
+}
+
+// Each pair is a slot's name and its terms.
+fn lead_side_and_box(terms: [(Str, Terms)], articles: [Article]) -> Request {
+  Request {
+    ..request_for(0, articles),
+    slots: ["lead", "side", "box"],
+    terms: Map.of(terms, ((name, given)) => ("{name}", given)),
+  }
+}
+
+fn only(tags: [Text]) -> Tags { Tags { takes: Set.of(tags) } }
+fn all_but(tags: [Text]) -> Tags { Tags { refuses: Set.of(tags) } }
+
+test "an article takes the most prominent free slot that accepts it" {
+  terms = [
+    ("lead", Terms { topics: all_but(["sport"]) }),
+    ("box", Terms { topics: only(["culture"]) }),
+  ]
+  request = lead_side_and_box(terms, [
+    story("s", 90.0, topic: "sport"),
+    story("p", 80.0, topic: "politics"),
+    story("q", 70.0, topic: "politics"),
+    story("c", 10.0, topic: "culture"),
+  ])
+  expect layout(request) == ["p", "s", "c"]
+  expect left_off(request) == [("q", [:no_slot])]
+}
+
+test "the biggest culture story leads, and the next one gets the culture box" {
+  request = lead_side_and_box(
+    [("side", Terms { topics: only(["culture"]) })],
+    [story("c", 90.0, topic: "culture"), story("p", 80.0), story("d", 10.0, topic: "culture")],
+  )
+  expect layout(request) == ["c", "d", "p"]
+}
+
+fn leads(terms: Terms, article: Article) -> Bool {
+  select(lead_side_and_box([("lead", terms)], [article])).slots[0] is not none
+}
+
+test "an article has to meet all of a slot's terms" {
+  terms = Terms { regions: only(["uae", "oman"]), topics: all_but(["sport"]), greatest_age: 1h }
+  expect leads(terms, story("a", 1.0, region: each("uae", "oman"), age: each(-24h, 0s, 1h)))
+  expect not leads(terms, story("a", 1.0, region: "egypt"))
+  expect not leads(terms, story("a", 1.0, region: "uae", topic: "sport"))
+  expect not leads(terms, story("a", 1.0, region: "uae", age: 1h + 1us))
+  expect leads(Terms {}, story("a", 1.0, age: 9000h))
+}
+
+test "the empty tag is a tag like any other, and a refusal beats a welcome" {
+  untagged = story("a", 1.0, region: "", topic: "")
+  expect leads(Terms { regions: only([""]), topics: all_but(["sport"]) }, untagged)
+  expect not leads(Terms { regions: only([""]) }, story("a", 1.0, region: "uae"))
+  expect not leads(Terms { regions: all_but([""]) }, untagged)
+  expect not leads(Terms { topics: only(["sport"]) }, untagged)
+  expect not leads(Terms { topics: Tags { ..only([""]), refuses: Set.of([""]) } }, untagged)
+}
+
+test "terms for a slot that doesn't exist are refused, even if they ask for nothing" {
+  request = lead_side_and_box([("box", Terms {}), ("footer", Terms {})], [])
+  expect select(request) fails :terms_for_unknown_slot("footer")
+  expect describe(:terms_for_unknown_slot("footer"))
+    == `there are terms for "footer", but no slot has that name`
 }

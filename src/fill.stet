@@ -1,6 +1,7 @@
 // Fills the page from the ranking.
 
 import ./bars { Bars }
+import ./layout { Layout }
 import ./lemmas
 import ./obstacles { obstacles, slot_of }
 import ./page { Omission, Placement }
@@ -13,12 +14,13 @@ import ./promises {
 import ./ranking { Candidate, rank }
 import ./request { Request }
 
-// Gives each standing article in turn, strongest first, the most prominent slot that's free. So an
-// event is represented by its strongest article that the rules let in. Returns the articles that
-// got no slot.
+// Gives each standing article in turn, strongest first, the most prominent slot that's open to it.
+// So an event is represented by its strongest article that the rules let in. Returns the articles
+// that got no slot.
 pub fn fill(
   request: Request,
   bars: Bars,
+  layout: Layout,
   standing: [Size],
   edit slots: [Placement?],
 ) -> List<Omission> {
@@ -85,8 +87,8 @@ pub fn fill(
     if slot_of(slots, article) is not none { continue }  // An editor pinned it.
 
     var reasons = obstacles(request, bars, slots, article)
-    free = slots.find_where(held => held is none)
-    if free is some(slot) and reasons.is_empty() {
+    offer = layout.offer(slots, request.articles[article])
+    if offer is :slot(slot) and reasons.is_empty() {
       placed = Placement { article, strength, is_pinned: false }
       proof lemmas.placing_keeps_it_legal(request, slots, slot, placed)
       proof lemmas.placing_removes_no_obstacle(request, slots, slot, placed)
@@ -101,7 +103,7 @@ pub fn fill(
 
       slots[slot] = placed
     } else {
-      if free is none { reasons.push(:page_full) }
+      if offer is :refused(reason) { reasons.push(reason) }
       proof lemmas.fewer_articles_raise_no_obstacle(request, slots, article, reasons)
       omissions.push(Omission { article, strength, reasons })
     }

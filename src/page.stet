@@ -49,6 +49,8 @@ pub type Reason =
   // The article's publisher, region or topic has all that it's allowed, which is these slots.
   | limit_reached(Facet, List<Size>)
   | page_full
+  // Slots were free, and none of them accepted it.
+  | no_slot
   // The rest are only given for pins.
   | unknown_article
   // Only articles that were set aside have the id.

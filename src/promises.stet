@@ -165,7 +165,12 @@ pub spec fn is_true(
       and held.size >= limit
       and all_have_tag(request, slots, held, facet, tag_of(article, facet))
     :page_full => is_full(slots)
-    :unknown_article | :set_aside | :unknown_slot | :slot_taken(_) | :pinned_elsewhere(_) => false
+    :no_slot
+      | :unknown_article
+      | :set_aside
+      | :unknown_slot
+      | :slot_taken(_)
+      | :pinned_elsewhere(_) => false
   }
 }
 
@@ -357,6 +362,7 @@ spec fn blames(reason: Reason, slot: Int) -> Bool {
     :same_event(other) | :slot_taken(other) | :pinned_elsewhere(other) => other == slot
     :limit_reached(_, held) => held.any(other => other == slot)
     :page_full => true
+    :no_slot => false
     :retracted(_) | :corrected(_) | :excluded | :unknown_article | :set_aside | :unknown_slot =>
       false
   }
@@ -436,9 +442,10 @@ pub spec fn has_true_faults(request: Request, set_aside: [SetAside]) -> Bool {
 
 // The requests that select has to accept.
 pub spec fn is_valid(request: Request) -> Bool {
-  every j in 0..request.slots.size {
-    every i in 0..j { request.slots[i] != request.slots[j] }
-  }
+  (every name, _ in request.terms { request.slots.has(name) })
+    and every j in 0..request.slots.size {
+      every i in 0..j { request.slots[i] != request.slots[j] }
+    }
 }
 
 // The slot that the problem names really has that fault.
@@ -446,6 +453,7 @@ pub spec fn has_problem(request: Request, problem: Problem) -> Bool {
   match problem {
     :repeated_slot(at) => at < request.slots.size
       and any i in 0..at { request.slots[i] == request.slots[at] }
+    :terms_for_unknown_slot(name) => request.terms.has(name) and not request.slots.has(name)
   }
 }
 
@@ -547,7 +555,7 @@ pub spec fn is_true_of_pin(
       and request.slots[slot] != pin.slot
       and article_in(request, pinned[slot]) is some(article)
       and article.id == pin.article
-    :page_full => false
+    :page_full | :no_slot => false
     :retracted(_) | :corrected(_) | :excluded | :same_event(_) | :limit_reached(_, _) =>
       standing_under(request, pin.article) is some(article)
         and is_true(request, pinned, article, reason)

@@ -41,6 +41,18 @@ pub data Limit {
   exceptions: Map<Text, Size> = Map(),
 }
 
+// The regions, or the topics, that a slot takes and refuses. An empty set is no term.
+pub data Tags { takes: Set<Text> = Set(), refuses: Set<Text> = Set() }
+
+pub type GreatestAge = Duration where it >= 0s, "a greatest age can't be negative"
+
+// What a slot is for.
+pub data Terms {
+  regions: Tags = Tags {},
+  topics: Tags = Tags {},
+  greatest_age: GreatestAge? = none,
+}
+
 // An editor's choice of an article, by its id, for a slot, by its name.
 pub data Pin { article: Text, slot: Text }
 
@@ -49,6 +61,9 @@ pub data Request {
 
   // The names of the page's slots, most prominent first.
   slots: List<Text>,
+
+  // The terms of the slots that have any, by their names.
+  terms: Map<Text, Terms> = Map(),
   half_life: HalfLife,
   publishers: Limit = Limit {},
   regions: Limit = Limit {},

@@ -3,13 +3,17 @@
 import ./promises { has_problem, is_valid }
 import ./request { Request }
 
-// The slot at this position has the name of an earlier one.
-pub type Problem = repeated_slot(Size)
+pub type Problem =
+  // The slot at this position has the name of an earlier one.
+  | repeated_slot(Size)
+  // There are terms for this name, which no slot has.
+  | terms_for_unknown_slot(Text)
 
 Problem is Shown {
   fn text(self) -> Text {
     match self {
       :repeated_slot(at) => "slots[{at}] has the name of an earlier slot"
+      :terms_for_unknown_slot(name) => "there are terms for \"{name}\", but no slot has that name"
     }
   }
 }
@@ -25,5 +29,9 @@ pub fn validate(request: Request) fails Problem {
     }
 
     if not names.add(name) { fail :repeated_slot(at) }
+  }
+
+  for name, _ in request.terms {
+    if not names.has(name) { fail :terms_for_unknown_slot(name) }
   }
 }

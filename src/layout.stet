@@ -1,0 +1,39 @@
+// Finds an article its slot, by what each slot is for.
+
+import ./page { Placement, Reason }
+import ./request { Article, Request, Tags, Terms }
+
+// The terms of each of the request's slots, by its position.
+pub type Layout { terms: List<Terms?> }
+
+// The slot that an article would get, or why it would get none.
+pub type Offer = slot(Size) | refused(Reason)
+
+pub fn Layout.new(request: Request) -> Layout {
+  Layout { terms: request.slots.map(name => request.terms.get(name)) }
+}
+
+// Offers the most prominent free slot that accepts the article.
+pub fn Layout.offer(self, slots: [Placement?], article: Article) -> Offer {
+  if not slots.any(held => held is none) { return :refused(:page_full) }
+
+  for slot, held in slots {
+    if held is none and @accepts(slot, article) { return :slot(slot) }
+  }
+
+  :refused(:no_slot)
+}
+
+fn Layout.accepts(self, slot: Size, article: Article) -> Bool {
+  terms = @terms[slot] else return true
+  meets(article, terms)
+}
+
+fn meets(article: Article, terms: Terms) -> Bool {
+  if terms.greatest_age is some(greatest) and article.age > greatest { return false }
+  allows(terms.regions, article.region) and allows(terms.topics, article.topic)
+}
+
+fn allows(tags: Tags, tag: Str) -> Bool {
+  (tags.takes.is_empty() or tags.takes.has(tag)) and not tags.refuses.has(tag)
+}
