@@ -82,8 +82,10 @@ export fn select(request: Request) -> Page fails Problem {
   bars = Bars(request)
   var slots = place_pins(request, bars)
   conflicts = find_conflicts(request, bars, slots)
-  omissions = fill(request, bars, Layout(request), standing, edit slots)
-  Page { slots, omissions, conflicts, set_aside }
+  layout = Layout(request)
+  omissions = fill(request, bars, layout, standing, edit slots)
+  unmet = layout.find_unmet(request, slots)
+  Page { slots, unmet, omissions, conflicts, set_aside }
 }
 
 // Returns a message that says why a request was refused.

@@ -394,7 +394,7 @@ test "an article takes the most prominent free slot that accepts it" {
     story("q", 70.0, topic: "politics"),
     story("c", 10.0, topic: "culture"),
   ])
-  expect layout(request) == ["p", "s", "c"]
+  expect layout(request) == ["p", "s", "c"] and select(request).unmet == []
   expect left_off(request) == [("q", [:no_slot])]
 }
 
@@ -433,4 +433,33 @@ test "terms for a slot that doesn't exist are refused, even if they ask for noth
   expect select(request) fails :terms_for_unknown_slot("footer")
   expect describe(:terms_for_unknown_slot("footer"))
     == `there are terms for "footer", but no slot has that name`
+}
+
+fn with_topic_limit(request: Request, slots: Size) -> Request {
+  Request { ..request, topics: Limit { usual: slots } }
+}
+
+test "terms don't bind an editor, and the slot is listed as unmet" {
+  terms = [
+    ("lead", Terms { topics: all_but(["sport"]) }),
+    ("box", Terms { topics: only(["sport"]) }),
+  ]
+  unpinned = lead_side_and_box(terms, [
+    story("t", 99.0, topic: "sport"),
+    story("s", 50.0, topic: "sport"),
+    story("p", 40.0, topic: "politics"),
+  ])
+  request = with_pins(with_topic_limit(unpinned, 1), [("s", "lead")])
+  expect layout(request) == ["s", "p", "-"] and select(request).slots[0]?.is_pinned == true
+  expect select(request).unmet == [0] and conflicts(request) == []
+  expect left_off(request) == [("t", [:limit_reached(:topic, [0])])]
+}
+
+test "just the slots whose terms aren't met are unmet, in page order" {
+  fresh = Terms { greatest_age: 1h }
+  request = lead_side_and_box(
+    [("box", fresh), ("side", fresh), ("lead", fresh)],
+    [story("a", 1.0, age: 2h), story("b", 1.0), story("c", 1.0, age: 2h)],
+  )
+  expect select(with_pins(request, [("c", "box"), ("b", "side"), ("a", "lead")])).unmet == [0, 2]
 }

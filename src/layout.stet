@@ -24,6 +24,18 @@ pub fn Layout.offer(self, slots: [Placement?], article: Article) -> Offer {
   :refused(:no_slot)
 }
 
+// Returns the slots whose articles don't meet their terms.
+pub fn Layout.find_unmet(self, request: Request, slots: [Placement?]) -> List<Size> {
+  var unmet = List<Size>()
+  for slot, held in slots {
+    placed = held else continue
+    terms = @terms[slot] else continue
+    if not meets(request.articles[placed.article], terms) { unmet.push(slot) }
+  }
+
+  unmet
+}
+
 fn Layout.accepts(self, slot: Size, article: Article) -> Bool {
   terms = @terms[slot] else return true
   meets(article, terms)

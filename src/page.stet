@@ -7,6 +7,9 @@ pub data Page {
   // What's in each of the request's slots.
   slots: List<Placement?>,
 
+  // Every slot whose article doesn't meet the terms that the request gave it, in page order.
+  unmet: List<Size>,
+
   // Every article that isn't on the page or set aside, strongest first.
   omissions: List<Omission>,
 
