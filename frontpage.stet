@@ -1,7 +1,7 @@
 // Fills a news front page from scored articles, and explains what was left off.
 
 import ./src/bars { Bars }
-import ./src/fill { fill }
+import ./src/fill { make_page }
 import ./src/layout { Layout }
 import ./src/page { Page }
 import ./src/pins { find_conflicts, place_pins }
@@ -80,10 +80,10 @@ export fn select(request: Request) -> Page fails Problem {
 
   (standing, set_aside) = screen(request)
   bars = Bars(request)
-  var slots = place_pins(request, bars)
-  conflicts = find_conflicts(request, bars, slots)
-  layout = Layout(request)
-  omissions = fill(request, bars, layout, standing, edit slots)
+  pinned = place_pins(request, bars)
+  conflicts = find_conflicts(request, bars, pinned)
+  var layout = Layout(request)
+  (slots, omissions) = make_page(request, bars, standing, pinned, edit layout)
   unmet = layout.find_unmet(request, slots)
   Page { slots, unmet, omissions, conflicts, set_aside }
 }

@@ -463,3 +463,60 @@ test "just the slots whose terms aren't met are unmet, in page order" {
   )
   expect select(with_pins(request, [("c", "box"), ("b", "side"), ("a", "lead")])).unmet == [0, 2]
 }
+
+test "a stale lead is better than none, if the lead is flexible" {
+  stale = [story("a", 90.0, age: 6h), story("b", 60.0, age: 6h)]
+  flexible = [("lead", Terms { greatest_age: 3h, is_flexible: true })]
+  request = lead_side_and_box(flexible, stale)
+  expect layout(request) == ["a", "b", "-"]
+  expect select(request).unmet == [0] and left_off(request) == []
+
+  strict = lead_side_and_box([("lead", Terms { greatest_age: 3h })], stale)
+  expect layout(strict) == ["-", "a", "b"]
+  expect select(strict).unmet == [] and left_off(strict) == []
+
+  with_fresh = lead_side_and_box(flexible, stale + [story("f", 5.0)])
+  expect layout(with_fresh) == ["f", "a", "b"]
+  expect select(with_fresh).unmet == [] and left_off(with_fresh) == []
+}
+
+fn prefers(topic: Text) -> Terms { Terms { topics: only([topic]), is_flexible: true } }
+
+test "a released slot doesn't bring back a retracted article" {
+  request = lead_side_and_box(
+    [("box", prefers("culture"))],
+    [
+      story("c", 90.0, topic: "culture"),
+      story("d", 80.0, topic: "culture"),
+      story("p", 50.0, topic: "politics", retracts: ["d"]),
+      story("q", 40.0, topic: "politics"),
+    ],
+  )
+  expect layout(request) == ["c", "p", "q"] and select(request).unmet == [2]
+  expect left_off(request) == [("d", [:retracted(2)])]
+}
+
+test "one release may lead to another, and a released slot stays so" {
+  terms = [("lead", prefers("oil")), ("side", prefers("sport")), ("box", prefers("culture"))]
+  request = lead_side_and_box(terms, [
+    story("s", 90.0, topic: "sport"),
+    story("c", 80.0, topic: "culture"),
+    story("p", 70.0),
+    story("q", 60.0),
+  ])
+  expect layout(request) == ["s", "c", "p"] and select(request).unmet == [0, 1, 2]
+  expect left_off(request) == [("q", [:page_full])]
+}
+
+test "a released slot isn't unmet if it ends up with an article that meets its terms" {
+  // At first t takes side, and its publisher's one slot. Once lead is released, p has t's event.
+  terms = [("lead", prefers("oil")), ("side", prefers("arts")), ("box", prefers("sport"))]
+  var request = lead_side_and_box(terms, [
+    story("p", 90.0, event: "t"),
+    story("t", 80.0, publisher: "big", topic: "arts"),
+    story("q", 70.0),
+    story("s", 60.0, publisher: "big", topic: "sport"),
+  ])
+  request.publishers.usual = 1
+  expect layout(request) == ["p", "q", "s"] and select(request).unmet == [0, 1]
+}

@@ -14,18 +14,34 @@ import ./promises {
 import ./ranking { Candidate, rank }
 import ./request { Request }
 
+// Makes the page from the pins, and makes it again for as long as that releases another slot.
+// Returns the slots and the omissions of the last making.
+pub fn make_page(
+  request: Request,
+  bars: Bars,
+  standing: [Size],
+  pinned: [Placement?],
+  edit layout: Layout,
+) -> (List<Placement?>, List<Omission>) {
+  ranked = rank(request, standing)
+  loop {
+    var slots = copy pinned
+    omissions = fill(request, bars, layout, ranked, edit slots)
+    if not layout.release_empty(slots) { return (slots, omissions) }
+  }
+}
+
 // Gives each standing article in turn, strongest first, the most prominent slot that's open to it.
 // So an event is represented by its strongest article that the rules let in. Returns the articles
 // that got no slot.
-pub fn fill(
+fn fill(
   request: Request,
   bars: Bars,
   layout: Layout,
-  standing: [Size],
+  ranked: [Candidate],
   edit slots: [Placement?],
 ) -> List<Omission> {
   proved require bars.are_for(request), is_legal(request, slots)
-  proved require are_all_that_stand(request, standing)
   proved require places_at_true_strength(request, slots)
   proved require every held in slots {
     if held is some(placed) { placed.is_pinned }
@@ -44,11 +60,6 @@ pub fn fill(
   }
 
   var omissions = List<Omission>()
-  ranked = rank(request, standing)
-  prove every at in 0..request.articles.size {
-    stands(request, at) == ranked.any(candidate => candidate.article == at)
-  }
-
   for turn, candidate in ranked {
     // The page is legal after every turn, and what was said of earlier articles stays true of it.
     invariant is_legal(request, slots) and explains_omissions(request, slots, omissions)

@@ -3,14 +3,30 @@
 import ./page { Placement, Reason }
 import ./request { Article, Request, Tags, Terms }
 
-// The terms of each of the request's slots, by its position.
-pub type Layout { terms: List<Terms?> }
+// The terms of each of the request's slots, by its position, and whether it has been released.
+pub type Layout { terms: List<Terms?>, released: List<Bool> }
 
 // The slot that an article would get, or why it would get none.
 pub type Offer = slot(Size) | refused(Reason)
 
 pub fn Layout.new(request: Request) -> Layout {
-  Layout { terms: request.slots.map(name => request.terms.get(name)) }
+  Layout {
+    terms: request.slots.map(name => request.terms.get(name)),
+    released: List.filled(request.slots.size, false),
+  }
+}
+
+// Releases each slot that has terms and was left empty. Returns false if all of them already were.
+pub fn Layout.release_empty(edit self, slots: [Placement?]) -> Bool {
+  var has_changed = false
+  for slot, held in slots {
+    if held is none and @terms[slot] is not none and not @released[slot] {
+      @released[slot] = true
+      has_changed = true
+    }
+  }
+
+  has_changed
 }
 
 // Offers the most prominent free slot that accepts the article.
@@ -38,7 +54,7 @@ pub fn Layout.find_unmet(self, request: Request, slots: [Placement?]) -> List<Si
 
 fn Layout.accepts(self, slot: Size, article: Article) -> Bool {
   terms = @terms[slot] else return true
-  meets(article, terms)
+  (terms.is_flexible and @released[slot]) or meets(article, terms)
 }
 
 fn meets(article: Article, terms: Terms) -> Bool {

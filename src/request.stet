@@ -51,6 +51,9 @@ pub data Terms {
   regions: Tags = Tags {},
   topics: Tags = Tags {},
   greatest_age: GreatestAge? = none,
+
+  // If nothing fills the slot, it's opened to every article.
+  is_flexible: Bool = false,
 }
 
 // An editor's choice of an article, by its id, for a slot, by its name.
