@@ -520,3 +520,103 @@ test "a released slot isn't unmet if it ends up with an article that meets its t
   request.publishers.usual = 1
   expect layout(request) == ["p", "q", "s"] and select(request).unmet == [0, 1]
 }
+
+test "a topic's last place is kept for the slot that takes only that topic" {
+  articles = [
+    story("s", 90.0, topic: "sport"),
+    story("t", 80.0, topic: "sport"),
+    story("u", 70.0, topic: "sport"),
+    story("p", 10.0, topic: "politics"),
+  ]
+
+  sport = Terms { topics: only(["sport"]) }
+  request = with_topic_limit(lead_side_and_box([("box", sport)], articles), 2)
+  expect layout(request) == ["s", "p", "t"] and select(request).unmet == []
+  expect left_off(request) == [("u", [:limit_reached(:topic, [0, 2])])]
+
+  either = Terms { topics: only(["sport", "culture"]) }
+  unreserved = with_topic_limit(lead_side_and_box([("box", either)], articles), 2)
+  expect layout(unreserved) == ["s", "t", "-"] and select(unreserved).unmet == []
+  expect left_off(unreserved) == [("u", [:limit_reached(:topic, [0, 1])]), ("p", [:no_slot])]
+}
+
+// Box takes only sport that's at most an hour old, and t is the one article that may be.
+fn fresh_sport_box(age_of_t: Duration) -> Request {
+  terms = [("box", Terms { topics: only(["sport"]), greatest_age: 1h })]
+  articles = [
+    story("s", 90.0, topic: "sport", age: 6h),
+    story("p", 30.0, topic: "politics"),
+    story("t", 20.0, topic: "sport", age: age_of_t),
+    story("b", 10.0, topic: "business"),
+  ]
+
+  with_topic_limit(lead_side_and_box(terms, articles), 1)
+}
+
+test "a place is kept from a stronger article that the reserved slot doesn't accept" {
+  request = fresh_sport_box(1h)
+  expect layout(request) == ["p", "b", "t"] and select(request).unmet == []
+  expect left_off(request) == [("s", [:place_kept([2])])]
+}
+
+test "a place isn't kept for a slot that nothing fills" {
+  request = fresh_sport_box(1h + 1s)
+  expect layout(request) == ["s", "p", "-"] and select(request).unmet == []
+  expect left_off(request) == [("t", [:limit_reached(:topic, [0]), :no_slot]), ("b", [:no_slot])]
+}
+
+test "a kept place comes last among an article's reasons, and doesn't bind an editor" {
+  request = fresh_sport_box(1h)
+  excluded = Request { ..request, exclusions: ["s"] }
+  expect left_off(excluded) == [("s", [:excluded, :place_kept([2])])]
+
+  pinned = with_pins(request, [("s", "lead")])
+  expect layout(pinned) == ["s", "p", "-"] and conflicts(pinned) == []
+}
+
+fn one_of_each_tag(terms: [(Str, Terms)], articles: [Article]) -> Request {
+  Request { ..with_topic_limit(lead_side_and_box(terms, articles), 1), regions: Limit { usual: 1 } }
+}
+
+fn uae_side_and_sport_box(articles: [Article]) -> Request {
+  terms = [("side", Terms { regions: only(["uae"]) }), ("box", Terms { topics: only(["sport"]) })]
+  one_of_each_tag(terms, articles)
+}
+
+test "an article whose region and topic are both kept needs a slot that's reserved for both" {
+  request = uae_side_and_sport_box([
+    story("x", 90.0, region: "uae", topic: "sport"),
+    story("u", 50.0, region: "uae", topic: "business"),
+    story("s", 40.0, region: "egypt", topic: "sport"),
+    story("w", 30.0, region: "world", topic: "politics"),
+  ])
+  expect layout(request) == ["w", "u", "s"] and select(request).unmet == []
+  expect left_off(request) == [("x", [:place_kept([1, 2])])]
+}
+
+test "a slot that's reserved for both is named once" {
+  both = Terms { regions: only(["uae"]), topics: only(["sport"]), greatest_age: 1h }
+  request = one_of_each_tag(
+    [("box", both)],
+    [
+      story("x", 90.0, region: "uae", topic: "sport", age: 2h),
+      story("y", 10.0, region: "uae", topic: "sport"),
+    ],
+  )
+  expect layout(request) == ["-", "-", "y"]
+  expect left_off(request) == [("x", [:place_kept([2])])]
+}
+
+// This is the first open question in NOTES.md.
+test "two slots that shut out each other's only article are released together" {
+  request = uae_side_and_sport_box([story("x", 90.0, region: "uae", topic: "sport")])
+  expect layout(request) == ["x", "-", "-"]
+}
+
+test "with more reserved slots than places, the first gets the place" {
+  sport = Terms { topics: only(["sport"]) }
+  articles = [story("s", 90.0, topic: "sport"), story("t", 80.0, topic: "sport"), story("p", 1.0)]
+  request = with_topic_limit(lead_side_and_box([("side", sport), ("box", sport)], articles), 1)
+  expect layout(request) == ["p", "s", "-"]
+  expect left_off(request) == [("t", [:limit_reached(:topic, [1])])]
+}

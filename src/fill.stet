@@ -98,7 +98,7 @@ fn fill(
     if slot_of(slots, article) is not none { continue }  // An editor pinned it.
 
     var reasons = obstacles(request, bars, slots, article)
-    offer = layout.offer(slots, request.articles[article])
+    offer = layout.offer(request, slots, request.articles[article])
     if offer is :slot(slot) and reasons.is_empty() {
       placed = Placement { article, strength, is_pinned: false }
       proof lemmas.placing_keeps_it_legal(request, slots, slot, placed)

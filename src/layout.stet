@@ -1,7 +1,8 @@
 // Finds an article its slot, by what each slot is for.
 
+import ./obstacles { slots_with_tag }
 import ./page { Placement, Reason }
-import ./request { Article, Request, Tags, Terms }
+import ./request { Article, Facet, Request, Tags, Terms }
 
 // The terms of each of the request's slots, by its position, and whether it has been released.
 pub type Layout { terms: List<Terms?>, released: List<Bool> }
@@ -29,15 +30,27 @@ pub fn Layout.release_empty(edit self, slots: [Placement?]) -> Bool {
   has_changed
 }
 
-// Offers the most prominent free slot that accepts the article.
-pub fn Layout.offer(self, slots: [Placement?], article: Article) -> Offer {
+// Offers the most prominent free slot that accepts the article, and that no kept place shuts it out
+// of.
+pub fn Layout.offer(self, request: Request, slots: [Placement?], article: Article) -> Offer {
   if not slots.any(held => held is none) { return :refused(:page_full) }
+  if not @has_free_slot_for(slots, article) { return :refused(:no_slot) }
 
+  keeps_region = @is_down_to_kept_places(request, slots, :region, article.region)
+  keeps_topic = @is_down_to_kept_places(request, slots, :topic, article.topic)
+  var kept = List<Size>()
   for slot, held in slots {
-    if held is none and @accepts(slot, article) { return :slot(slot) }
+    if held is not none { continue }
+    is_for_region = keeps_region and @is_reserved(slot, :region, article.region)
+    is_for_topic = keeps_topic and @is_reserved(slot, :topic, article.topic)
+    if is_for_region == keeps_region and is_for_topic == keeps_topic and @accepts(slot, article) {
+      return :slot(slot)
+    }
+
+    if is_for_region or is_for_topic { kept.push(slot) }
   }
 
-  :refused(:no_slot)
+  :refused(:place_kept(kept))
 }
 
 // Returns the slots whose articles don't meet their terms.
@@ -51,6 +64,42 @@ pub fn Layout.find_unmet(self, request: Request, slots: [Placement?]) -> List<Si
 
   unmet
 }
+
+fn Layout.has_free_slot_for(self, slots: [Placement?], article: Article) -> Bool {
+  for slot, held in slots {
+    if held is none and @accepts(slot, article) { return true }
+  }
+
+  false
+}
+
+// The tag has places left under its limit, but no more of them than it has free reserved slots.
+fn Layout.is_down_to_kept_places(
+  self,
+  request: Request,
+  slots: [Placement?],
+  facet: Facet,
+  tag: Str,
+) -> Bool {
+  allowed = request.allowance(facet, tag) else return false
+  var reserved = 0
+  for slot, held in slots {
+    if held is none and @is_reserved(slot, facet, tag) { reserved += 1 }
+  }
+
+  reserved > 0 and 0 < allowed - slots_with_tag(request, slots, facet, tag).size <= reserved
+}
+
+fn Layout.is_reserved(self, slot: Size, facet: Facet, tag: Str) -> Bool {
+  terms = @terms[slot] else return false
+  not @released[slot] and match facet {
+    :publisher => false
+    :region => takes_only(terms.regions, tag)
+    :topic => takes_only(terms.topics, tag)
+  }
+}
+
+fn takes_only(tags: Tags, tag: Str) -> Bool { tags.takes.size == 1 and tags.takes.has(tag) }
 
 fn Layout.accepts(self, slot: Size, article: Article) -> Bool {
   terms = @terms[slot] else return true

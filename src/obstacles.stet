@@ -38,7 +38,7 @@ fn representative(request: Request, slots: [Placement?], event: Str) -> Size? {
   slots.find_where(held => held is some(placed) and request.articles[placed.article].event == event)
 }
 
-fn slots_with_tag(request: Request, slots: [Placement?], facet: Facet, tag: Str) -> List<Size> {
+pub fn slots_with_tag(request: Request, slots: [Placement?], facet: Facet, tag: Str) -> List<Size> {
   proved require is_page_for(request, slots)
   claim result.size == share(request, slots, facet, tag)
   claim all_have_tag(request, slots, result, facet, tag)

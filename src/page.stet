@@ -54,6 +54,8 @@ pub type Reason =
   | page_full
   // Slots were free, and none of them accepted it.
   | no_slot
+  // Some did, but its region or topic was down to the places that were kept for these slots.
+  | place_kept(List<Size>)
   // The rest are only given for pins.
   | unknown_article
   // Only articles that were set aside have the id.

@@ -166,6 +166,7 @@ pub spec fn is_true(
       and all_have_tag(request, slots, held, facet, tag_of(article, facet))
     :page_full => is_full(slots)
     :no_slot
+      | :place_kept(_)
       | :unknown_article
       | :set_aside
       | :unknown_slot
@@ -362,7 +363,7 @@ spec fn blames(reason: Reason, slot: Int) -> Bool {
     :same_event(other) | :slot_taken(other) | :pinned_elsewhere(other) => other == slot
     :limit_reached(_, held) => held.any(other => other == slot)
     :page_full => true
-    :no_slot => false
+    :no_slot | :place_kept(_) => false
     :retracted(_) | :corrected(_) | :excluded | :unknown_article | :set_aside | :unknown_slot =>
       false
   }
@@ -555,7 +556,7 @@ pub spec fn is_true_of_pin(
       and request.slots[slot] != pin.slot
       and article_in(request, pinned[slot]) is some(article)
       and article.id == pin.article
-    :page_full | :no_slot => false
+    :page_full | :no_slot | :place_kept(_) => false
     :retracted(_) | :corrected(_) | :excluded | :same_event(_) | :limit_reached(_, _) =>
       standing_under(request, pin.article) is some(article)
         and is_true(request, pinned, article, reason)
