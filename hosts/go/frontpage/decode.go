@@ -30,6 +30,9 @@ func decodePage(request Request, in *C.frontpage_Page) (page Page) {
 		}
 		page.Placements = append(page.Placements, d.slots[slot])
 	}
+	for _, slot := range unsafe.Slice(in.unmet.data, in.unmet.size) {
+		page.UnmetSlots = append(page.UnmetSlots, request.Slots[slot])
+	}
 
 	page.Omissions = slices.Grow(page.Omissions, int(in.omissions.size))
 	for _, omission := range unsafe.Slice(in.omissions.data, in.omissions.size) {
@@ -89,7 +92,7 @@ var limitKinds = map[C.frontpage_Facet]Kind{
 }
 
 func (d decoder) reason(in *C.frontpage_Reason) Reason {
-	// cgo shows a union as bytes. Every case but limit_reached holds one position, or nothing.
+	// cgo shows a union as bytes. Most cases hold one position, or nothing.
 	payload := unsafe.Pointer(&in.anon0)
 	position := (*C.int64_t)(payload)
 
@@ -107,6 +110,11 @@ func (d decoder) reason(in *C.frontpage_Reason) Reason {
 		return d.against(limitKinds[limit.item0], unsafe.Slice(limit.item1.data, limit.item1.size)...)
 	case C.frontpage_Reason_page_full:
 		return Reason{Kind: PageFull}
+	case C.frontpage_Reason_no_slot:
+		return Reason{Kind: NoSlot}
+	case C.frontpage_Reason_place_kept:
+		kept := (*C.frontpage_IntList)(payload)
+		return d.against(PlaceKept, unsafe.Slice(kept.data, kept.size)...)
 	case C.frontpage_Reason_unknown_article:
 		return Reason{Kind: UnknownArticle}
 	case C.frontpage_Reason_set_aside:

@@ -24,7 +24,8 @@ var lookalikes = []string{
 type drawer struct{ *rand.Rand }
 
 // drawRequest returns a valid request, with so few names that clashes are common. One in fifty is
-// large, so that a list that's cut short is noticed too. Half get faulty articles as well.
+// large, so that a list that's cut short is noticed too. Half get faulty articles as well, and two in
+// three get terms.
 func drawRequest(seed int64) (r drawnRequest) {
 	d := drawer{rand.New(rand.NewSource(seed))}
 	scale := 1
@@ -64,7 +65,33 @@ func drawRequest(seed int64) (r drawnRequest) {
 	if d.Intn(2) == 0 {
 		d.addFaultyCopies(&r.Request, ids, scale)
 	}
+	if d.Intn(3) > 0 {
+		r.Terms = d.terms(r.Request, regions, topics)
+	}
 	return r
+}
+
+// terms gives terms to some of the slots. Many take one tag, so that places are often kept.
+func (d drawer) terms(r Request, regions, topics []string) map[string]Terms {
+	sometimes := func(oneIn int, tags []string) (picked []string) {
+		if d.Intn(oneIn) == 0 {
+			picked = append(d.some(tags, 1+d.Intn(3)), pick(d, tags))
+		}
+		return picked
+	}
+
+	bySlot := map[string]Terms{}
+	for _, slot := range d.some(r.Slots, 2*len(r.Slots)+1) {
+		bySlot[slot] = Terms{
+			TakesRegions:   sometimes(3, regions),
+			RefusesRegions: sometimes(8, regions),
+			TakesTopics:    sometimes(2, topics),
+			RefusesTopics:  sometimes(8, topics),
+			GreatestAge:    pick(d, []time.Duration{0, 0, max(d.age(r.HalfLife), 0)}),
+			Flexible:       d.Intn(3) == 0,
+		}
+	}
+	return bySlot
 }
 
 // addFaultyCopies puts damaged copies of some articles anywhere in the request. One that escapes

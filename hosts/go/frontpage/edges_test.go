@@ -83,20 +83,25 @@ func TestBadHalfLivesAreRefusedAndNotMended(t *testing.T) {
 func TestEveryTextIsCheckedForUTF8(t *testing.T) {
 	const cut = "قم\xd8" // The last letter has lost its second byte.
 	for field, spoil := range map[string]func(*Request){
-		"ID":         func(r *Request) { r.Articles[0].ID = cut },
-		"Event":      func(r *Request) { r.Articles[0].Event = cut },
-		"Publisher":  func(r *Request) { r.Articles[0].Publisher = cut },
-		"Region":     func(r *Request) { r.Articles[0].Region = cut },
-		"Topic":      func(r *Request) { r.Articles[0].Topic = cut },
-		"Corrects":   func(r *Request) { r.Articles[0].Corrects = []string{"b", cut} },
-		"Retracts":   func(r *Request) { r.Articles[0].Retracts = []string{"b", cut} },
-		"Slots":      func(r *Request) { r.Slots = []string{"lead", cut} },
-		"Publishers": func(r *Request) { r.Publishers = Limit{}.Except(cut, 1) },
-		"Regions":    func(r *Request) { r.Regions = Limit{}.Except(cut, 1) },
-		"Topics":     func(r *Request) { r.Topics = Limit{}.Except(cut, 1) },
-		"PinArticle": func(r *Request) { r.Pins = []Pin{{cut, "lead"}} },
-		"PinSlot":    func(r *Request) { r.Pins = []Pin{{"a", cut}} },
-		"Exclusions": func(r *Request) { r.Exclusions = []string{"b", cut} },
+		"ID":             func(r *Request) { r.Articles[0].ID = cut },
+		"Event":          func(r *Request) { r.Articles[0].Event = cut },
+		"Publisher":      func(r *Request) { r.Articles[0].Publisher = cut },
+		"Region":         func(r *Request) { r.Articles[0].Region = cut },
+		"Topic":          func(r *Request) { r.Articles[0].Topic = cut },
+		"Corrects":       func(r *Request) { r.Articles[0].Corrects = []string{"b", cut} },
+		"Retracts":       func(r *Request) { r.Articles[0].Retracts = []string{"b", cut} },
+		"Slots":          func(r *Request) { r.Slots = []string{"lead", cut} },
+		"Publishers":     func(r *Request) { r.Publishers = Limit{}.Except(cut, 1) },
+		"Regions":        func(r *Request) { r.Regions = Limit{}.Except(cut, 1) },
+		"Topics":         func(r *Request) { r.Topics = Limit{}.Except(cut, 1) },
+		"TermsSlot":      func(r *Request) { r.Terms = map[string]Terms{cut: {}} },
+		"TakesRegions":   func(r *Request) { r.Terms = map[string]Terms{"lead": {TakesRegions: []string{"b", cut}}} },
+		"RefusesRegions": func(r *Request) { r.Terms = map[string]Terms{"lead": {RefusesRegions: []string{"b", cut}}} },
+		"TakesTopics":    func(r *Request) { r.Terms = map[string]Terms{"lead": {TakesTopics: []string{"b", cut}}} },
+		"RefusesTopics":  func(r *Request) { r.Terms = map[string]Terms{"lead": {RefusesTopics: []string{"b", cut}}} },
+		"PinArticle":     func(r *Request) { r.Pins = []Pin{{cut, "lead"}} },
+		"PinSlot":        func(r *Request) { r.Pins = []Pin{{"a", cut}} },
+		"Exclusions":     func(r *Request) { r.Exclusions = []string{"b", cut} },
 	} {
 		t.Run(field, func(t *testing.T) {
 			request := Request{Articles: []Article{story("a", 1)}, HalfLife: time.Hour}

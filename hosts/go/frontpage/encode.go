@@ -6,6 +6,7 @@ import "C"
 import (
 	"fmt"
 	"runtime"
+	"slices"
 	"time"
 	"unicode/utf8"
 	"unsafe"
@@ -33,6 +34,7 @@ func (e *encoder) request(r Request) C.frontpage_Request {
 	}
 	out := C.frontpage_Request{
 		slots:      e.texts(r.Slots),
+		terms:      e.termsBySlot(r.Terms),
 		half_life:  C.frontpage_Duration(r.HalfLife.Microseconds()),
 		publishers: e.limit(r.Publishers),
 		regions:    e.limit(r.Regions),
@@ -60,6 +62,48 @@ func (e *encoder) article(a Article) C.frontpage_Article {
 
 func (e *encoder) pin(p Pin) C.frontpage_Pin {
 	return C.frontpage_Pin{article: e.text(p.Article), slot: e.text(p.Slot)}
+}
+
+func (e *encoder) termsBySlot(bySlot map[string]Terms) (out C.frontpage_MapTextTerms) {
+	// A map's order varies, and the same request should always get the same error.
+	var slots []string
+	for slot := range bySlot {
+		slots = append(slots, slot)
+	}
+	slices.Sort(slots)
+
+	var entries C.frontpage_TextTermsTupleList
+	entries.data, entries.size = lend(e, slots, func(slot string) C.frontpage_TextTermsTuple {
+		return C.frontpage_TextTermsTuple{item0: e.text(slot), item1: e.terms(slot, bySlot[slot])}
+	})
+	if e.err == nil {
+		e.err = stopped(C.frontpage_try_MapTextTerms_of(e.heap, entries, &out))
+	}
+	return out
+}
+
+func (e *encoder) terms(slot string, t Terms) C.frontpage_Terms {
+	// The sign and the zero are read before the age is cut to whole microseconds, which would lose them.
+	if t.GreatestAge < 0 {
+		e.refuse("the greatest age for %q is %v, which is negative", slot, t.GreatestAge)
+	}
+	return C.frontpage_Terms{
+		regions: C.frontpage_Tags{takes: e.set(t.TakesRegions), refuses: e.set(t.RefusesRegions)},
+		topics:  C.frontpage_Tags{takes: e.set(t.TakesTopics), refuses: e.set(t.RefusesTopics)},
+		greatest_age: C.frontpage_DurationOrNone{
+			is_some: t.GreatestAge != 0,
+			value:   C.frontpage_Duration(t.GreatestAge.Microseconds()),
+		},
+		is_flexible: C.bool(t.Flexible),
+	}
+}
+
+func (e *encoder) set(items []string) (out C.frontpage_SetText) {
+	list := e.texts(items)
+	if e.err == nil {
+		e.err = stopped(C.frontpage_try_SetText_of(e.heap, list, &out))
+	}
+	return out
 }
 
 func (e *encoder) limit(l Limit) (out C.frontpage_Limit) {

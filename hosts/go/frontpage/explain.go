@@ -11,6 +11,8 @@ var explanations = map[Kind]string{
 	RegionLimit:     "its region is allowed no more slots",
 	TopicLimit:      "its topic is allowed no more slots",
 	PageFull:        "the page is full",
+	NoSlot:          "no free slot accepts it",
+	PlaceKept:       "its region's or topic's last places were kept for reserved slots",
 	UnknownArticle:  "no article has that ID",
 	ArticleSetAside: "the article was set aside",
 	UnknownSlot:     "no slot has that name",

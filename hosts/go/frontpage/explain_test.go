@@ -18,6 +18,9 @@ func TestEachKindKeepsItsTextAndExplanation(t *testing.T) {
 		{Reason{RegionLimit, "", []Placement{side}}, "region_limit", "its region is allowed no more slots (b in side)"},
 		{Reason{TopicLimit, "", []Placement{}}, "topic_limit", "its topic is allowed no more slots"},
 		{Reason{PageFull, "", nil}, "page_full", "the page is full"},
+		{Reason{NoSlot, "", nil}, "no_slot", "no free slot accepts it"},
+		{Reason{PlaceKept, "", []Placement{side}}, "place_kept",
+			"its region's or topic's last places were kept for reserved slots (b in side)"},
 		{Reason{UnknownArticle, "", nil}, "unknown_article", "no article has that ID"},
 		{Reason{ArticleSetAside, "", nil}, "set_aside", "the article was set aside"},
 		{Reason{UnknownSlot, "", nil}, "unknown_slot", "no slot has that name"},

@@ -17,6 +17,8 @@ type Request struct {
 	Articles []Article
 	// Slots has the names of the page's slots, most prominent first.
 	Slots []string
+	// Terms says what a slot is for, by its name. A slot that isn't in it accepts every article.
+	Terms map[string]Terms
 	// HalfLife is the age at which an article counts for half of its score. It's required.
 	HalfLife time.Duration
 
@@ -39,6 +41,20 @@ type Article struct {
 	Age time.Duration
 	// Corrects and Retracts have the IDs of the articles that this one withdraws.
 	Corrects, Retracts []string
+}
+
+// Terms are what an article has to meet for a slot to accept it. They don't bind an editor's Pin.
+// An empty list, or a GreatestAge of zero, sets no term.
+//
+// A slot that takes exactly one region, or one topic, is reserved for it: the last places under that
+// one's Limit are kept for such slots.
+type Terms struct {
+	TakesRegions, RefusesRegions []string
+	TakesTopics, RefusesTopics   []string
+	// GreatestAge is the age of the oldest article that's accepted. It can't be negative.
+	GreatestAge time.Duration
+	// Flexible opens the slot to every article if it would otherwise be left empty.
+	Flexible bool
 }
 
 // Pin is an editor's choice of an article, by its ID, for a slot, by its name.
@@ -69,9 +85,11 @@ func (l Limit) Except(name string, slots int) Limit {
 
 // Page is what Select chose, and why.
 type Page struct {
-	// Placements and EmptySlots are in the order of the request's slots.
+	// Placements, EmptySlots and UnmetSlots are in the order of the request's slots.
 	Placements []Placement
 	EmptySlots []string
+	// UnmetSlots has every slot whose article doesn't meet its Terms. It's pinned, or the slot is flexible.
+	UnmetSlots []string
 	// Omissions has every article that isn't on the page or set aside, strongest first.
 	Omissions []Omission
 	// Conflicts has every pin that wasn't followed, in the request's order.
@@ -131,7 +149,8 @@ type Reason struct {
 	// Notice is the ID of the retraction or the correction, for Retracted and Corrected. It's
 	// empty if that article has no ID.
 	Notice string
-	// Rivals are the placements that hold the event, the slot or the whole of an allowance.
+	// Rivals are the placements that hold the event, the slot or the whole of an allowance. For
+	// PlaceKept they're the slots that places were kept for, whose articles may be weaker.
 	Rivals []Placement
 }
 
@@ -147,6 +166,11 @@ const (
 	RegionLimit    Kind = "region_limit"
 	TopicLimit     Kind = "topic_limit"
 	PageFull       Kind = "page_full"
+
+	// NoSlot is that slots were free, and none of them accepted the article.
+	NoSlot Kind = "no_slot"
+	// PlaceKept is that some did, but its region's or topic's last places were kept for other slots.
+	PlaceKept Kind = "place_kept"
 
 	// These are only given for pins.
 	UnknownArticle  Kind = "unknown_article"

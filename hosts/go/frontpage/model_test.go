@@ -6,6 +6,7 @@ package frontpage
 import (
 	"cmp"
 	"fmt"
+	"maps"
 	"math"
 	"slices"
 	"testing"
@@ -17,6 +18,7 @@ type model struct {
 	standing  []Article
 	strengths map[string]float64
 	page      map[string]Placement // By the slot's name.
+	released  map[string]bool
 }
 
 func screen(articles []Article) (standing []Article, setAside []SetAside) {
@@ -47,7 +49,7 @@ func screen(articles []Article) (standing []Article, setAside []SetAside) {
 }
 
 func modelPage(request drawnRequest, strengths map[string]float64) (page Page) {
-	m := model{drawnRequest: request, strengths: strengths, page: map[string]Placement{}}
+	m := model{drawnRequest: request, strengths: strengths, page: map[string]Placement{}, released: map[string]bool{}}
 	m.standing, page.SetAside = screen(m.Articles)
 	for _, pin := range m.Pins {
 		if m.objections(pin) == nil {
@@ -60,18 +62,15 @@ func modelPage(request drawnRequest, strengths map[string]float64) (page Page) {
 		}
 	}
 
-	for _, article := range m.strongestFirst() {
-		if len(m.holding(idOf, article.ID)) > 0 {
-			continue
-		}
-		reasons, free := m.obstacles(article), m.freeSlots()
-		if free == nil {
-			reasons = append(reasons, Reason{Kind: PageFull})
-		}
-		if reasons == nil {
-			m.page[free[0]] = Placement{free[0], article.ID, strengths[article.ID], false}
-		} else {
-			page.Omissions = append(page.Omissions, Omission{article.ID, strengths[article.ID], reasons})
+	pinned := m.page
+	for again := true; again; {
+		m.page = maps.Clone(pinned)
+		page.Omissions = m.fill()
+		again = false
+		for _, slot := range m.freeSlots() {
+			if _, hasTerms := m.Terms[slot]; hasTerms && !m.released[slot] {
+				m.released[slot], again = true, true
+			}
 		}
 	}
 
@@ -79,9 +78,86 @@ func modelPage(request drawnRequest, strengths map[string]float64) (page Page) {
 	for _, slot := range m.Slots {
 		if placed, ok := m.page[slot]; ok {
 			page.Placements = append(page.Placements, placed)
+			if article, _ := first(m.standing, hasID(placed.Article)); !meets(article, m.Terms[slot]) {
+				page.UnmetSlots = append(page.UnmetSlots, slot)
+			}
 		}
 	}
 	return page
+}
+
+// fill is one making of the page.
+func (m model) fill() (omissions []Omission) {
+	keptFor := map[int][]string{} // By the omission's position.
+	for _, article := range m.strongestFirst() {
+		if len(m.holding(idOf, article.ID)) > 0 {
+			continue
+		}
+		reasons, free := m.obstacles(article), m.freeSlots()
+		accepting := where(free, func(slot string) bool {
+			return m.released[slot] && m.Terms[slot].Flexible || meets(article, m.Terms[slot])
+		})
+		forRegion := m.keptSlots(article, regionOf, m.perRegion, func(t Terms) []string { return t.TakesRegions })
+		forTopic := m.keptSlots(article, topicOf, m.perTopic, func(t Terms) []string { return t.TakesTopics })
+		open := where(accepting, func(slot string) bool {
+			return (forRegion == nil || slices.Contains(forRegion, slot)) &&
+				(forTopic == nil || slices.Contains(forTopic, slot))
+		})
+
+		switch {
+		case free == nil:
+			reasons = append(reasons, Reason{Kind: PageFull})
+		case accepting == nil:
+			reasons = append(reasons, Reason{Kind: NoSlot})
+		case open == nil:
+			reasons = append(reasons, Reason{Kind: PlaceKept})
+			keptFor[len(omissions)] = slices.Concat(forRegion, forTopic)
+		}
+		if reasons == nil {
+			m.page[open[0]] = Placement{open[0], article.ID, m.strengths[article.ID], false}
+		} else {
+			omissions = append(omissions, Omission{article.ID, m.strengths[article.ID], reasons})
+		}
+	}
+
+	for at, kept := range keptFor {
+		last := &omissions[at].Reasons[len(omissions[at].Reasons)-1]
+		for _, slot := range m.Slots {
+			if placed, ok := m.page[slot]; ok && slices.Contains(kept, slot) {
+				last.Rivals = append(last.Rivals, placed)
+			}
+		}
+	}
+	return omissions
+}
+
+func meets(a Article, t Terms) bool {
+	return (len(t.TakesRegions) == 0 || slices.Contains(t.TakesRegions, a.Region)) &&
+		(len(t.TakesTopics) == 0 || slices.Contains(t.TakesTopics, a.Topic)) &&
+		!slices.Contains(t.RefusesRegions, a.Region) &&
+		!slices.Contains(t.RefusesTopics, a.Topic) &&
+		(t.GreatestAge == 0 || a.Age <= t.GreatestAge)
+}
+
+// keptSlots returns the free slots that are reserved for the article's tag, if it's down to them.
+func (m model) keptSlots(a Article, tagOf func(Article) string, allowed map[string]int, takes func(Terms) []string) []string {
+	reserved := where(m.freeSlots(), func(slot string) bool {
+		taken := slices.Compact(slices.Clone(takes(m.Terms[slot])))
+		return !m.released[slot] && slices.Equal(taken, []string{tagOf(a)})
+	})
+	if left := allowed[tagOf(a)] - len(m.holding(tagOf, tagOf(a))); left > 0 && left <= len(reserved) {
+		return reserved
+	}
+	return nil
+}
+
+func where(slots []string, matches func(string) bool) (found []string) {
+	for _, slot := range slots {
+		if matches(slot) {
+			found = append(found, slot)
+		}
+	}
+	return found
 }
 
 func (m model) strongestFirst() []Article {
@@ -139,8 +215,8 @@ func (m model) obstacles(article Article) (reasons []Reason) {
 	}{
 		{SameEvent, func(a Article) string { return a.Event }, 1},
 		{PublisherLimit, func(a Article) string { return a.Publisher }, m.perPublisher[article.Publisher]},
-		{RegionLimit, func(a Article) string { return a.Region }, m.perRegion[article.Region]},
-		{TopicLimit, func(a Article) string { return a.Topic }, m.perTopic[article.Topic]},
+		{RegionLimit, regionOf, m.perRegion[article.Region]},
+		{TopicLimit, topicOf, m.perTopic[article.Topic]},
 	} {
 		if rivals := m.holding(rule.tagOf, rule.tagOf(article)); len(rivals) >= rule.allowed {
 			reasons = append(reasons, Reason{Kind: rule.kind, Rivals: rivals})
@@ -149,7 +225,9 @@ func (m model) obstacles(article Article) (reasons []Reason) {
 	return reasons
 }
 
-func idOf(a Article) string { return a.ID }
+func idOf(a Article) string     { return a.ID }
+func regionOf(a Article) string { return a.Region }
+func topicOf(a Article) string  { return a.Topic }
 
 func hasID(id string) func(Article) bool {
 	return func(a Article) bool { return a.ID == id }
@@ -213,7 +291,7 @@ func expectUnchanged(t *testing.T, got, want Request) {
 
 func TestThePageIsTheModels(t *testing.T) {
 	kinds, faultsMet := map[Kind]bool{}, map[Fault]bool{}
-	for seed := range int64(3000) {
+	for seed := range int64(9000) {
 		// Each gets its own copy, so Select can't change what the model reads.
 		given, request := drawRequest(seed).Request, drawRequest(seed)
 		page := mustSelect(t, given)
