@@ -1,9 +1,10 @@
 // Compares select with a slow model, which goes slot by slot and judges each whole page afresh.
+// That model has no terms. The one in hosts/go/frontpage/model_test.go does.
 
 import random
 import /frontpage { select }
 import /src/page { Page }
-import /src/request { Article, Limit, Pin, Request }
+import /src/request { Article, Limit, Pin, Request, Tags, Terms }
 import /src/samples { story }
 
 // A request is drawn from a seed, with so few tags and scores that clashes and ties are common.
@@ -44,6 +45,29 @@ fn draw_faulty_request(seed: u64) -> Request {
   }
 
   request
+}
+
+// The same with terms for about half of the slots.
+fn draw_request_with_terms(seed: u64) -> Request {
+  var request = draw_faulty_request(seed), rng = random.new(seed +% 1)
+  for name in request.slots {
+    if rng.below(2) == 0 { continue }
+    request.terms[name] = Terms {
+      regions: draw_tags(edit rng),
+      topics: draw_tags(edit rng),
+      greatest_age: if rng.below(3) == 0 { 1h } else { none },
+      is_flexible: rng.below(3) == 0,
+    }
+  }
+
+  request
+}
+
+fn draw_tags(edit rng: random.Rng) -> Tags {
+  Tags {
+    takes: Set.of(List.filled_by([0, 0, 1, 1, 2][rng.below(5)], _ => "{rng.below(3)}")),
+    refuses: Set.of(List.filled_by(Int(rng.below(6) == 0), _ => "{rng.below(3)}")),
+  }
 }
 
 fn draw_article(edit rng: random.Rng, at: Size, size: Size) -> Article {
@@ -160,7 +184,7 @@ fn outcome(request: Request) -> Page { Page { ..select(request), set_aside: [] }
 test "an article that's set aside changes the page only by what it corrects or retracts" (
   seed: u64,
 ) {
-  request = draw_faulty_request(seed)
+  request = each(draw_faulty_request(seed), draw_request_with_terms(seed))
 
   // Each keeps its notices, and the id that a pin may be reported against, and loses all else.
   var blanked = copy request
@@ -175,7 +199,7 @@ test "an article that's set aside changes the page only by what it corrects or r
 test "the page is the same without the articles that are set aside, if their notices are kept" (
   seed: u64,
 ) {
-  request = draw_faulty_request(seed)
+  request = each(draw_faulty_request(seed), draw_request_with_terms(seed))
   withdrawn = request.articles.flat_map(article => article.corrects + article.retracts)
   without = Request {
     ..request,
@@ -187,7 +211,8 @@ test "the page is the same without the articles that are set aside, if their not
 }
 
 test "the order of the articles doesn't change the page" (seed: u64) {
-  request = draw_request(seed)
+  with_terms = Request { ..draw_request(seed), terms: draw_request_with_terms(seed).terms }
+  request = each(draw_request(seed), with_terms)
   var shuffled = copy request, rng = random.new(seed)
   rng.shuffle(edit shuffled.articles)
   expect layout(shuffled) == layout(request)
@@ -220,10 +245,56 @@ test "pinning a whole page gives that page, with no conflict" (seed: u64) {
   expect layout(request) == page and select(request).conflicts.is_empty()
 }
 
+fn meets(article: Article, terms: Terms) -> Bool {
+  [(terms.regions, article.region), (terms.topics, article.topic)].all(
+    ((tags, tag)) => not tags.refuses.has(tag) and (tags.takes.size == 0 or tags.takes.has(tag))
+  ) and article.age <= (terms.greatest_age else article.age)
+}
+
+test "whatever the terms, the page is legal and wastes no slot" (seed: u64) {
+  request = draw_request_with_terms(seed)
+  answer = select(request)
+  page = answer.slots.map(held => held.map(placed => request.articles[placed.article]))
+  expect is_legal(request, page)
+
+  for slot, name in request.slots {
+    terms = request.terms.get(name) else Terms {}
+    is_unmet = page[slot] is some(article) and not meets(article, terms)
+    expect answer.unmet.has(slot) == is_unmet
+    expect not is_unmet or terms.is_flexible or answer.slots[slot]?.is_pinned == true
+
+    for article in standing(request) {
+      var added = copy page
+      if terms.is_flexible or meets(article, terms) {
+        try_placing(request, edit added, slot, article)
+      }
+
+      expect added == page
+    }
+  }
+}
+
+test "terms never move a pin, or change a conflict" (seed: u64) {
+  with_terms = select(draw_request_with_terms(seed))
+  without = select(draw_faulty_request(seed))
+  expect with_terms.conflicts == without.conflicts
+  for slot, held in without.slots {
+    if held?.is_pinned == true or with_terms.slots[slot]?.is_pinned == true {
+      expect with_terms.slots[slot] == held
+    }
+  }
+}
+
+test "terms that ask for nothing change nothing" (seed: u64, is_flexible: Bool) {
+  request = draw_faulty_request(seed)
+  blank = Request { ..request, terms: Map.of(request.slots, name => (name, Terms { is_flexible })) }
+  expect layout(blank) == layout(request) and select(blank).omissions == select(request).omissions
+}
+
 test "the drawn requests reach every kind of reason and of fault" {
   var kinds = Set<Text>()
   for seed in 0..300 {
-    page = select(draw_faulty_request(u64(seed)))
+    page = select(draw_request_with_terms(u64(seed)))
     reasons =
       page.omissions.flat_map(each => each.reasons) + page.conflicts.flat_map(each => each.reasons)
     for reason in reasons {
@@ -233,5 +304,5 @@ test "the drawn requests reach every kind of reason and of fault" {
     for entry in page.set_aside { kinds.extend(entry.faults.map(fault => "{fault}")) }
   }
 
-  expect kinds.size == 13 + 6
+  expect kinds.size == 15 + 6
 }
