@@ -28,7 +28,31 @@ pub fn make_page(
     var slots = copy pinned
     omissions = fill(request, bars, layout, ranked, edit slots)
     if not layout.release_empty(slots) { return (slots, omissions) }
+
+    // Each release may lead to another. Reasons take most of a making's time, and only the last
+    // one's are kept, so drafts find the rest of the releases.
+    while layout.release_empty(draft(request, bars, layout, ranked, pinned)) {}
   }
+}
+
+// Returns the slots as fill would leave them.
+fn draft(
+  request: Request,
+  bars: Bars,
+  layout: Layout,
+  ranked: [Candidate],
+  pinned: [Placement?],
+) -> List<Placement?> {
+  var slots = copy pinned
+  for candidate in ranked {
+    Candidate { article, strength } = candidate
+    if layout.offer(request, slots, request.articles[article]) is :slot(slot)
+        and obstacles(request, bars, slots, article).is_empty() {
+      slots[slot] = Placement { article, strength, is_pinned: false }
+    }
+  }
+
+  slots
 }
 
 // Gives each standing article in turn, strongest first, the most prominent slot that's open to it.

@@ -81,6 +81,8 @@ fn Layout.is_down_to_kept_places(
   facet: Facet,
   tag: Str,
 ) -> Bool {
+  if request.terms.is_empty() { return false }  // This only saves time.
+
   allowed = request.allowance(facet, tag) else return false
   var reserved = 0
   for slot, held in slots {

@@ -94,6 +94,28 @@ func TestALargeFeedThatIsFetchedTwiceGivesTheSamePage(t *testing.T) {
 	}
 }
 
+// Each slot's one article is stronger than the next slot's, and nothing suits the first slot. So each
+// release takes the next slot's article, and the page is made once for every slot.
+func TestALargePageWhoseSlotsAreReleasedOneByOne(t *testing.T) {
+	request := busyDay(1, 100_000, 100)
+	request.Pins, request.Terms = nil, map[string]Terms{}
+	for i, slot := range request.Slots {
+		request.Terms[slot] = Terms{TakesTopics: []string{slot}, Flexible: true}
+		if i > 0 {
+			request.Articles = append(request.Articles, about(slot, slot, float64(1000-i)))
+		}
+	}
+
+	page := mustSelect(t, request)
+	expectEqual(t, page.UnmetSlots, request.Slots)
+
+	// With every slot released, the terms make no other difference.
+	request.Terms, page.UnmetSlots = nil, nil
+	if !reflect.DeepEqual(page, mustSelect(t, request)) {
+		t.Error("the page isn't the one that no terms give")
+	}
+}
+
 // allocated returns how many bytes of Go's memory the work asks for. Unlike its time, that's the
 // same on a slow machine.
 func allocated(work func()) uint64 {
@@ -132,6 +154,7 @@ func TestGoMemoryGrowsInStepWithEachPartOfARequest(t *testing.T) {
 		"Corrects":   func(r *Request, name string) { r.Articles[0].Corrects = append(r.Articles[0].Corrects, name) },
 		"Retracts":   func(r *Request, name string) { r.Articles[0].Retracts = append(r.Articles[0].Retracts, name) },
 		"Slots":      func(r *Request, name string) { r.Slots = append(r.Slots, name) },
+		"Terms":      func(r *Request, name string) { r.Slots, r.Terms[name] = append(r.Slots, name), Terms{GreatestAge: 1} },
 		"Publishers": func(r *Request, name string) { r.Publishers = r.Publishers.Except(name, 1) },
 		"Regions":    func(r *Request, name string) { r.Regions = r.Regions.Except(name, 1) },
 		"Topics":     func(r *Request, name string) { r.Topics = r.Topics.Except(name, 1) },
@@ -140,6 +163,7 @@ func TestGoMemoryGrowsInStepWithEachPartOfARequest(t *testing.T) {
 	} {
 		cost := func(size int) uint64 {
 			request := busyDay(1, 10, 4)
+			request.Terms = map[string]Terms{}
 			return allocated(func() {
 				for i := range size {
 					add(&request, fmt.Sprint("added-", i))
@@ -159,6 +183,9 @@ func TestGoroutinesDoNotDisturbEachOther(t *testing.T) {
 	var group sync.WaitGroup
 	for seed := range int64(16) {
 		request := busyDay(seed/2, 300, 12)
+		if seed%2 == 1 {
+			request.Terms = map[string]Terms{"slot-1": {GreatestAge: 1, Flexible: true}, "slot-11": {TakesTopics: []string{"topic-0"}}}
+		}
 		want := mustSelect(t, request)
 		invalid := request
 		invalid.Slots = []string{"twice", "twice"}

@@ -82,3 +82,14 @@ func TestARefusedCallFreesItsMemory(t *testing.T) {
 	}
 	expectSteadyMemory(t, request, frontpage.ErrInvalidRequest)
 }
+
+// The library copies each list of tags, and makes this page twice.
+func TestACallWithTermsFreesItsMemory(t *testing.T) {
+	request := ordinaryDay()
+	terms := frontpage.Terms{Flexible: true}
+	for i := range 2_000 {
+		terms.TakesTopics = append(terms.TakesTopics, fmt.Sprint("topic-", i))
+	}
+	request.Terms = map[string]frontpage.Terms{"slot-0": terms}
+	expectSteadyMemory(t, request, nil)
+}
