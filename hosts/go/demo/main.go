@@ -4,6 +4,7 @@ package main
 import (
 	"fmt"
 	"log"
+	"slices"
 	"time"
 
 	"newsdesk/frontpage"
@@ -27,18 +28,27 @@ var articles = []frontpage.Article{
 		Score: 90, Age: 18 * time.Hour},
 	{ID: "bayan-books", Event: "معرض-الكتاب", Publisher: "البيان", Region: "gulf", Topic: "culture",
 		Score: 20},
+	{ID: "rai-derby", Event: "الديربي", Publisher: "الرأي", Region: "levant", Topic: "sport",
+		Score: 96, Age: 2 * time.Hour},
+	{ID: "sabah-rain", Event: "الأمطار", Publisher: "الصباح", Region: "maghreb", Topic: "weather",
+		Score: 30},
 	{ID: "wam-oil", Event: "النفط", Publisher: "وام", Region: "world", Topic: "business", Score: 80},
 	{ID: "ahram-expo", Publisher: "الأهرام", Score: 85, Age: -365 * 24 * time.Hour},
 }
 
 func main() {
 	page, err := frontpage.Select(frontpage.Request{
-		Articles:   articles,
-		Slots:      []string{"lead", "second", "third", "fourth", "feature"},
+		Articles: articles,
+		Slots:    []string{"lead", "second", "third", "uae", "sport", "feature"},
+		Terms: map[string]frontpage.Terms{
+			"lead":  {GreatestAge: 3 * time.Hour, RefusesTopics: []string{"sport"}, Flexible: true},
+			"uae":   {TakesRegions: []string{"uae"}, Flexible: true},
+			"sport": {TakesTopics: []string{"sport"}, GreatestAge: time.Hour},
+		},
 		HalfLife:   6 * time.Hour,
 		Publishers: frontpage.AtMost(1).Except("وام", 2),
 		Regions:    frontpage.AtMost(2),
-		Topics:     frontpage.AtMost(2),
+		Topics:     frontpage.AtMost(2).Except("sport", 1),
 		Pins: []frontpage.Pin{
 			{Article: "bayan-books", Slot: "feature"},
 			{Article: "bayan-metro", Slot: "feature"},
@@ -53,6 +63,9 @@ func main() {
 		fmt.Printf("  %-8s %-13s %5.1f", placed.Slot, placed.Article, placed.Strength)
 		if placed.Pinned {
 			fmt.Print("  pinned")
+		}
+		if slices.Contains(page.UnmetSlots, placed.Slot) {
+			fmt.Print("  unmet")
 		}
 		fmt.Println()
 	}

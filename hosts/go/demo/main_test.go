@@ -6,8 +6,9 @@ func Example() {
 	// Front page
 	//   lead     wam-summit     87.3
 	//   second   wam-oil        80.0
-	//   third    ahram-final    60.0
-	//   fourth   nahar-port-2   50.0
+	//   third    nahar-port-2   50.0
+	//   uae      sabah-rain     30.0  unmet
+	//   sport    ahram-final    60.0
 	//   feature  bayan-books    20.0  pinned
 	// Pins that weren't followed
 	//   bayan-metro in feature
@@ -20,6 +21,8 @@ func Example() {
 	//     - its region is allowed no more slots (wam-summit in lead, bayan-books in feature)
 	//   nahar-port, 78.6
 	//     - it was corrected (by nahar-port-2)
+	//   rai-derby, 76.2
+	//     - its region's or topic's last places were kept for reserved slots (ahram-final in sport)
 	//   wam-final, 75.0
 	//     - its publisher is allowed no more slots (wam-summit in lead, wam-oil in second)
 	//   bayan-metro, 11.2
@@ -27,6 +30,6 @@ func Example() {
 	//     - its region is allowed no more slots (wam-summit in lead, bayan-books in feature)
 	//     - the page is full
 	// Set aside
-	//   articles[9], wam-oil: [repeated_id]
-	//   articles[10], ahram-expo: [no_event postdated]
+	//   articles[11], wam-oil: [repeated_id]
+	//   articles[12], ahram-expo: [no_event postdated]
 }
