@@ -11,7 +11,8 @@ import ./src/promises {
   has_true_faults, sets_aside_the_faulty, is_page_for, is_valid, is_within_limits,
   leaves_out_no_reason, lists_omissions_in_order, never_favors_the_weaker, omits_at_true_strength,
   pinned_part, places_at_true_strength, reports_conflicts_in_full, wastes_no_slot,
-  yields_only_to_earlier_pins,
+  yields_only_to_earlier_pins, explains_lack_of_slots, gives_each_its_slot, is_settled,
+  keeps_to_terms, lists_the_unmet, strengths_are_numbers,
 }
 import ./src/request { Request }
 import ./src/screening { screen }
@@ -56,8 +57,22 @@ export fn select(request: Request) -> Page fails Problem {
   claim if succeeds { omits_at_true_strength(request, result.omissions) }
 
   // The ranking, with its ties, decides who gets which slot and how the omissions are listed.
-  claim if succeeds { fills_slots_in_order(request, result.slots) }
+  claim if succeeds and request.terms.is_empty() { fills_slots_in_order(request, result.slots) }
   claim if succeeds { lists_omissions_in_order(request, result.omissions) }
+
+  // Only an editor or a flexible slot lets an article past a slot's terms, and that's reported.
+  claim if succeeds { keeps_to_terms(request, result.slots) }
+  claim if succeeds { lists_the_unmet(request, result.slots, result.unmet) }
+
+  // The answer is from the last making, in which terms and kept places decided each article's turn.
+  claim if succeeds { is_settled(request, result.released, result.slots) }
+  claim if succeeds and strengths_are_numbers(request) {
+    gives_each_its_slot(request, result.released, result.slots)
+  }
+
+  claim if succeeds and strengths_are_numbers(request) {
+    explains_lack_of_slots(request, result.released, result.slots, result.omissions)
+  }
 
   // No pin is dropped in silence, or gives way to an article that no editor chose.
   claim if succeeds {
@@ -85,7 +100,7 @@ export fn select(request: Request) -> Page fails Problem {
   var layout = Layout(request)
   (slots, omissions) = make_page(request, bars, standing, pinned, edit layout)
   unmet = layout.find_unmet(request, slots)
-  Page { slots, unmet, omissions, conflicts, set_aside }
+  Page { slots, unmet, released: layout.released, omissions, conflicts, set_aside }
 }
 
 // Returns a message that says why a request was refused.

@@ -10,9 +10,42 @@ import ./promises {
   fills_slots_in_order, fits, goes_before, is_full, is_legal, leaves_out_no_reason,
   lists_omissions_in_order, never_favors_the_weaker, omits_at_true_strength, outranks, pinned_part,
   places_at_true_strength, stands, times_omitted, times_placed, wastes_no_slot,
+  explains_lack_of_slots, gives_each_its_slot, is_page_for, is_settled, keeps_to_terms,
+  ends_with_any_lack_of_slot, strengths_are_numbers,
 }
-import ./ranking { Candidate, rank }
+import ./ranking { Candidate, is_ranking, rank }
 import ./request { Request }
+
+spec fn is_just_pins(request: Request, slots: [Placement?]) -> Bool {
+  is_legal(request, slots) and places_at_true_strength(request, slots) and every held in slots {
+    if held is some(placed) { placed.is_pinned }
+  }
+}
+
+// What's true of every making of the page, whether or not it's the last.
+pub spec fn is_making(
+  request: Request,
+  released: [Bool],
+  pinned: [Placement?],
+  slots: [Placement?],
+  omissions: [Omission],
+) -> Bool {
+  is_legal(request, slots)
+    and keeps_to_terms(request, slots)
+    and identical(pinned_part(slots), pinned_part(pinned))
+    and accounts_for_all_that_stand(request, slots, omissions)
+    and explains_omissions(request, slots, omissions)
+    and leaves_out_no_reason(request, slots, omissions)
+    and never_favors_the_weaker(request, slots, omissions)
+    and places_at_true_strength(request, slots)
+    and omits_at_true_strength(request, omissions)
+    and lists_omissions_in_order(request, omissions)
+    and (if request.terms.is_empty() { fills_slots_in_order(request, slots) })
+    and (if strengths_are_numbers(request) {
+      gives_each_its_slot(request, released, slots)
+        and explains_lack_of_slots(request, released, slots, omissions)
+    })
+}
 
 // Makes the page from the pins, and makes it again for as long as that releases another slot.
 // Returns the slots and the omissions of the last making.
@@ -23,15 +56,36 @@ pub fn make_page(
   pinned: [Placement?],
   edit layout: Layout,
 ) -> (List<Placement?>, List<Omission>) {
+  proved require bars.are_for(request),
+    layout.is_for(request),
+    are_all_that_stand(request, standing)
+  proved require is_just_pins(request, pinned)
+  claim layout.is_for(request) and is_settled(request, layout.released, result.0)
+  claim is_making(request, layout.released, pinned, result.0, result.1)
+  claim wastes_no_slot(request, result.0)
+
   ranked = rank(request, standing)
+  prove is_ranking(request, ranked)
   loop {
+    invariant layout.is_for(request)
+    decreases layout.unreleased()
+
     var slots = copy pinned
     omissions = fill(request, bars, layout, ranked, edit slots)
-    if not layout.release_empty(slots) { return (slots, omissions) }
+    if not layout.release_empty(slots) {
+      proof lemmas.a_settled_page_wastes_no_slot(request, layout.released, slots)
+      return (slots, omissions)
+    }
 
     // Each release may lead to another. Reasons take most of a making's time, and only the last
     // one's are kept, so drafts find the rest of the releases.
-    while layout.release_empty(draft(request, bars, layout, ranked, pinned)) {}
+    spec unreleased = layout.unreleased()
+    loop {
+      invariant layout.is_for(request) and layout.unreleased() <= unreleased
+      decreases layout.unreleased()
+
+      if not layout.release_empty(draft(request, bars, layout, ranked, pinned)) { break }
+    }
   }
 }
 
@@ -43,8 +97,14 @@ fn draft(
   ranked: [Candidate],
   pinned: [Placement?],
 ) -> List<Placement?> {
+  proved require bars.are_for(request), layout.is_for(request), is_page_for(request, pinned)
+  proved require every candidate in ranked { candidate.article < request.articles.size }
+  claim result.size == pinned.size
+
   var slots = copy pinned
   for candidate in ranked {
+    invariant is_page_for(request, slots)
+
     Candidate { article, strength } = candidate
     if layout.offer(request, slots, request.articles[article]) is :slot(slot)
         and obstacles(request, bars, slots, article).is_empty() {
@@ -65,20 +125,14 @@ fn fill(
   ranked: [Candidate],
   edit slots: [Placement?],
 ) -> List<Omission> {
-  proved require bars.are_for(request), is_legal(request, slots)
-  proved require places_at_true_strength(request, slots)
-  proved require every held in slots {
-    if held is some(placed) { placed.is_pinned }
+  proved require bars.are_for(request), layout.is_for(request), is_ranking(request, ranked)
+  proved require is_just_pins(request, slots)
+  claim is_making(request, layout.released, old slots, slots, result)
+  claim every at, article in request.articles {
+    if stands(request, at) { lemmas.is_shut_out(request, layout.released, slots, article) }
   }
 
-  claim never_favors_the_weaker(request, slots, result)
-  claim is_legal(request, slots) and wastes_no_slot(request, slots)
-  claim accounts_for_all_that_stand(request, slots, result)
-  claim explains_omissions(request, slots, result) and leaves_out_no_reason(request, slots, result)
-  claim identical(pinned_part(slots), pinned_part(old slots))
-  claim places_at_true_strength(request, slots) and omits_at_true_strength(request, result)
-  claim fills_slots_in_order(request, slots) and lists_omissions_in_order(request, result)
-
+  spec released = layout.released
   prove every at in 0..request.articles.size { times_placed(slots, at) <= 1 } by {
     lemmas.is_placed_at_most_once(request, slots, at)
   }
@@ -94,11 +148,19 @@ fn fill(
       }
     }
 
-    invariant is_full(slots)
-      or every done in ranked[..turn] { not fits(request, slots, request.articles[done.article]) }
+    invariant leaves_out_no_reason(request, slots, omissions) and keeps_to_terms(request, slots)
+    invariant every done in ranked[..turn] {
+      lemmas.is_shut_out(request, released, slots, request.articles[done.article])
+    }
+
+    invariant if strengths_are_numbers(request) { gives_each_its_slot(request, released, slots) }
+    invariant if strengths_are_numbers(request) {
+      explains_lack_of_slots(request, released, slots, omissions)
+    }
 
     // No article that's still waiting goes before one whose turn has come.
-    invariant fills_slots_in_order(request, slots) and lists_omissions_in_order(request, omissions)
+    invariant if request.terms.is_empty() { fills_slots_in_order(request, slots) }
+    invariant lists_omissions_in_order(request, omissions)
     invariant every later in ranked[turn..] {
       every omission in omissions { not goes_before(request, later.article, omission.article) }
     }
@@ -119,7 +181,12 @@ fn fill(
     Candidate { article, strength } = candidate
     prove times_omitted(omissions, article) == 0
 
-    if slot_of(slots, article) is not none { continue }  // An editor pinned it.
+    if slot_of(slots, article) is not none {  // An editor pinned it.
+      proof lemmas.what_is_placed_is_shut_out(request, released, slots, article)
+      continue
+    }
+
+    proof lemmas.all_that_is_placed_is_ahead(request, slots, article, strength)
 
     var reasons = obstacles(request, bars, slots, article)
     offer = layout.offer(request, slots, request.articles[article])
@@ -136,10 +203,32 @@ fn fill(
         )
       }
 
+      proof lemmas.placing_lets_nothing_in(request, released, slots, slot, placed)
+      proof lemmas.placing_changes_no_earlier_turn(request, released, slots, slot, placed)
+      proof lemmas.what_is_placed_is_shut_out(
+        request,
+        released,
+        slots.with_item_at(slot, placed),
+        article,
+      )
       slots[slot] = placed
     } else {
-      if offer is :refused(reason) { reasons.push(reason) }
+      if offer is :refused(reason) {
+        proof lemmas.what_gets_no_slot_is_shut_out(
+          request,
+          released,
+          slots,
+          request.articles[article],
+          reason,
+        )
+        reasons.push(reason)
+      }
+
+      prove ends_with_any_lack_of_slot(request, released, slots, request.articles[article], reasons)
+      prove lemmas.is_shut_out(request, released, slots, request.articles[article])
       proof lemmas.fewer_articles_raise_no_obstacle(request, slots, article, reasons)
+      prove if is_full(slots) { reasons.has(:page_full) }
+      prove if is_full(ahead_of(request, slots, article)) { is_full(slots) }
       omissions.push(Omission { article, strength, reasons })
     }
   }

@@ -10,6 +10,9 @@ pub data Page {
   // Every slot whose article doesn't meet the terms that the request gave it, in page order.
   unmet: List<Size>,
 
+  // Whether each slot had been released when the page was last made. The reasons depend on it.
+  released: List<Bool>,
+
   // Every article that isn't on the page or set aside, strongest first.
   omissions: List<Omission>,
 

@@ -2,7 +2,7 @@
 // they judge, so that one slip can't change both.
 
 import ./page { Conflict, Fault, Omission, Placement, Reason, SetAside }
-import ./request { Article, Facet, HalfLife, Pin, Request }
+import ./request { Article, Facet, HalfLife, Pin, Request, Tags, Terms }
 import ./validation { Problem }
 
 // The page has the request's slots, and breaks none of the rules.
@@ -144,10 +144,15 @@ pub spec fn explains_omissions(
     omission.article < request.articles.size
       and not omission.reasons.is_empty()
       and every reason in omission.reasons {
-        is_true(request, slots, request.articles[omission.article], reason)
+        is_about_terms(reason)
+          or is_true(request, slots, request.articles[omission.article], reason)
       }
   }
 }
+
+// These reasons are only true of the page at the article's turn, so explains_lack_of_slots judges
+// them.
+pub spec fn is_about_terms(reason: Reason) -> Bool { reason is :no_slot | :place_kept(_) }
 
 // The reason is one that keeps this article off this page.
 pub spec fn is_true(
@@ -253,10 +258,252 @@ pub spec fn is_full(slots: [Placement?]) -> Bool {
   every held in slots { held is not none }
 }
 
-// If a slot is empty, no article that stands could be added to the page as it is.
+// If a slot is empty, no article that stands and may be in it could be added to the page as it is.
 pub spec fn wastes_no_slot(request: Request, slots: [Placement?]) -> Bool {
-  is_full(slots) or every at, article in request.articles {
-    if stands(request, at) { not fits(request, slots, article) }
+  every slot, held in slots {
+    every at, article in request.articles {
+      if held is none and stands(request, at) and may_hold(request, slot, article) {
+        not fits(request, slots, article)
+      }
+    }
+  }
+}
+
+pub spec fn terms_of(request: Request, slot: Int) -> Terms? {
+  if 0 <= slot < request.slots.size { request.terms.get(request.slots[slot]) } else { none }
+}
+
+// The article meets the terms that the caller gave the slot, if there are any.
+pub spec fn meets_terms(request: Request, slot: Int, article: Article) -> Bool {
+  if terms_of(request, slot) is some(terms) {
+    lets_in(terms.regions, article.region)
+      and lets_in(terms.topics, article.topic)
+      and (if terms.greatest_age is some(greatest) { age_of(article) <= greatest })
+  }
+}
+
+spec fn lets_in(tags: Tags, tag: Str) -> Bool {
+  not tags.refuses.has(tag) and (if tags.takes.size > 0 { tags.takes.has(tag) })
+}
+
+pub spec fn is_flexible(request: Request, slot: Int) -> Bool {
+  terms_of(request, slot) is some(terms) and terms.is_flexible
+}
+
+pub spec fn may_hold(request: Request, slot: Int, article: Article) -> Bool {
+  is_flexible(request, slot) or meets_terms(request, slot, article)
+}
+
+// A slot holds only an article that meets its terms, unless it's pinned or the slot is flexible.
+pub spec fn keeps_to_terms(request: Request, slots: [Placement?]) -> Bool {
+  every slot, held in slots {
+    if held is some(placed) and not placed.is_pinned {
+      article_in(request, held) is some(article) and may_hold(request, slot, article)
+    }
+  }
+}
+
+pub spec fn is_unmet(request: Request, slots: [Placement?], slot: Int) -> Bool {
+  0 <= slot < slots.size
+    and article_in(request, slots[slot]) is some(article)
+    and not meets_terms(request, slot, article)
+}
+
+// These are just the slots whose articles don't meet their terms, once each and in page order.
+pub spec fn lists_the_unmet(request: Request, slots: [Placement?], unmet: [Size]) -> Bool {
+  (every i in 1..unmet.size { unmet[i - 1] < unmet[i] })
+    and (every slot in unmet { is_unmet(request, slots, slot) })
+    and every slot in 0..slots.size {
+      if is_unmet(request, slots, slot) { unmet.any(each => each == slot) }
+    }
+}
+
+pub spec fn is_released(released: [Bool], slot: Int) -> Bool {
+  0 <= slot < released.size and released[slot]
+}
+
+// No further slot would be released.
+pub spec fn is_settled(request: Request, released: [Bool], slots: [Placement?]) -> Bool {
+  every slot, held in slots {
+    if held is none and terms_of(request, slot) is not none { is_released(released, slot) }
+  }
+}
+
+pub spec fn accepts(request: Request, released: [Bool], slot: Int, article: Article) -> Bool {
+  meets_terms(request, slot, article)
+    or (is_released(released, slot) and is_flexible(request, slot))
+}
+
+pub spec fn is_reserved(
+  request: Request,
+  released: [Bool],
+  slot: Int,
+  facet: Facet,
+  tag: Str,
+) -> Bool {
+  terms = terms_of(request, slot) else return false
+  takes = if facet == :region { terms.regions.takes } else { terms.topics.takes }
+  facet != :publisher and takes.size == 1 and takes.has(tag) and not is_released(released, slot)
+}
+
+// How many free slots are reserved for the tag.
+pub spec fn free_reserved(
+  request: Request,
+  released: [Bool],
+  slots: [Placement?],
+  facet: Facet,
+  tag: Str,
+) -> Int {
+  range_list(0, slots.size)
+    .count(slot => is_free(slots, slot) and is_reserved(request, released, slot, facet, tag))
+}
+
+pub spec fn is_free(slots: [Placement?], slot: Int) -> Bool {
+  0 <= slot < slots.size and slots[slot] is none
+}
+
+// The tag has places left under its limit, but no more of them than it has free reserved slots.
+pub spec fn is_down_to_kept_places(
+  request: Request,
+  released: [Bool],
+  slots: [Placement?],
+  facet: Facet,
+  tag: Str,
+) -> Bool {
+  limit = limit_for(request, facet, tag) else return false
+  left = limit - share(request, slots, facet, tag)
+  0 < left <= free_reserved(request, released, slots, facet, tag)
+}
+
+// The slot is free and accepts the article, and no kept place shuts the article out of it.
+pub spec fn may_take(
+  request: Request,
+  released: [Bool],
+  slots: [Placement?],
+  slot: Int,
+  article: Article,
+) -> Bool {
+  is_free(slots, slot)
+    and accepts(request, released, slot, article)
+    and (if is_down_to_kept_places(request, released, slots, :region, article.region) {
+      is_reserved(request, released, slot, :region, article.region)
+    })
+    and (if is_down_to_kept_places(request, released, slots, :topic, article.topic) {
+      is_reserved(request, released, slot, :topic, article.topic)
+    })
+}
+
+pub spec fn is_first_to_take(
+  request: Request,
+  released: [Bool],
+  slots: [Placement?],
+  slot: Int,
+  article: Article,
+) -> Bool {
+  may_take(request, released, slots, slot, article)
+    and every above in 0..slot { not may_take(request, released, slots, above, article) }
+}
+
+// Each article that no editor pinned is in the most prominent slot that it could take at its turn.
+pub spec fn gives_each_its_slot(request: Request, released: [Bool], slots: [Placement?]) -> Bool {
+  every slot, held in slots {
+    if held is some(placed) and not placed.is_pinned {
+      placed.article < request.articles.size
+        and is_first_to_take(
+          request,
+          released,
+          ahead_of(request, slots, placed.article),
+          slot,
+          request.articles[placed.article],
+        )
+    }
+  }
+}
+
+// The slot is free, and reserved for the article's region or topic, which is down to kept places.
+pub spec fn is_kept_from(
+  request: Request,
+  released: [Bool],
+  slots: [Placement?],
+  slot: Int,
+  article: Article,
+) -> Bool {
+  for_region = is_down_to_kept_places(request, released, slots, :region, article.region)
+    and is_reserved(request, released, slot, :region, article.region)
+  for_topic = is_down_to_kept_places(request, released, slots, :topic, article.topic)
+    and is_reserved(request, released, slot, :topic, article.topic)
+  is_free(slots, slot) and (for_region or for_topic)
+}
+
+// The article can take no slot on this page, and the reason is the one that says why.
+pub spec fn says_why_no_slot(
+  request: Request,
+  released: [Bool],
+  slots: [Placement?],
+  article: Article,
+  reason: Reason,
+) -> Bool {
+  is_accepted = any slot in 0..slots.size {
+    is_free(slots, slot) and accepts(request, released, slot, article)
+  }
+
+  if reason is :page_full { return is_full(slots) }
+  if reason is :no_slot { return not is_full(slots) and not is_accepted }
+  :place_kept(kept) = reason else return false
+  is_accepted
+    and (every slot in 0..slots.size { not may_take(request, released, slots, slot, article) })
+    and (every i in 1..kept.size { kept[i - 1] < kept[i] })
+    and (every slot in kept { is_kept_from(request, released, slots, slot, article) })
+    and every slot in 0..slots.size {
+      if is_kept_from(request, released, slots, slot, article) { kept.any(each => each == slot) }
+    }
+}
+
+// If the article can take no slot on this page, its last reason says why. No other reason is of
+// those kinds.
+pub spec fn ends_with_any_lack_of_slot(
+  request: Request,
+  released: [Bool],
+  slots: [Placement?],
+  article: Article,
+  reasons: [Reason],
+) -> Bool {
+  last = reasons.last() else return false
+  has_a_slot = any slot in 0..slots.size { may_take(request, released, slots, slot, article) }
+  (if has_a_slot {
+    not is_about_slots(last)
+  } else {
+    says_why_no_slot(request, released, slots, article, last)
+  }) and every at in 0..reasons.size - 1 { not is_about_slots(reasons[at]) }
+}
+
+pub spec fn is_about_slots(reason: Reason) -> Bool {
+  reason is :page_full or is_about_terms(reason)
+}
+
+// That holds for each omission, of the page as it was at the article's turn.
+pub spec fn explains_lack_of_slots(
+  request: Request,
+  released: [Bool],
+  slots: [Placement?],
+  omissions: [Omission],
+) -> Bool {
+  every omission in omissions {
+    omission.article < request.articles.size
+      and ends_with_any_lack_of_slot(
+        request,
+        released,
+        ahead_of(request, slots, omission.article),
+        request.articles[omission.article],
+        omission.reasons,
+      )
+  }
+}
+
+// No strength is NaN, so any two articles that stand have their turns in a definite order.
+pub spec fn strengths_are_numbers(request: Request) -> Bool {
+  every at, article in request.articles {
+    if stands(request, at) { not strength_of(article, request.half_life).is_nan() }
   }
 }
 
