@@ -140,7 +140,6 @@ pub proof fn placing_lets_nothing_in(
     }
   }
 
-  placing_removes_no_obstacle(request, slots, slot, placed)
   prove every facet: Facet {
     every tag: Text {
       if is_spoken_for(request, released, slots, facet, tag) {
