@@ -6,13 +6,13 @@ import ./src/layout { Layout }
 import ./src/page { Page }
 import ./src/pins { find_conflicts, place_pins }
 import ./src/promises {
-  accounts_for_every_article, accounts_for_every_pin, explains_conflicts, explains_omissions,
-  fills_slots_in_order, has_no_event_twice, has_nothing_barred, has_nothing_set_aside, has_problem,
-  has_true_faults, sets_aside_the_faulty, is_page_for, is_valid, is_within_limits,
-  leaves_out_no_reason, lists_omissions_in_order, never_favors_the_weaker, omits_at_true_strength,
-  pinned_part, places_at_true_strength, reports_conflicts_in_full, wastes_no_slot,
-  yields_only_to_earlier_pins, explains_lack_of_slots, gives_each_its_slot, is_settled,
-  keeps_to_terms, lists_the_unmet, strengths_are_numbers,
+  accounts_for_every_article, accounts_for_every_pin, explains_conflicts, explains_lack_of_slots,
+  explains_omissions, fills_slots_in_order, gives_each_its_slot, has_no_event_twice,
+  has_nothing_barred, has_nothing_set_aside, has_problem, has_true_faults, is_page_for, is_settled,
+  is_valid, is_within_limits, keeps_to_terms, leaves_out_no_reason, lists_omissions_in_order,
+  lists_the_unmet, never_favors_the_weaker, omits_at_true_strength, pinned_part,
+  places_at_true_strength, reports_conflicts_in_full, sets_aside_the_faulty, strengths_are_numbers,
+  wastes_no_slot, yields_only_to_earlier_pins,
 }
 import ./src/request { Request }
 import ./src/screening { screen }

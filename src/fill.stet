@@ -6,12 +6,12 @@ import ./lemmas
 import ./obstacles { obstacles, slot_of }
 import ./page { Omission, Placement }
 import ./promises {
-  accounts_for_all_that_stand, ahead_of, are_all_that_stand, explains_omissions,
-  fills_slots_in_order, fits, goes_before, is_full, is_legal, leaves_out_no_reason,
+  accounts_for_all_that_stand, ahead_of, are_all_that_stand, ends_with_any_lack_of_slot,
+  explains_lack_of_slots, explains_omissions, fills_slots_in_order, gives_each_its_slot,
+  goes_before, is_full, is_legal, is_page_for, is_settled, keeps_to_terms, leaves_out_no_reason,
   lists_omissions_in_order, never_favors_the_weaker, omits_at_true_strength, outranks, pinned_part,
-  places_at_true_strength, stands, times_omitted, times_placed, wastes_no_slot,
-  explains_lack_of_slots, gives_each_its_slot, is_page_for, is_settled, keeps_to_terms,
-  ends_with_any_lack_of_slot, strengths_are_numbers,
+  places_at_true_strength, stands, strengths_are_numbers, times_omitted, times_placed,
+  wastes_no_slot,
 }
 import ./ranking { Candidate, is_ranking, rank }
 import ./request { Request }

@@ -82,6 +82,8 @@ pub fn Layout.offer(self, request: Request, slots: [Placement?], article: Articl
     if held is not none { continue }
     is_for_region = keeps_region and @is_reserved(slot, :region, article.region)
     is_for_topic = keeps_topic and @is_reserved(slot, :topic, article.topic)
+
+    // The slot has to be reserved for whichever of the two is down to kept places.
     if is_for_region == keeps_region and is_for_topic == keeps_topic and @accepts(slot, article) {
       return :slot(slot)
     }

@@ -2,10 +2,10 @@
 
 import ./page { Placement, Reason }
 import ./promises {
-  ahead_of, covers, fits, has_no_event_twice, is_legal, is_true, lists_every_obstacle, share,
-  stands, times_placed, accepts, free_reserved, gives_each_its_slot, goes_before, is_first_to_take,
-  is_free, is_page_for, is_reserved, is_settled, limit_for, may_take, outranks, says_why_no_slot,
-  strengths_are_numbers, tag_of, wastes_no_slot,
+  accepts, ahead_of, covers, fits, free_reserved, gives_each_its_slot, goes_before,
+  has_no_event_twice, is_first_to_take, is_free, is_legal, is_reserved, is_settled, is_true,
+  limit_for, lists_every_obstacle, may_take, outranks, says_why_no_slot, share, stands,
+  strengths_are_numbers, tag_of, times_placed, wastes_no_slot,
 }
 import ./request { Article, Facet, Request }
 

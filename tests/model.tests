@@ -292,9 +292,12 @@ test "terms that ask for nothing change nothing" (seed: u64, is_flexible: Bool) 
 }
 
 test "the drawn requests reach every kind of reason and of fault" {
+  has_terms = each(false, true)
   var kinds = Set<Text>()
   for seed in 0..300 {
-    page = select(draw_request_with_terms(u64(seed)))
+    page = select(
+      if has_terms { draw_request_with_terms(u64(seed)) } else { draw_faulty_request(u64(seed)) }
+    )
     reasons =
       page.omissions.flat_map(each => each.reasons) + page.conflicts.flat_map(each => each.reasons)
     for reason in reasons {
@@ -304,5 +307,5 @@ test "the drawn requests reach every kind of reason and of fault" {
     for entry in page.set_aside { kinds.extend(entry.faults.map(fault => "{fault}")) }
   }
 
-  expect kinds.size == 15 + 6
+  expect kinds.size == 13 + 6 + 2 * Int(has_terms)
 }
