@@ -41,12 +41,28 @@ When you prepare the articles:
 - **Untagged articles share a limit,** since an empty region or topic is a tag like any other. To exempt them, use `Except("", math.MaxInt)`.
 - **An article that's corrected in place mustn't name its own id** in `Corrects`. It would bar itself, and the corrected text would never show. Pass just the new version, under the old id, since of two sound copies the first stands.
 
+## Saying what a slot is for
+```go
+request.Terms = map[string]frontpage.Terms{
+	"lead": {GreatestAge: 3 * time.Hour, RefusesTopics: []string{"sport"}, Flexible: true},
+	"side": {TakesRegions: []string{"uae"}},
+	"box":  {TakesTopics: []string{"sport"}},
+}
+```
+
+A slot *accepts* an article that meets all of its terms. An empty list, or an age of zero, sets no term. Exactly the greatest age is accepted, and an empty tag is a tag like any other.
+
+- **Kept places.** A slot that takes exactly one region is *reserved* for it, and likewise for one topic. While a region or a topic has places left under its limit, but no more of them than it has free reserved slots, its articles may take only those slots. If an article's region and topic are both in that state, its slot must be reserved for both. Only places are kept, and not articles, so the day's one sport story may lead and leave the box empty if sport has places to spare.
+- **A slot that nothing fills.** If any slots with terms are left empty, they're all *released*, and the page is made again from the pins, until no further slot is released. A released slot is reserved for nothing, and if it's `Flexible` it accepts every article. The whole answer comes from the last making.
+- **Editors.** Neither terms nor kept places bind a pin. `UnmetSlots` lists each slot whose article doesn't meet the terms that you gave it.
+- **Reasons.** If slots were free at an omitted article's turn, its last reason may be `no_slot`, when none of them accepted it, or `place_kept`, when kept places shut it out of all that did. `place_kept` names the slots that those places were kept for, with the articles that they ended up holding, which may be weaker.
+
 ## How it chooses
 1. An article with any fault in the table below goes in `SetAside`, with its position, its id and all of its faults, and the page is made from the rest. It has no strength, takes no slot, and uses up no event or limit.
 2. An article is barred if any article's `Corrects` or `Retracts` names it, even its own or those of one that's set aside, or if it's in the editors' `Exclusions`.
 3. Pins are placed in the order given. One that would break a rule, names an unknown article or slot, or names only articles that were set aside, goes in `Conflicts`. A pin or an exclusion means the article that stands under its id.
 4. An article's *strength* is its score, halved for each `HalfLife` of its age.
-5. Strongest first, each article takes the most prominent free slot, unless it's barred, its event is covered, or its publisher, region or topic is at its limit. So an event is represented by its strongest article that the rules let in.
+5. Strongest first, each article takes the most prominent free slot that accepts it and that no kept place shuts it out of, unless it's barred, its event is covered, or its publisher, region or topic is at its limit. So an event is represented by its strongest article that the rules let in.
 6. The rest go in `Omissions`, strongest first, with all that stood in their way at their turn. Slots that nothing could fill are in `EmptySlots`.
 
 | Fault | The article |
@@ -56,11 +72,13 @@ When you prepare the articles:
 | `postdated` | is dated more than 24 hours ahead. Up to exactly 24 hours ahead, it counts as new |
 | `repeated_id` | has the id of an earlier article that wasn't set aside. So the first sound copy stands |
 
-A stronger article is never moved aside to fit in more weak ones, so under tight limits some other page might have filled more slots. NOTES.md has the finer rules.
+A stronger article is never moved aside to fit in more weak ones, so under tight limits or terms some other page might have filled more slots. NOTES.md has the finer rules.
 
-`Select` returns an error that wraps `ErrInvalidRequest` for a repeated slot name, a negative limit, a half-life under a microsecond, or text that isn't UTF-8, even in an article that would be set aside.
+`Select` returns an error that wraps `ErrInvalidRequest` for a repeated slot name, terms for a slot that doesn't exist, a negative limit or greatest age, a half-life under a microsecond, or text that isn't UTF-8, even in an article that would be set aside.
 
 A call takes about 3 ms for 1,000 articles and 20 slots. For 100,000 articles and 100 slots it takes 0.6 s and 300 MB with limits of 3 to 25, and up to 2 s and 2 GB with limits near 100. Its time grows with articles × (slots + pins). Its memory grows with articles × limits, since a reason lists every placement that used up a limit.
+
+With terms, the page may be made once more for each slot that has them. With terms on half of those 100 slots a call took 0.7 s. When all 100 were released one by one, it took 4 to 12 s.
 
 ## What's proved
 These are proved of `select` in frontpage.stet, for every request. Their terms are defined in src/promises.stet, which calls none of the code that it judges.
@@ -74,7 +92,14 @@ The page:
 - An event appears at most once.
 - No publisher, region or topic has more slots than its limit.
 - No article is on the page if its correction or retraction is in the input, even in an article that's set aside, or an editor excluded it.
-- If a slot is empty, no article could be added to the page without breaking a rule, apart from those that are set aside.
+- If a slot is empty, no article that meets its terms could be added to the page without breaking a rule, apart from those that are set aside. If it's flexible, no article at all could.
+
+Terms:
+- A slot holds only an article that meets its terms, unless it's pinned there or the slot is flexible.
+- Just the slots whose articles don't meet their terms are listed as unmet, once each and in page order.
+- Every empty slot that has terms was released before the last making. That no slot is released without cause is only tested.
+- Given the slots that were released, each article that isn't pinned is in the most prominent slot that was free at its turn, accepted it, and wasn't closed to it by a kept place.
+- Given the same, an omission has `page_full`, `no_slot` or `place_kept` just when that applied at its turn, and then it's last. `place_kept` names just the slots that it should, once each and in page order.
 
 Pins:
 - Each pin is either in its slot or reported once as a conflict, in the order of the pins.
@@ -82,32 +107,34 @@ Pins:
 - Each reason for a conflict is true, and none is left out, apart from the shorter lists that NOTES.md gives for a pin that's unknown, set aside or already placed elsewhere.
 
 Omissions:
-- An omission has at least one reason, and each is true. A slot that it blames holds a pin or an article that ranks higher.
+- An omission has at least one reason, and each is true. A slot that it blames holds a pin or an article that ranks higher, unless the reason is `place_kept`.
 - No reason is left out. Every bar is listed, with the first notice of each kind, and so is every rule that the pins and the higher articles leave no room under.
 
 Ranking:
 - Each reported strength, pinned or not, comes from the article's own score and age, by one formula. A negative age counts as zero.
-- Articles rank by strength, then the newer first, then by id. Those that aren't pinned take the free slots in that order, from the top and with no gap. The omissions are in that order too.
+- Articles rank by strength, then the newer first, then by id. Those that aren't pinned have their turns in that order, and if there are no terms they fill the free slots from the top, with no gap. The omissions are in that order too.
 
 Calls:
 - It ends without a panic, given enough memory.
-- It refuses a request just when two slots have one name, and the refusal points to a slot that repeats an earlier one's.
+- It refuses a request just when two slots have one name, or there are terms for a slot that doesn't exist. The refusal points to one such slot or name.
 
 ### Where the proofs stop
 - They end at the Stet function. Nothing about the Go package is proved.
-- The prover can't follow `exp2`, so nothing is proved about the size of a strength. The claims repeat the code's formula, and it's only tested that this gives score × 2^(−age ÷ half-life). What's proved about rank holds for strengths that are numbers, and that none is NaN is only tested.
+- The prover can't follow `exp2`, so nothing is proved about the size of a strength. The claims repeat the code's formula, and it's only tested that this gives score × 2^(−age ÷ half-life). What's proved about rank, and about terms and kept places at an article's turn, holds for strengths that are numbers, and that none is NaN is only tested.
 - They rely on Stet's compiler, and on what its standard library says of itself, some of which is assumed and not proved.
 
 ## What's checked on each call
-The Go package refuses a negative limit, a half-life under a microsecond, and text that isn't UTF-8.
+The Go package refuses a negative limit or greatest age, a half-life under a microsecond, and text that isn't UTF-8.
 
 ## What's only tested
 - That a strength is a number from zero to the score, halves with each half-life, and never grows with age (src/ranking.tests).
 - That strengths which are equal on paper tie, and that scores still count at any age (src/ranking.tests).
 - That an article that's set aside changes the page only by what it corrects or retracts. The claims above are each about one request, so tests compare the page with the one that's made when such articles are blanked or removed (tests/model.tests).
 - That where no article is faulty, the page doesn't change with the order of the articles, or when they all age by whole half-lives (tests/model.tests).
-- The order of the reasons in a list, that none is repeated, and the wording of reasons and errors.
-- That the Go package passes on the whole request and returns the whole page. Every field of its answer is compared with a slow model on 3,000 drawn requests, about half of them with faulty articles (hosts/go/frontpage/model_test.go). Other tests try extreme values, concurrent calls, requests of 100,000 articles, and how Go's memory grows with each part of a request. test/hosts.sh runs them all.
+- That a slot is released only when a making leaves it empty. The Go model below makes the page again as often as the rule says, and compares the answers.
+- That terms change no pin and no conflict, and that terms which ask for nothing change nothing (tests/model.tests).
+- The order of the other reasons in a list, that none is repeated, and the wording of reasons and errors.
+- That the Go package passes on the whole request and returns the whole page. Every field of its answer is compared with a slow model on 9,000 drawn requests, about half of them with faulty articles and about half with terms (hosts/go/frontpage/model_test.go). Other tests try extreme values, concurrent calls, requests of 100,000 articles, and how Go's memory grows with each part of a request. test/hosts.sh runs them all.
 - That a call frees its memory, even if it's refused. A process may hold at most 8 MB more after 1,000 calls than after 100, so a leak of under 9 KB a call would pass (hosts/go/leaks, on Linux only).
 
 No test checks the times and sizes above. Those were measured by hand.
