@@ -131,7 +131,7 @@ The Go package refuses a negative limit or greatest age, a half-life under a mic
 - That strengths which are equal on paper tie, and that scores still count at any age (src/ranking.tests).
 - That an article that's set aside changes the page only by what it corrects or retracts. The claims above are each about one request, so tests compare the page with the one that's made when such articles are blanked or removed (tests/model.tests).
 - That where no article is faulty, the page doesn't change with the order of the articles, or when they all age by whole half-lives (tests/model.tests).
-- That a slot is released only when a making leaves it empty. The Go model below makes the page again as often as the rule says, and compares the answers.
+- That a slot is released only when a making leaves it empty. The Go model below makes the page again as often as the rule says, and compares the answers, also on 3,000 requests whose slots compete for a few articles.
 - That terms change no pin and no conflict, and that terms which ask for nothing change nothing (tests/model.tests).
 - The order of the other reasons in a list, that none is repeated, and the wording of reasons and errors.
 - That the Go package passes on the whole request and returns the whole page. Every field of its answer is compared with a slow model on 9,000 drawn requests, about half of them with faulty articles and about half with terms (hosts/go/frontpage/model_test.go). Other tests try extreme values, concurrent calls, requests of 100,000 articles, and how Go's memory grows with each part of a request. test/hosts.sh runs them all.

@@ -71,6 +71,30 @@ func drawRequest(seed int64) (r drawnRequest) {
 	return r
 }
 
+// drawCrowdedRequest returns a request whose slots compete for a few articles, so that one release
+// often leads to another.
+func drawCrowdedRequest(seed int64) (r drawnRequest) {
+	d := drawer{rand.New(rand.NewSource(seed))}
+	events, publishers, regions, topics := d.names(12), d.names(4), d.names(3), d.names(5)
+	r.Slots, r.HalfLife, r.Terms = d.names(7), time.Hour, map[string]Terms{}
+	r.Publishers, r.perPublisher = d.limit(publishers, 2)
+	r.Regions, r.perRegion = d.limit(regions, 2)
+	r.Topics, r.perTopic = d.limit(topics, 1)
+	for _, id := range d.names(12) {
+		r.Articles = append(r.Articles, Article{
+			ID: id, Event: pick(d, events), Publisher: pick(d, publishers),
+			Region: pick(d, regions), Topic: pick(d, topics), Score: d.Float64(),
+		})
+	}
+	for _, slot := range r.Slots {
+		r.Terms[slot] = Terms{TakesRegions: d.some(regions, 2), TakesTopics: d.some(topics, 3), Flexible: d.Intn(3) > 0}
+	}
+	for range d.Intn(2) {
+		r.Pins = append(r.Pins, Pin{pick(d, r.Articles).ID, pick(d, r.Slots)})
+	}
+	return r
+}
+
 // terms gives terms to some of the slots. Many take one tag, so that places are often kept.
 func (d drawer) terms(r Request, regions, topics []string) map[string]Terms {
 	sometimes := func(oneIn int, tags []string) (picked []string) {

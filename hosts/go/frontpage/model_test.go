@@ -321,3 +321,15 @@ func TestThePageIsTheModels(t *testing.T) {
 		t.Errorf("the drawn requests only reached %v and %v", kinds, faultsMet)
 	}
 }
+
+// No claim says which slots are released, and the requests above are seldom made more than twice.
+func TestACrowdedPageIsTheModels(t *testing.T) {
+	for seed := range int64(3000) {
+		request := drawCrowdedRequest(seed)
+		page := mustSelect(t, request.Request)
+		expectEqual(t, page, modelPage(request, checkedStrengths(t, request.Request, page)))
+		if t.Failed() {
+			t.Fatalf("with seed %d, which draws %+v", seed, request)
+		}
+	}
+}
