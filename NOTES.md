@@ -1,24 +1,26 @@
 # Notes
 
 ## Open questions about the spec
-1. Should the slots that are left empty be released one at a time? The ticket releases them all at once, and that's what happens. But say that each region and each topic may have one slot, side takes only uae, box takes only sport, and the one article with either tag has both. It's shut out of both slots, so both are released. It then takes the lead, and both stay empty, though it could have filled one.
-2. Is a slot that takes sport and culture, and refuses culture, reserved for sport? For now it isn't, since only the list of what it takes is counted.
+1. What should happen to a pin whose correction can't be on the page? The ticket has it pass regardless, but rules 1 to 4 and 9 below outrank that. For now a correction that's set aside, corrected, retracted or excluded is skipped, and the pin passes to the newest of the rest. If there's none, or that one would repeat an earlier pin's event or go over a limit, the pin is a conflict.
+2. Should a pin follow a chain of corrections? Say that a is pinned, a2 corrects a, and a3 corrects only a2. For now the pin is a conflict, since a2 can't be shown and a3 doesn't correct the id that the pin names. It passes if a3 names a as well.
+3. Should such a conflict say what stopped the correction? For now its reasons are about the id that the pin names, like those of any pin that doesn't pass, so they may be just `corrected` or `unknown_article`. What stopped the correction is in its own entry, if it's omitted or set aside.
 
 ## Rules that must always hold
 1. An event appears on the page at most once.
 2. No publisher has more slots than it's allowed, and nor does a region or a topic.
-3. An article whose correction or retraction is in the input is never on the page, even if an editor pinned it, or the notice is in an article that's set aside.
-4. An editor's valid choice stays in place: a pinned article is in its slot, and an excluded one is off the page.
-5. A pin that isn't followed is reported, with what it conflicts with. It only gives way to earlier pins.
+3. An article whose correction or retraction is in the input is never on the page, even if an editor pinned it or what it corrects, or the notice is in an article that's set aside.
+4. An editor's valid choice stays in place: a pinned article, or the correction that its pin passed to, is in its slot, and an excluded one is off the page.
+5. Every pin is in place, listed as passed, or reported with what it conflicts with, and just one of these. It only gives way to earlier pins, which may have passed.
 6. Every article that's omitted has a reason. Its reasons are true, and are all that stood in its way at its turn.
 7. A slot is only empty if no omitted article that it accepts could be added to the finished page. For a flexible slot, that's no omitted article at all.
 8. Each strength that's reported is the article's score, discounted for its age, whether or not it's pinned.
 9. An article that's set aside is never on the page, and changes the page only by what it corrects or retracts.
 10. Every article in the input is placed, omitted or set aside, exactly once, and the faults given for it are true and complete.
 11. A call frees all of its memory.
-12. A slot holds only an article that meets its terms, unless an editor pinned it there or the slot is flexible. Just the slots whose terms aren't met are listed as unmet.
+12. A slot holds only an article that meets its terms, unless an editor pinned it there, a pin passed to it, or the slot is flexible. Just the slots whose terms aren't met are listed as unmet.
 13. Terms never get an article past an event, a limit, a notice or an exclusion, and never move a pin.
 14. Only `place_kept` may name a weaker article that isn't pinned.
+15. A pin only passes to an article that corrects the id that it names, and never if that id is retracted or excluded. So where no pin names an id that's corrected, none passes.
 
 ## Other rules that a user would notice
 - Ids, slot names and tags are compared byte for byte. Two spellings of an Arabic name are two publishers, so pass stable keys.
@@ -31,17 +33,21 @@
 - Corrections, retractions and exclusions may name ids that aren't in the input, and that isn't reported.
 - The region and topic limits bind editors too, and a slot stays empty rather than pass one.
 - Of two pins that conflict the earlier stands, and an exclusion beats any pin. So list pins by authority.
-- A correction or a retraction competes on its own score, like any article. It doesn't inherit a pin from the article that it withdraws.
-- The same pin given twice is no conflict.
+- A retraction, or a correction that no pin passed to, competes on its own score, like any article.
+- A pin passes whatever the correction's event or publisher, and it's the correction's own tags that count toward the limits.
+- Corrections that are dated ahead count as new, as in the ranking. So among those and any of age zero, the id decides which gets the pin.
+- A pin that can't pass because of its correction's event or a limit doesn't try an older correction.
+- The same pin given twice is no conflict, and if it passes it's listed twice. A pin also passes if another pin put its correction in the same slot.
 - A refused pin holds nothing. Its slot is filled like any other, and its article still competes.
 - A refused pin is reported against the pins that stand, and not against other refused pins.
-- A pin of an unknown article or slot gets only that reason. If both are unknown, it's the article that's reported.
-- A pin of an id that only articles that were set aside have gets only `set_aside`, whatever its slot. That goes for the empty id too, if an article has no id.
+- A pin of an unknown article or slot gets only that reason, unless it passes. If both are unknown, it's the article that's reported.
+- A pin of an id that only articles that were set aside have gets only `set_aside`, whatever its slot, unless it passes. That goes for the empty id too, if an article has no id.
 - A pin of an article that's already pinned elsewhere gets only that reason, and that its slot is taken if it is.
 - Reasons are listed in this order: retracted, corrected, excluded, same event, the publisher's, region's and topic's limits, pinned elsewhere, and last a full page, `no_slot`, `place_kept` or a taken slot.
 - A slot's name may be empty.
 - A slot that lists the same region or topic twice, and no other, takes exactly one, and so is reserved for it.
-- A slot that both takes and refuses a tag refuses it. Such terms aren't an error.
+- A slot that both takes and refuses a tag refuses it. Such terms aren't an error. Only the list of what it takes decides whether it's reserved, so one that takes sport and culture, and refuses culture, isn't.
+- Empty slots are released all at once, even where releasing one would have let an article fill another.
 - An article that's dated ahead meets any greatest age.
 - An empty slot is never unmet, and nor is a released one whose article meets the caller's terms.
 - Of several terms for slots that don't exist, the refusal names the one that sorts first.

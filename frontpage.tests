@@ -607,7 +607,7 @@ test "a slot that's reserved for both is named once" {
   expect left_off(request) == [("x", [:place_kept([2])])]
 }
 
-// This is the first open question in NOTES.md.
+// Releasing one at a time would fill a slot here, but the owner chose all at once.
 test "two slots that shut out each other's only article are released together" {
   request = uae_side_and_sport_box([story("x", 90.0, region: "uae", topic: "sport")])
   expect layout(request) == ["x", "-", "-"]
