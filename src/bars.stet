@@ -72,3 +72,7 @@ pub fn Bars.against(self, id: Str) -> List<Reason> {
   if @exclusions.has(id) { reasons.push(:excluded) }
   reasons
 }
+
+pub fn Bars.is_only_corrected(self, id: Str) -> Bool {
+  @corrections.has(id) and not @retractions.has(id) and not @exclusions.has(id)
+}

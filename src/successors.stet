@@ -1,0 +1,18 @@
+// Finds the correction that a pin passes to.
+
+import ./bars { Bars }
+import ./request { Request }
+
+// Returns the position of the newest correction of the id, and of two that are equally new, the one
+// whose id sorts first. An id that's also retracted or excluded has no successor.
+pub fn find_successor(request: Request, bars: Bars, standing: [Size], id: Str) -> Size? {
+  if not bars.is_only_corrected(id) { return none }
+
+  // A pin mustn't put an article on the page that's set aside, withdrawn or excluded itself.
+  corrections = standing.filter(at => {
+    request.articles[at].corrects.has(id) and bars.against(request.articles[at].id).is_empty()
+  })
+
+  // As in the ranking, a date in the future counts as new, and no more.
+  corrections.min_by(at => (max(request.articles[at].age, 0s), request.articles[at].id[..]))
+}
