@@ -4,7 +4,7 @@ import ./src/bars { Bars }
 import ./src/fill { make_page }
 import ./src/layout { Layout }
 import ./src/page { Page }
-import ./src/pins { find_conflicts, place_pins }
+import ./src/pins { place_pins, report_pins }
 import ./src/promises {
   accounts_for_every_article, accounts_for_every_pin, explains_conflicts, explains_lack_of_slots,
   explains_omissions, fills_slots_in_order, gives_each_its_slot, has_no_event_twice,
@@ -95,12 +95,12 @@ export fn select(request: Request) -> Page fails Problem {
 
   (standing, set_aside) = screen(request)
   bars = Bars(request)
-  pinned = place_pins(request, bars)
-  conflicts = find_conflicts(request, bars, pinned)
+  pinned = place_pins(request, bars, standing)
+  (passed, conflicts) = report_pins(request, bars, standing, pinned)
   var layout = Layout(request)
   (slots, omissions) = make_page(request, bars, standing, pinned, edit layout)
   unmet = layout.find_unmet(request, slots)
-  Page { slots, unmet, released: layout.released, omissions, conflicts, set_aside }
+  Page { slots, unmet, released: layout.released, omissions, passed, conflicts, set_aside }
 }
 
 // Returns a message that says why a request was refused.

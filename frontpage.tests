@@ -184,6 +184,10 @@ fn conflicts(request: Request) -> List<(Size, List<Reason>)> {
   select(request).conflicts.map(conflict => (conflict.pin, conflict.reasons))
 }
 
+fn passed(request: Request) -> List<(Size, Text)> {
+  select(request).passed.map(entry => (entry.pin, request.articles[entry.correction].id))
+}
+
 fn three_stories() -> Request {
   request_for(3, [story("a", 9.0), story("b", 8.0), story("c", 7.0)])
 }
@@ -247,7 +251,7 @@ test "a pin can't bring back a withdrawn article" {
   articles = [story("a", 9.0), story("b", 8.0), story("c", 1.0, corrects: ["a"], retracts: ["b"])]
   request = with_pins(request_for(2, articles), [("a", "0"), ("b", "1")])
   expect layout(request) == ["c", "-"]
-  expect conflicts(request) == [(0, [:corrected(2)]), (1, [:retracted(2)])]
+  expect passed(request) == [(0, "c")] and conflicts(request) == [(1, [:retracted(2)])]
 }
 
 test "a pin of an unknown article or slot is reported, and the page is still filled" {
@@ -619,4 +623,89 @@ test "with more reserved slots than places, the first gets the place" {
   request = with_topic_limit(lead_side_and_box([("side", sport), ("box", sport)], articles), 1)
   expect layout(request) == ["p", "s", "-"]
   expect left_off(request) == [("t", [:limit_reached(:topic, [1])])]
+}
+
+fn pinned_slots(request: Request) -> List<Bool> {
+  select(request).slots.map(held => held?.is_pinned == true)
+}
+
+fn correction_of_a(id: Str, score: F64, age: Duration = 0s) -> Article {
+  story(id, score, event: "a", publisher: "a", age: age, corrects: ["a"])
+}
+
+// The article a is pinned to lead, and a2 corrects it.
+fn corrected_lead() -> Request {
+  articles = [story("a", 90.0), story("b", 80.0), story("c", 70.0), correction_of_a("a2", 5.0)]
+  with_pins(lead_and_side(articles), [("a", "lead")])
+}
+
+test "a pin passes to the correction, whatever its score" {
+  request = corrected_lead()
+  expect layout(request) == ["a2", "b"] and pinned_slots(request) == [true, false]
+  expect select(request).slots[0]?.strength == 5.0
+  expect passed(request) == [(0, "a2")] and conflicts(request) == []
+  expect left_off(request) == [("a", [:corrected(3), :same_event(0)]), ("c", [:page_full])]
+}
+
+test "a pin passes though the original has left the feed, or is set aside" {
+  var request = corrected_lead()
+  is_gone = each(true, false)
+  if is_gone { _ = request.articles.remove(0) } else { request.articles[0].score = -1.0 }
+  expect layout(request) == ["a2", "b"] and pinned_slots(request) == [true, false]
+  expect passed(request) == [(0, "a2")] and conflicts(request) == []
+  expect left_off(request) == [("c", [:page_full])]
+  expect faulty(request) == if is_gone { [] } else { [(0, [:bad_score])] }
+}
+
+fn corrected_side(corrections: [Article]) -> Request {
+  articles = [story("a", 90.0, age: 3h), story("b", 80.0)] + corrections
+  with_pins(lead_and_side(articles), [("a", "side")])
+}
+
+test "a pin passes to the newest correction, and the others compete" {
+  request = corrected_side([correction_of_a("a2", 60.0, 2h), correction_of_a("a3", 10.0, 1h)])
+  expect layout(request) == ["b", "a3"] and pinned_slots(request) == [false, true]
+  expect passed(request) == [(0, "a3")] and conflicts(request) == []
+  expect left_off(request)[1] == ("a2", [:same_event(1), :page_full])
+}
+
+test "of two corrections that are equally new, a pin passes to the one whose id sorts first" {
+  corrections = [correction_of_a("a2", 60.0, 1h), correction_of_a("a3", 10.0, 1h)]
+  request = corrected_side(each(corrections, corrections.reversed()))
+  expect layout(request) == ["b", "a2"] and passed(request) == [(0, "a2")]
+}
+
+test "a pin doesn't pass if its article is also retracted or excluded" {
+  var retracted = corrected_lead()
+  retracted.articles.push(story("r", 1.0, retracts: ["a"]))
+  expect layout(retracted) == ["b", "c"] and passed(retracted) == []
+  expect conflicts(retracted) == [(0, [:retracted(4), :corrected(3)])]
+
+  excluded = Request { ..corrected_lead(), exclusions: ["a"] }
+  expect layout(excluded) == ["b", "c"] and passed(excluded) == []
+  expect conflicts(excluded) == [(0, [:corrected(3), :excluded])]
+}
+
+test "a pin that passes keeps its place in the order of the pins" {
+  first = with_pins(corrected_lead(), [("a", "lead"), ("b", "lead")])
+  expect layout(first) == ["a2", "b"] and pinned_slots(first) == [true, false]
+  expect passed(first) == [(0, "a2")] and conflicts(first) == [(1, [:slot_taken(0)])]
+
+  second = with_pins(corrected_lead(), [("b", "lead"), ("a", "lead")])
+  expect layout(second) == ["b", "c"] and pinned_slots(second) == [true, false]
+  expect passed(second) == [] and conflicts(second) == [(1, [:corrected(3), :slot_taken(0)])]
+}
+
+test "a pin passes whatever the slot's terms" {
+  var request = corrected_lead()
+  request.terms["lead"] = Terms { topics: only(["sport"]) }
+  for edit article in request.articles { article.topic = "politics" }
+  expect layout(request) == ["a2", "b"] and pinned_slots(request) == [true, false]
+  expect select(request).unmet == [0] and passed(request) == [(0, "a2")]
+}
+
+test "a pin doesn't pass to a slot that doesn't exist" {
+  request = with_pins(corrected_lead(), [("a", "banner")])
+  expect layout(request) == ["b", "c"] and passed(request) == []
+  expect conflicts(request) == [(0, [:unknown_slot])]
 }

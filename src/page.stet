@@ -16,7 +16,10 @@ pub data Page {
   // Every article that isn't on the page or set aside, strongest first.
   omissions: List<Omission>,
 
-  // Every pin that wasn't followed, in the request's order.
+  // Every pin that passed to a correction, in the request's order.
+  passed: List<PassedPin>,
+
+  // Every pin that's neither in place nor passed, in the request's order.
   conflicts: List<Conflict>,
 
   // Every article that has a fault, in the request's order.
@@ -27,6 +30,9 @@ pub data Placement { article: Size, strength: F64, is_pinned: Bool }
 
 // The reasons are all that stood in the article's way when its turn came.
 pub data Omission { article: Size, strength: F64, reasons: List<Reason> }
+
+// The correction is in the pin's slot, in place of the article that the pin names.
+pub data PassedPin { pin: Size, correction: Size }
 
 pub data Conflict { pin: Size, reasons: List<Reason> }
 

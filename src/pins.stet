@@ -1,9 +1,9 @@
-// Places the editors' pins, and reports those that can't be followed.
+// Places the editors' pins, and reports those that passed to a correction or can't be followed.
 
 import ./bars { Bars }
 import ./lemmas
 import ./obstacles { obstacles, slot_of }
-import ./page { Conflict, Placement, Reason }
+import ./page { Conflict, PassedPin, Placement, Reason }
 import ./promises {
   accounts_for_every_pin, could_be_added, explains_conflicts, has_only_pins, is_valid, is_followed,
   is_legal, is_true_of_pin, lists_every_objection, pinned_before, places_at_true_strength,
@@ -12,9 +12,10 @@ import ./promises {
 import ./ranking { strength }
 import ./request { Pin, Request }
 import ./screening { find_standing }
+import ./successors { find_successor }
 
 // Returns a page that has only the pins. Of two that conflict, the earlier one stands.
-pub fn place_pins(request: Request, bars: Bars) -> List<Placement?> {
+pub fn place_pins(request: Request, bars: Bars, standing: [Size]) -> List<Placement?> {
   proved require bars.are_for(request), is_valid(request)
   claim is_legal(request, result) and has_only_pins(request, result)
   claim places_at_true_strength(request, result)
@@ -33,7 +34,8 @@ pub fn place_pins(request: Request, bars: Bars) -> List<Placement?> {
         or not could_be_added(request, pinned_before(request, slots, i), request.pins[i])
     }
 
-    article = find_standing(request, pin.article) else continue
+    successor = find_successor(request, bars, standing, pin.article)
+    article = (successor else find_standing(request, pin.article)) else continue
     slot = request.find_slot(pin.slot) else continue
     if slots[slot] is none and obstacles(request, bars, slots, article).is_empty() {
       placed = Placement {
@@ -60,28 +62,41 @@ pub fn place_pins(request: Request, bars: Bars) -> List<Placement?> {
   slots
 }
 
-// Returns the pins that aren't in place. Each is compared with all the pins that stand, even the
-// later ones, so that an editor who mends one conflict isn't surprised by another.
-pub fn find_conflicts(request: Request, bars: Bars, slots: [Placement?]) -> List<Conflict> {
+// Returns the pins that passed, and the others that aren't in place. Each of those is compared with
+// all the pins that stand, even the later ones, so that an editor who mends one conflict isn't
+// surprised by another.
+pub fn report_pins(
+  request: Request,
+  bars: Bars,
+  standing: [Size],
+  slots: [Placement?],
+) -> (List<PassedPin>, List<Conflict>) {
   proved require bars.are_for(request), is_legal(request, slots), is_valid(request)
   proved require has_only_pins(request, slots)
   proved require every pin in request.pins { not could_be_added(request, slots, pin) }
-  claim accounts_for_every_pin(request, slots, result)
-  claim explains_conflicts(request, slots, result)
-  claim reports_conflicts_in_full(request, slots, result)
+  claim accounts_for_every_pin(request, slots, result.1)
+  claim explains_conflicts(request, slots, result.1)
+  claim reports_conflicts_in_full(request, slots, result.1)
 
-  var conflicts = List<Conflict>()
+  var passed = List<PassedPin>(), conflicts = List<Conflict>()
   for at, pin in request.pins {
     invariant every i in 0..request.pins.size {
       conflicts.count(conflict => conflict.pin == i)
         == Int(i < at and not is_followed(request, slots, request.pins[i]))
     }
 
+    if find_successor(request, bars, standing, pin.article) is some(correction)
+        and slot_of(slots, correction) is some(slot)
+        and request.slots[slot] == pin.slot {
+      passed.push(PassedPin { pin: at, correction })
+      continue
+    }
+
     reasons = objections(request, bars, slots, pin)
     if not reasons.is_empty() { conflicts.push(Conflict { pin: at, reasons }) }
   }
 
-  conflicts
+  (passed, conflicts)
 }
 
 // Returns nothing for a pin that's in place, so two editors who make the same choice don't

@@ -141,12 +141,29 @@ fn standing(request: Request) -> List<Article> {
   kept
 }
 
+// Returns the id that a pin of this one asks for.
+fn wanted(request: Request, id: Text) -> Text {
+  if request.exclusions.has(id) or request.articles.any(notice => notice.retracts.has(id)) {
+    return id
+  }
+
+  barred = request.exclusions + request.articles.flat_map(other => other.corrects + other.retracts)
+  newest_first = standing(request)
+    .sorted_by(article => article.id[..])
+    .sorted_by(article => max(article.age, 0s))
+  for article in newest_first {
+    if article.corrects.has(id) and not barred.has(article.id) { return article.id }
+  }
+
+  id
+}
+
 fn model_page(request: Request) -> List<Article?> {
   var page = List<Article?>.filled(request.slots.size, none)
   for pin in request.pins {
     for slot, name in request.slots {
       for article in standing(request) {
-        if pin == Pin { article: article.id, slot: name } {
+        if pin.slot == name and wanted(request, pin.article) == article.id {
           try_placing(request, edit page, slot, article)
         }
       }
@@ -200,7 +217,13 @@ test "the page is the same without the articles that are set aside, if their not
   seed: u64,
 ) {
   request = each(draw_faulty_request(seed), draw_request_with_terms(seed))
-  withdrawn = request.articles.flat_map(article => article.corrects + article.retracts)
+
+  // An exclusion would stop a pin from passing, and an id that a standing article corrects needs
+  // none.
+  still_corrected = standing(request).flat_map(article => article.corrects)
+  withdrawn = request.articles.flat_map(
+    article => article.corrects.filter(id => not still_corrected.has(id)) + article.retracts
+  )
   without = Request {
     ..request,
     articles: standing(request),
@@ -274,10 +297,10 @@ test "whatever the terms, the page is legal and wastes no slot" (seed: u64) {
   }
 }
 
-test "terms never move a pin, or change a conflict" (seed: u64) {
+test "terms never move a pin, or change what's reported of it" (seed: u64) {
   with_terms = select(draw_request_with_terms(seed))
   without = select(draw_faulty_request(seed))
-  expect with_terms.conflicts == without.conflicts
+  expect with_terms.conflicts == without.conflicts and with_terms.passed == without.passed
   for slot, held in without.slots {
     if held?.is_pinned == true or with_terms.slots[slot]?.is_pinned == true {
       expect with_terms.slots[slot] == held
