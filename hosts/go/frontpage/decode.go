@@ -42,6 +42,13 @@ func decodePage(request Request, in *C.frontpage_Page) (page Page) {
 			Reasons:  d.reasons(omission.reasons),
 		})
 	}
+	for _, passed := range unsafe.Slice(in.passed.data, in.passed.size) {
+		page.PassedPins = append(page.PassedPins, PassedPin{
+			Index:      int(passed.pin),
+			Pin:        request.Pins[passed.pin],
+			Correction: request.Articles[passed.correction].ID,
+		})
+	}
 	for _, conflict := range unsafe.Slice(in.conflicts.data, in.conflicts.size) {
 		page.Conflicts = append(page.Conflicts, Conflict{
 			Index:   int(conflict.pin),

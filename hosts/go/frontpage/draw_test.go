@@ -71,6 +71,17 @@ func drawRequest(seed int64) (r drawnRequest) {
 	return r
 }
 
+// drawCorrectedRequest returns a request in which about half of the articles correct a pinned ID.
+func drawCorrectedRequest(seed int64) drawnRequest {
+	r, d := drawRequest(seed), drawer{rand.New(rand.NewSource(^seed))}
+	for i := range r.Articles {
+		if len(r.Pins) > 0 && d.Intn(2) == 0 {
+			r.Articles[i].Corrects = append(r.Articles[i].Corrects, pick(d, r.Pins).Article)
+		}
+	}
+	return r
+}
+
 // drawCrowdedRequest returns a request whose slots compete for a few articles, so that one release
 // often leads to another.
 func drawCrowdedRequest(seed int64) (r drawnRequest) {

@@ -57,7 +57,8 @@ type Terms struct {
 	Flexible bool
 }
 
-// Pin is an editor's choice of an article, by its ID, for a slot, by its name.
+// Pin is an editor's choice of an article, by its ID, for a slot, by its name. If an article corrects
+// that ID, the pin passes to it. See PassedPin.
 type Pin struct{ Article, Slot string }
 
 // Limit is how many slots each publisher, each region or each topic may have. The zero Limit
@@ -92,7 +93,9 @@ type Page struct {
 	UnmetSlots []string
 	// Omissions has every article that isn't on the page or set aside, strongest first.
 	Omissions []Omission
-	// Conflicts has every pin that wasn't followed, in the request's order.
+	// PassedPins has every pin that passed to a correction, in the request's order.
+	PassedPins []PassedPin
+	// Conflicts has every pin that's neither in place nor passed, in the request's order.
 	Conflicts []Conflict
 	// SetAside has every article that has a fault, in the request's order. What they correct or
 	// retract still counts.
@@ -111,6 +114,14 @@ type Omission struct {
 	Article  string
 	Strength float64
 	Reasons  []Reason
+}
+
+// PassedPin is a pin whose slot went to the newest correction of the article that it names. Index is
+// its position in the request's pins, and Correction is the ID of the article that's in the slot.
+type PassedPin struct {
+	Index      int
+	Pin        Pin
+	Correction string
 }
 
 // Conflict is a pin that wasn't followed. Index is its position in the request's pins.

@@ -89,6 +89,28 @@ func TestEveryFieldAndReasonCrossesOver(t *testing.T) {
 	})
 }
 
+func TestAPassedPinCrossesOver(t *testing.T) {
+	correction := story("a", 5)
+	correction.ID, correction.Corrects = "a2", []string{"a"}
+	request := Request{
+		Articles: []Article{story("a", 90), story("b", 80), story("c", 70), correction},
+		Slots:    []string{"lead", "side"},
+		HalfLife: 6 * time.Hour,
+		Pins:     []Pin{{"gone", "side"}, {"a", "lead"}},
+	}
+
+	lead := Placement{"lead", "a2", 5, true}
+	expectEqual(t, mustSelect(t, request), Page{
+		Placements: []Placement{lead, {"side", "b", 80, false}},
+		Omissions: []Omission{
+			{"a", 90, []Reason{{Kind: Corrected, Notice: "a2"}, {Kind: SameEvent, Rivals: []Placement{lead}}}},
+			{"c", 70, []Reason{{Kind: PageFull}}},
+		},
+		PassedPins: []PassedPin{{1, request.Pins[1], "a2"}},
+		Conflicts:  []Conflict{{0, request.Pins[0], []Reason{{Kind: UnknownArticle}}}},
+	})
+}
+
 func TestEmptyPages(t *testing.T) {
 	expectEqual(t, mustSelect(t, Request{HalfLife: time.Hour}), Page{})
 	expectEqual(t, mustSelect(t, Request{HalfLife: time.Hour, Slots: []string{"lead"}}),

@@ -81,6 +81,27 @@ func TestALargeRequestKeepsTheRules(t *testing.T) {
 	expectEqual(t, pinned+len(page.Conflicts), len(request.Pins))
 }
 
+func TestALargePageWhosePinsAllPass(t *testing.T) {
+	request := Request{HalfLife: 6 * time.Hour}
+	var want []PassedPin
+	for i := range 100 {
+		pin := Pin{fmt.Sprint("original-", i), fmt.Sprint("slot-", i)}
+		request.Slots, request.Pins = append(request.Slots, pin.Slot), append(request.Pins, pin)
+		want = append(want, PassedPin{i, pin, fmt.Sprint(99_900 + i)})
+	}
+
+	// Each original has a thousand corrections, and the later ones are newer.
+	for i := range 100_000 {
+		article := story(fmt.Sprint(i), 1)
+		article.Age, article.Corrects = time.Duration(100_000-i)*time.Second, []string{request.Pins[i%100].Article}
+		request.Articles = append(request.Articles, article)
+	}
+
+	page := mustSelect(t, request)
+	expectEqual(t, page.PassedPins, want)
+	expectEqual(t, len(page.Conflicts), 0)
+}
+
 func TestALargeFeedThatIsFetchedTwiceGivesTheSamePage(t *testing.T) {
 	request := busyDay(1, 50_000, 100)
 	want := mustSelect(t, request)

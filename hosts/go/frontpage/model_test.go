@@ -51,13 +51,17 @@ func screen(articles []Article) (standing []Article, setAside []SetAside) {
 func modelPage(request drawnRequest, strengths map[string]float64) (page Page) {
 	m := model{drawnRequest: request, strengths: strengths, page: map[string]Placement{}, released: map[string]bool{}}
 	m.standing, page.SetAside = screen(m.Articles)
-	for _, pin := range m.Pins {
-		if m.objections(pin) == nil {
+	passed := map[int]bool{}
+	for i, pin := range m.Pins {
+		if id, ok := m.successor(pin.Article); ok && m.objections(Pin{id, pin.Slot}) == nil {
+			m.page[pin.Slot], passed[i] = Placement{pin.Slot, id, strengths[id], true}, true
+			page.PassedPins = append(page.PassedPins, PassedPin{i, pin, id})
+		} else if m.objections(pin) == nil {
 			m.page[pin.Slot] = Placement{pin.Slot, pin.Article, strengths[pin.Article], true}
 		}
 	}
 	for i, pin := range m.Pins {
-		if reasons := m.objections(pin); reasons != nil {
+		if reasons := m.objections(pin); reasons != nil && !passed[i] {
 			page.Conflicts = append(page.Conflicts, Conflict{i, pin, reasons})
 		}
 	}
@@ -170,6 +174,22 @@ func (m model) strongestFirst() []Article {
 		)
 	})
 	return articles
+}
+
+// successor returns the ID of the newest correction that may be shown, if a pin of this ID may pass.
+func (m model) successor(id string) (string, bool) {
+	gone, corrected := slices.Clone(m.Exclusions), []string{}
+	for _, a := range m.Articles {
+		gone, corrected = append(gone, a.Retracts...), append(corrected, a.Corrects...)
+	}
+	newestFirst := slices.Clone(m.standing)
+	slices.SortFunc(newestFirst, func(a, b Article) int {
+		return cmp.Or(cmp.Compare(max(a.Age, 0), max(b.Age, 0)), cmp.Compare(a.ID, b.ID))
+	})
+	found, ok := first(newestFirst, func(a Article) bool {
+		return slices.Contains(a.Corrects, id) && !slices.Contains(gone, a.ID) && !slices.Contains(corrected, a.ID)
+	})
+	return found.ID, ok && !slices.Contains(gone, id)
 }
 
 func (m model) objections(pin Pin) (reasons []Reason) {
@@ -331,5 +351,22 @@ func TestACrowdedPageIsTheModels(t *testing.T) {
 		if t.Failed() {
 			t.Fatalf("with seed %d, which draws %+v", seed, request)
 		}
+	}
+}
+
+// In the requests above, a pin seldom has more than one correction to choose from.
+func TestAPageWhosePinsAreCorrectedIsTheModels(t *testing.T) {
+	passed := 0
+	for seed := range int64(3000) {
+		request := drawCorrectedRequest(seed)
+		page := mustSelect(t, request.Request)
+		expectEqual(t, page, modelPage(request, checkedStrengths(t, request.Request, page)))
+		if t.Failed() {
+			t.Fatalf("with seed %d, which draws %+v", seed, request)
+		}
+		passed += len(page.PassedPins)
+	}
+	if passed < 500 {
+		t.Errorf("only %d pins passed", passed)
 	}
 }
