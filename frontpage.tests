@@ -709,3 +709,63 @@ test "a pin doesn't pass to a slot that doesn't exist" {
   expect layout(request) == ["b", "c"] and passed(request) == []
   expect conflicts(request) == [(0, [:unknown_slot])]
 }
+
+test "pins that agree on a slot's article are no conflict, and each that passed is listed" {
+  request =
+    with_pins(corrected_lead(), [("a2", "lead"), ("a", "lead"), ("a", "lead"), ("a2", "lead")])
+  expect layout(request) == ["a2", "b"] and conflicts(request) == []
+  expect passed(request) == [(1, "a2"), (2, "a2")]
+}
+
+test "a correction takes one slot, however many pins ask for it" {
+  twice = with_pins(corrected_lead(), [("a", "lead"), ("a", "side"), ("a2", "side")])
+  expect layout(twice) == ["a2", "b"] and passed(twice) == [(0, "a2")]
+  expect conflicts(twice) == [(1, [:corrected(3), :same_event(0)]), (2, [:pinned_elsewhere(0)])]
+
+  elsewhere = with_pins(corrected_lead(), [("a2", "side"), ("a", "lead")])
+  expect layout(elsewhere) == ["b", "a2"] and passed(elsewhere) == []
+  expect conflicts(elsewhere) == [(1, [:corrected(3), :same_event(1)])]
+}
+
+test "a pin can't pass if that would repeat an earlier pin's event, or go over a limit" {
+  var same_event = with_pins(corrected_lead(), [("c", "side"), ("a", "lead")])
+  var same_publisher = Request { ..same_event, publishers: Limit { usual: 1 } }
+  same_event.articles[2].event = "a"
+  expect layout(same_event) == ["b", "c"] and passed(same_event) == []
+  expect conflicts(same_event) == [(1, [:corrected(3), :same_event(1)])]
+
+  same_publisher.articles[2].publisher = "a"
+  expect layout(same_publisher) == ["b", "c"] and passed(same_publisher) == []
+  expect conflicts(same_publisher) == [(1, [:corrected(3), :limit_reached(:publisher, [1])])]
+}
+
+// This is the third open question in NOTES.md.
+test "it's the correction's own event that counts, and its omission says what stopped it" {
+  var request = with_pins(corrected_lead(), [("c", "side"), ("a", "lead")])
+  request.articles[3].event = "c"
+  request.articles.push(correction_of_a("older", 1.0, 1h))
+  expect layout(request) == ["b", "c"] and conflicts(request) == [(1, [:corrected(3)])]
+  expect left_off(request)[1] == ("a2", [:same_event(1), :page_full])
+}
+
+test "a pin can't bring back a correction that's retracted, excluded or set aside" {
+  var request = corrected_lead()
+  match each(0..3) {
+    0 => request.articles[2].retracts = ["a2"]
+    1 => request.exclusions = ["a2"]
+    else => request.articles[3].event = ""
+  }
+
+  expect layout(request) == ["b", "c"] and passed(request) == []
+  expect conflicts(request) == [(0, [:corrected(3)])]
+}
+
+// This is the second open question in NOTES.md.
+test "a pin only passes to a correction's correction if that names the original too" {
+  var request = corrected_lead()
+  request.articles.push(story("a3", 1.0, event: "a", corrects: ["a2"]))
+  expect layout(request) == ["b", "c"] and conflicts(request) == [(0, [:corrected(3)])]
+
+  request.articles[4].corrects.push("a")
+  expect layout(request) == ["a3", "b"] and passed(request) == [(0, "a3")]
+}

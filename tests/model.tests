@@ -63,6 +63,17 @@ fn draw_request_with_terms(seed: u64) -> Request {
   request
 }
 
+// The same, but about half of the articles also correct an id that's pinned.
+fn draw_corrected_request(seed: u64) -> Request {
+  var request = draw_request_with_terms(seed), rng = random.new(seed +% 2)
+  for edit article in request.articles {
+    pin = rng.choice(request.pins) else break
+    if rng.below(2) == 0 { article.corrects.push(pin.article) }
+  }
+
+  request
+}
+
 fn draw_tags(edit rng: random.Rng) -> Tags {
   Tags {
     takes: Set.of(List.filled_by([0, 0, 1, 1, 2][rng.below(5)], _ => "{rng.below(3)}")),
@@ -201,7 +212,8 @@ fn outcome(request: Request) -> Page { Page { ..select(request), set_aside: [] }
 test "an article that's set aside changes the page only by what it corrects or retracts" (
   seed: u64,
 ) {
-  request = each(draw_faulty_request(seed), draw_request_with_terms(seed))
+  request =
+    each(draw_faulty_request(seed), draw_request_with_terms(seed), draw_corrected_request(seed))
 
   // Each keeps its notices, and the id that a pin may be reported against, and loses all else.
   var blanked = copy request
@@ -216,7 +228,8 @@ test "an article that's set aside changes the page only by what it corrects or r
 test "the page is the same without the articles that are set aside, if their notices are kept" (
   seed: u64,
 ) {
-  request = each(draw_faulty_request(seed), draw_request_with_terms(seed))
+  request =
+    each(draw_faulty_request(seed), draw_request_with_terms(seed), draw_corrected_request(seed))
 
   // An exclusion would stop a pin from passing, and an id that a standing article corrects needs
   // none.
@@ -268,6 +281,17 @@ test "pinning a whole page gives that page, with no conflict" (seed: u64) {
   expect layout(request) == page and select(request).conflicts.is_empty()
 }
 
+test "a pin that passes gives the answer that a pin of its correction would" (seed: u64) {
+  request = draw_corrected_request(seed)
+  page = select(request)
+  var repinned = copy request
+  for entry in page.passed {
+    repinned.pins[entry.pin].article = request.articles[entry.correction].id
+  }
+
+  expect outcome(repinned) == Page { ..outcome(request), passed: [] }
+}
+
 fn meets(article: Article, terms: Terms) -> Bool {
   [(terms.regions, article.region), (terms.topics, article.topic)].all(
     ((tags, tag)) => not tags.refuses.has(tag) and (tags.takes.size == 0 or tags.takes.has(tag))
@@ -275,7 +299,7 @@ fn meets(article: Article, terms: Terms) -> Bool {
 }
 
 test "whatever the terms, the page is legal and wastes no slot" (seed: u64) {
-  request = draw_request_with_terms(seed)
+  request = each(draw_request_with_terms(seed), draw_corrected_request(seed))
   answer = select(request)
   page = answer.slots.map(held => held.map(placed => request.articles[placed.article]))
   expect is_legal(request, page)
