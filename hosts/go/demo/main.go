@@ -52,6 +52,7 @@ func main() {
 		Pins: []frontpage.Pin{
 			{Article: "bayan-books", Slot: "feature"},
 			{Article: "bayan-metro", Slot: "feature"},
+			{Article: "nahar-port", Slot: "third"},
 		},
 	})
 	if err != nil {
@@ -71,6 +72,11 @@ func main() {
 	}
 	for _, slot := range page.EmptySlots {
 		fmt.Printf("  %-8s empty\n", slot)
+	}
+
+	fmt.Println("Pins that passed to a correction")
+	for _, passed := range page.PassedPins {
+		fmt.Printf("  %s in %s, to %s\n", passed.Pin.Article, passed.Pin.Slot, passed.Correction)
 	}
 
 	fmt.Println("Pins that weren't followed")

@@ -6,10 +6,12 @@ func Example() {
 	// Front page
 	//   lead     wam-summit     87.3
 	//   second   wam-oil        80.0
-	//   third    nahar-port-2   50.0
+	//   third    nahar-port-2   50.0  pinned
 	//   uae      sabah-rain     30.0  unmet
 	//   sport    ahram-final    60.0
 	//   feature  bayan-books    20.0  pinned
+	// Pins that passed to a correction
+	//   nahar-port in third, to nahar-port-2
 	// Pins that weren't followed
 	//   bayan-metro in feature
 	//     - its publisher is allowed no more slots (bayan-books in feature)
@@ -21,6 +23,9 @@ func Example() {
 	//     - its region is allowed no more slots (wam-summit in lead, bayan-books in feature)
 	//   nahar-port, 78.6
 	//     - it was corrected (by nahar-port-2)
+	//     - its event is already covered (nahar-port-2 in third)
+	//     - its publisher is allowed no more slots (nahar-port-2 in third)
+	//     - its topic is allowed no more slots (wam-oil in second, nahar-port-2 in third)
 	//   rai-derby, 76.2
 	//     - its region's or topic's last places were kept for reserved slots (ahram-final in sport)
 	//   wam-final, 75.0
