@@ -7,12 +7,12 @@ import ./src/page { Page }
 import ./src/pins { place_pins, report_pins }
 import ./src/promises {
   accounts_for_every_article, accounts_for_every_pin, explains_conflicts, explains_lack_of_slots,
-  explains_omissions, fills_slots_in_order, gives_each_its_slot, has_no_event_twice,
+  explains_omissions, fills_slots_in_order, forges_no_pin, gives_each_its_slot, has_no_event_twice,
   has_nothing_barred, has_nothing_set_aside, has_problem, has_true_faults, is_page_for, is_settled,
   is_valid, is_within_limits, keeps_to_terms, leaves_out_no_reason, lists_omissions_in_order,
-  lists_the_unmet, never_favors_the_weaker, omits_at_true_strength, pinned_part,
-  places_at_true_strength, reports_conflicts_in_full, sets_aside_the_faulty, strengths_are_numbers,
-  wastes_no_slot, yields_only_to_earlier_pins,
+  lists_the_unmet, lists_true_successors, never_favors_the_weaker, omits_at_true_strength,
+  pinned_part, places_at_true_strength, reports_conflicts_in_full, sets_aside_the_faulty,
+  strengths_are_numbers, wastes_no_slot, yields_only_to_earlier_pins,
 }
 import ./src/request { Request }
 import ./src/screening { screen }
@@ -76,7 +76,7 @@ export fn select(request: Request) -> Page fails Problem {
 
   // No pin is dropped in silence, or gives way to an article that no editor chose.
   claim if succeeds {
-    accounts_for_every_pin(request, pinned_part(result.slots), result.conflicts)
+    accounts_for_every_pin(request, pinned_part(result.slots), result.passed, result.conflicts)
   }
 
   claim if succeeds {
@@ -90,6 +90,13 @@ export fn select(request: Request) -> Page fails Problem {
   claim if succeeds {
     yields_only_to_earlier_pins(request, pinned_part(result.slots))
   }
+
+  // A pin passes to the right correction, and never to an article that its editor didn't mean.
+  claim if succeeds {
+    lists_true_successors(request, pinned_part(result.slots), result.passed)
+  }
+
+  claim if succeeds { forges_no_pin(request, pinned_part(result.slots)) }
 
   validate(request)
 

@@ -3,11 +3,12 @@
 import ./page { Placement, Reason }
 import ./promises {
   accepts, ahead_of, covers, fits, free_reserved, gives_each_its_slot, goes_before,
-  has_no_event_twice, is_first_to_take, is_free, is_legal, is_reserved, is_settled, is_true,
-  limit_for, lists_every_obstacle, may_take, outranks, says_why_no_slot, share, stands,
-  strengths_are_numbers, tag_of, times_placed, wastes_no_slot,
+  has_no_event_twice, is_first_to_take, is_followed, is_free, is_in_place, is_in_slot, is_legal,
+  is_reserved, is_settled, is_successor, is_true, limit_for, lists_every_obstacle, may_take,
+  outranks, says_why_no_slot, share, stands, strengths_are_numbers, successor_of, tag_of,
+  times_placed, wastes_no_slot,
 }
-import ./request { Article, Facet, Request }
+import ./request { Article, Facet, Pin, Request }
 
 pub proof fn placing_keeps_it_legal(
   request: Request,
@@ -253,6 +254,27 @@ pub proof fn placing_changes_no_earlier_turn(
         ahead_of(request, after, earlier.article),
         ahead_of(request, slots, earlier.article),
       )
+    }
+  }
+}
+
+pub proof fn there_is_one_successor(request: Request, id: Str, at: Size) {
+  require is_successor(request, id, at)
+  claim successor_of(request, id) == at
+
+  prove every other in 0..request.articles.size {
+    other == at or not is_successor(request, id, other)
+  }
+}
+
+// What's corrected is never on the page, and no other article there has its successor's id.
+pub proof fn only_the_successor_follows_its_pin(request: Request, slots: [Placement?], pin: Pin) {
+  require is_legal(request, slots)
+  claim match successor_of(request, pin.article) {
+    none => is_followed(request, slots, pin) == is_in_place(request, slots, pin)
+    some(at) => not is_in_place(request, slots, pin) and every slot, held in slots {
+      is_in_slot(request, slots, pin, slot)
+        == (request.slots[slot] == pin.slot and held is some(placed) and placed.article == at)
     }
   }
 }

@@ -5,9 +5,10 @@ import ./lemmas
 import ./obstacles { obstacles, slot_of }
 import ./page { Conflict, PassedPin, Placement, Reason }
 import ./promises {
-  accounts_for_every_pin, could_be_added, explains_conflicts, has_only_pins, is_valid, is_followed,
-  is_legal, is_true_of_pin, lists_every_objection, pinned_before, places_at_true_strength,
-  reports_conflicts_in_full, yields_only_to_earlier_pins,
+  accounts_for_every_pin, are_all_that_stand, could_be_added, explains_conflicts, forges_no_pin,
+  has_only_pins, is_followed, is_in_place, is_legal, is_true_of_pin, is_valid,
+  lists_every_objection, lists_true_successors, pinned_before, places_at_true_strength,
+  reports_conflicts_in_full, times_passed, times_refused, yields_only_to_earlier_pins,
 }
 import ./ranking { strength }
 import ./request { Pin, Request }
@@ -16,8 +17,10 @@ import ./successors { find_successor }
 
 // Returns a page that has only the pins. Of two that conflict, the earlier one stands.
 pub fn place_pins(request: Request, bars: Bars, standing: [Size]) -> List<Placement?> {
-  proved require bars.are_for(request), is_valid(request)
-  claim is_legal(request, result) and has_only_pins(request, result)
+  proved require bars.are_for(request), is_valid(request), are_all_that_stand(request, standing)
+  claim is_legal(request, result)
+    and has_only_pins(request, result)
+    and forges_no_pin(request, result)
   claim places_at_true_strength(request, result)
   claim yields_only_to_earlier_pins(request, result)
   claim every pin in request.pins { not could_be_added(request, result, pin) }
@@ -72,22 +75,32 @@ pub fn report_pins(
   slots: [Placement?],
 ) -> (List<PassedPin>, List<Conflict>) {
   proved require bars.are_for(request), is_legal(request, slots), is_valid(request)
-  proved require has_only_pins(request, slots)
+  proved require has_only_pins(request, slots), are_all_that_stand(request, standing)
   proved require every pin in request.pins { not could_be_added(request, slots, pin) }
-  claim accounts_for_every_pin(request, slots, result.1)
+  claim accounts_for_every_pin(request, slots, result.0, result.1)
+  claim lists_true_successors(request, slots, result.0)
   claim explains_conflicts(request, slots, result.1)
   claim reports_conflicts_in_full(request, slots, result.1)
 
   var passed = List<PassedPin>(), conflicts = List<Conflict>()
   for at, pin in request.pins {
     invariant every i in 0..request.pins.size {
-      conflicts.count(conflict => conflict.pin == i)
+      times_refused(conflicts, i)
         == Int(i < at and not is_followed(request, slots, request.pins[i]))
     }
 
+    invariant every i in 0..request.pins.size {
+      times_passed(passed, i) == Int(
+        i < at
+          and is_followed(request, slots, request.pins[i])
+          and not is_in_place(request, slots, request.pins[i])
+      )
+    }
+
+    proof lemmas.only_the_successor_follows_its_pin(request, slots, pin)
     if find_successor(request, bars, standing, pin.article) is some(correction)
-        and slot_of(slots, correction) is some(slot)
-        and request.slots[slot] == pin.slot {
+        and request.find_slot(pin.slot) is some(slot)
+        and slots[slot]?.article == correction {
       passed.push(PassedPin { pin: at, correction })
       continue
     }
@@ -104,6 +117,7 @@ pub fn report_pins(
 fn objections(request: Request, bars: Bars, slots: [Placement?], pin: Pin) -> List<Reason> {
   proved require bars.are_for(request), is_legal(request, slots), is_valid(request)
   proved require not could_be_added(request, slots, pin)
+  proved require is_followed(request, slots, pin) == is_in_place(request, slots, pin)
   claim result.is_empty() == is_followed(request, slots, pin)
   claim every reason in result { is_true_of_pin(request, slots, pin, reason) }
   claim result.is_empty() or lists_every_objection(request, slots, pin, result)

@@ -1,7 +1,7 @@
 // The terms that select's claims use. They're written from the spec, and call none of the code that
 // they judge, so that one slip can't change both.
 
-import ./page { Conflict, Fault, Omission, Placement, Reason, SetAside }
+import ./page { Conflict, Fault, Omission, PassedPin, Placement, Reason, SetAside }
 import ./request { Article, Facet, HalfLife, Pin, Request, Tags, Terms }
 import ./validation { Problem }
 
@@ -634,7 +634,7 @@ pub spec fn stands(request: Request, at: Int) -> Bool {
   }
 }
 
-// The article that a pin of the id means.
+// The article that stands under the id.
 spec fn standing_under(request: Request, id: Str) -> Article? {
   request.articles.first_where(each => each.id == id and is_sound(each))
 }
@@ -710,14 +710,100 @@ pub spec fn pinned_part(slots: [Placement?]) -> [Placement?] {
   slots.map(held => if held is some(placed) and placed.is_pinned { held } else { none })
 }
 
-// Each pin is either in place or reported once, and each filled slot is some pin's.
+// The article at this position corrects the id, which isn't retracted or excluded, and nothing
+// about the article itself keeps it off the page.
+pub spec fn may_succeed(request: Request, id: Str, at: Int) -> Bool {
+  not request.exclusions.has(id)
+    and not request.articles.any(notice => notice.retracts.has(id))
+    and stands(request, at)
+    and request.articles[at].corrects.has(id)
+    and not is_barred(request, request.articles[at].id)
+}
+
+// Of the articles that may succeed the id, it's the newest, and then has the id that sorts first.
+pub spec fn is_successor(request: Request, id: Str, at: Int) -> Bool {
+  may_succeed(request, id, at) and every other, rival in request.articles {
+    if other != at and may_succeed(request, id, other) {
+      age_of(request.articles[at]) < age_of(rival)
+        or (age_of(request.articles[at]) == age_of(rival) and request.articles[at].id < rival.id)
+    }
+  }
+}
+
+pub spec fn successor_of(request: Request, id: Str) -> Int? {
+  range_list(0, request.articles.size).find_where(at => is_successor(request, id, at))
+}
+
+// The id of the article that the pin asks for, which is the one that it names or its successor.
+pub spec fn wanted_by(request: Request, pin: Pin) -> Str {
+  if successor_of(request, pin.article) is some(at) { request.articles[at].id } else { pin.article }
+}
+
+// Each pin is in place, listed as passed or reported as a conflict, and just one of these. It's a
+// conflict just if its slot lacks the article that it asks for, and each filled slot is some pin's.
 pub spec fn accounts_for_every_pin(
   request: Request,
   pinned: [Placement?],
+  passed: [PassedPin],
   conflicts: [Conflict],
 ) -> Bool {
   has_only_pins(request, pinned) and every at, pin in request.pins {
-    conflicts.count(conflict => conflict.pin == at) == Int(not is_followed(request, pinned, pin))
+    times_refused(conflicts, at) == Int(not is_followed(request, pinned, pin))
+      and Int(is_in_place(request, pinned, pin))
+          + times_passed(passed, at)
+          + times_refused(conflicts, at)
+        == 1
+  }
+}
+
+pub spec fn times_passed(passed: [PassedPin], pin: Int) -> Int {
+  passed.count(entry => entry.pin == pin)
+}
+
+pub spec fn times_refused(conflicts: [Conflict], pin: Int) -> Int {
+  conflicts.count(conflict => conflict.pin == pin)
+}
+
+// The pin's slot has the very article that it names.
+pub spec fn is_in_place(request: Request, pinned: [Placement?], pin: Pin) -> Bool {
+  any slot, name in request.slots {
+    name == pin.slot
+      and slot < pinned.size
+      and article_in(request, pinned[slot]) is some(article)
+      and article.id == pin.article
+  }
+}
+
+// The passed pins are in order, and each names the successor, which is in that pin's slot.
+pub spec fn lists_true_successors(
+  request: Request,
+  pinned: [Placement?],
+  passed: [PassedPin],
+) -> Bool {
+  (every i in 1..passed.size { passed[i - 1].pin < passed[i].pin }) and every entry in passed {
+    entry.pin < request.pins.size
+      and is_successor(request, request.pins[entry.pin].article, entry.correction)
+      and any slot, name in request.slots {
+        name == request.pins[entry.pin].slot
+          and slot < pinned.size
+          and pinned[slot] is some(placed)
+          and placed.article == entry.correction
+      }
+  }
+}
+
+// Nothing is shown as an editor's choice unless an editor pinned it, or a story that it corrects,
+// to that slot, and that story wasn't retracted or excluded.
+pub spec fn forges_no_pin(request: Request, pinned: [Placement?]) -> Bool {
+  every slot, name in request.slots {
+    if slot < pinned.size and article_in(request, pinned[slot]) is some(article) {
+      any pin in request.pins {
+        pin.slot == name
+          and (article.id == pin.article or article.corrects.has(pin.article))
+          and not request.exclusions.has(pin.article)
+          and not request.articles.any(notice => notice.retracts.has(pin.article))
+      }
+    }
   }
 }
 
@@ -729,6 +815,7 @@ pub spec fn has_only_pins(request: Request, pinned: [Placement?]) -> Bool {
   }
 }
 
+// The pin is in place, or has passed.
 pub spec fn is_followed(request: Request, pinned: [Placement?], pin: Pin) -> Bool {
   any slot in 0..pinned.size { is_in_slot(request, pinned, pin, slot) }
 }
@@ -737,10 +824,10 @@ pub spec fn is_in_slot(request: Request, pinned: [Placement?], pin: Pin, slot: I
   0 <= slot < min(pinned.size, request.slots.size)
     and request.slots[slot] == pin.slot
     and article_in(request, pinned[slot]) is some(article)
-    and article.id == pin.article
+    and article.id == wanted_by(request, pin)
 }
 
-// A pin is only refused if it's invalid, or conflicts with earlier pins that are in place.
+// A pin is only refused if it's invalid, or conflicts with earlier pins that are followed.
 pub spec fn yields_only_to_earlier_pins(request: Request, pinned: [Placement?]) -> Bool {
   every at, pin in request.pins {
     is_followed(request, pinned, pin)
@@ -758,9 +845,9 @@ pub spec fn is_pinned_before(request: Request, pinned: [Placement?], slot: Int, 
   any earlier, pin in request.pins { earlier < at and is_in_slot(request, pinned, pin, slot) }
 }
 
-// The pin's slot is free, and its article would break no rule.
+// The pin's slot is free, and the article that it asks for would break no rule.
 pub spec fn could_be_added(request: Request, slots: [Placement?], pin: Pin) -> Bool {
-  standing_under(request, pin.article) is some(article)
+  standing_under(request, wanted_by(request, pin)) is some(article)
     and request.slots.find_where(name => name == pin.slot) is some(slot)
     and slot < slots.size
     and slots[slot] is none
