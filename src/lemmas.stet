@@ -261,10 +261,6 @@ pub proof fn placing_changes_no_earlier_turn(
 pub proof fn there_is_one_successor(request: Request, id: Str, at: Size) {
   require is_successor(request, id, at)
   claim successor_of(request, id) == at
-
-  prove every other in 0..request.articles.size {
-    other == at or not is_successor(request, id, other)
-  }
 }
 
 // What's corrected is never on the page, and no other article there has its successor's id.
