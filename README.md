@@ -39,7 +39,14 @@ A limit that you leave out allows any number of slots. Each reason has a stable 
 When you prepare the articles:
 - **Have a notice name each publisher's copy of a wire story.** It bars only the ids that it names, so a copy that it leaves out may take the story's slot.
 - **Untagged articles share a limit,** since an empty region or topic is a tag like any other. To exempt them, use `Except("", math.MaxInt)`.
+- **Have a second correction name the original too.** A pin only passes to an article that corrects the very id that it names.
 - **An article that's corrected in place mustn't name its own id** in `Corrects`. It would bar itself, and the corrected text would never show. Pass just the new version, under the old id, since of two sound copies the first stands.
+
+## When a pinned article is corrected
+The pin *passes* to the correction, which takes the pin's slot whatever its score and the slot's terms, and is marked as pinned. That goes even if the original has left the feed, or was set aside. `PassedPins` lists each such pin, with its position and the correction's id, and it isn't a conflict.
+
+- **Which correction.** The pin's *successor* is the newest correction, and of two that are equally new, the one whose id sorts first. A correction that's set aside or barred itself is skipped.
+- **When it doesn't pass.** A pin keeps its place in the order of the pins. It stays a conflict if the id that it names is also retracted or excluded, its slot doesn't exist, an earlier pin put another article there, or it has no successor. So it does if the successor would repeat an earlier pin's event or go over a limit. The conflict's reasons are about the id that the pin names.
 
 ## Saying what a slot is for
 ```go
@@ -60,7 +67,7 @@ A slot *accepts* an article that meets all of its terms. An empty list, or an ag
 ## How it chooses
 1. An article with any fault in the table below goes in `SetAside`, with its position, its id and all of its faults, and the page is made from the rest. It has no strength, takes no slot, and uses up no event or limit.
 2. An article is barred if any article's `Corrects` or `Retracts` names it, even its own or those of one that's set aside, or if it's in the editors' `Exclusions`.
-3. Pins are placed in the order given. One that would break a rule, names an unknown article or slot, or names only articles that were set aside, goes in `Conflicts`. A pin or an exclusion means the article that stands under its id.
+3. Pins are placed in the order given, and one whose article is corrected passes to the correction if it can. Any other that would break a rule, names an unknown article or slot, or names only articles that were set aside, goes in `Conflicts`. A pin or an exclusion means the article that stands under its id.
 4. An article's *strength* is its score, halved for each `HalfLife` of its age.
 5. Strongest first, each article takes the most prominent free slot that accepts it and that no kept place shuts it out of, unless it's barred, its event is covered, or its publisher, region or topic is at its limit. So an event is represented by its strongest article that the rules let in.
 6. The rest go in `Omissions`, strongest first, with all that stood in their way at their turn. Slots that nothing could fill are in `EmptySlots`.
@@ -102,9 +109,11 @@ Terms:
 - Given the same, an omission has `page_full`, `no_slot` or `place_kept` just when that applied at its turn, and then it's last. `place_kept` names just the slots that it should, once each and in page order.
 
 Pins:
-- Each pin is either in its slot or reported once as a conflict, in the order of the pins.
-- A pin is only refused if it's invalid, or conflicts with earlier pins that are in place. So it never gives way to a later pin or to an automatic choice.
-- Each reason for a conflict is true, and none is left out, apart from the shorter lists that NOTES.md gives for a pin that's unknown, set aside or already placed elsewhere.
+- Each pin is in its slot, listed once as passed, or reported once as a conflict, and just one of these. Both lists are in the order of the pins.
+- A pin that's listed as passed names its successor, which is in the pin's slot and marked as pinned. So none passes unless the id that it names is corrected.
+- An article is only marked as pinned if a pin for its slot names it, or an id that it corrects, and that id isn't retracted or excluded.
+- A pin is only refused if it's invalid, or conflicts with earlier pins that are in place or passed. If it has a successor, that's the article that it's judged by. So it never gives way to a later pin or to an automatic choice.
+- Each reason for a conflict is true of the id that the pin names, and none is left out, apart from the shorter lists that NOTES.md gives for a pin that's unknown, set aside or already placed elsewhere.
 
 Omissions:
 - An omission has at least one reason, and each is true. A slot that it blames holds a pin or an article that ranks higher, unless the reason is `place_kept`.
@@ -132,9 +141,10 @@ The Go package refuses a negative limit or greatest age, a half-life under a mic
 - That an article that's set aside changes the page only by what it corrects or retracts. The claims above are each about one request, so tests compare the page with the one that's made when such articles are blanked or removed (tests/model.tests).
 - That where no article is faulty, the page doesn't change with the order of the articles, or when they all age by whole half-lives (tests/model.tests).
 - That a slot is released only when a making leaves it empty. The Go model below makes the page again as often as the rule says, and compares the answers, also on 3,000 requests whose slots compete for a few articles.
-- That terms change no pin and no conflict, and that terms which ask for nothing change nothing (tests/model.tests).
+- That a pin which passes gives the same answer as a pin of its correction would (tests/model.tests).
+- That terms change no pin, passed or not, and no conflict, and that terms which ask for nothing change nothing (tests/model.tests).
 - The order of the other reasons in a list, that none is repeated, and the wording of reasons and errors.
-- That the Go package passes on the whole request and returns the whole page. Every field of its answer is compared with a slow model on 9,000 drawn requests, about half of them with faulty articles and about half with terms (hosts/go/frontpage/model_test.go). Other tests try extreme values, concurrent calls, requests of 100,000 articles, and how Go's memory grows with each part of a request. test/hosts.sh runs them all.
+- That the Go package passes on the whole request and returns the whole page. Every field of its answer is compared with a slow model on 9,000 drawn requests, about half of them with faulty articles and about half with terms, and on 3,000 more in which many articles correct a pinned id (hosts/go/frontpage/model_test.go). Other tests try extreme values, concurrent calls, requests of 100,000 articles, and how Go's memory grows with each part of a request. test/hosts.sh runs them all.
 - That a call frees its memory, even if it's refused. A process may hold at most 8 MB more after 1,000 calls than after 100, so a leak of under 9 KB a call would pass (hosts/go/leaks, on Linux only).
 
 No test checks the times and sizes above. Those were measured by hand.
