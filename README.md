@@ -45,7 +45,7 @@ When you prepare the articles:
 ## When a pinned article is corrected
 The pin *passes* to the correction, which takes the pin's slot whatever its score and the slot's terms, and is marked as pinned. That goes even if the original has left the feed, or was set aside. `PassedPins` lists each such pin, with its position and the correction's id, and it isn't a conflict.
 
-- **Which correction.** The pin's *successor* is the newest correction, and of two that are equally new, the one whose id sorts first. A correction that's set aside or barred itself is skipped.
+- **Which correction.** The pin's *successor* is the newest correction, and of two that are equally new, the one whose id sorts first. Any that's dated ahead counts as new, so its date doesn't put it before another. A correction that's set aside or barred itself is skipped, and the pin may then pass to an older one.
 - **When it doesn't pass.** A pin keeps its place in the order of the pins. It stays a conflict if the id that it names is also retracted or excluded, its slot doesn't exist, an earlier pin put another article there, or it has no successor. So it does if the successor would repeat an earlier pin's event or go over a limit. The conflict's reasons are about the id that the pin names.
 
 ## Saying what a slot is for
@@ -88,36 +88,36 @@ A call takes about 3 ms for 1,000 articles and 20 slots. For 100,000 articles an
 With terms, the page may be made once more for each slot that has them. With terms on half of those 100 slots a call took 0.7 s. When all 100 were released one by one, it took 4 to 12 s.
 
 ## What's proved
-These are proved of `select` in frontpage.stet, for every request. Their terms are defined in src/promises.stet, which calls none of the code that it judges.
+These are proved for every request, of the Stet function `select` in frontpage.stet, which the Go package calls. Their exact wording is in src/promises.stet, which calls none of the code that it judges. "Where the proofs stop", below, has the gaps that they share.
 
 Faulty articles:
-- An article is set aside just when it has a fault. Those articles are listed in the order of the input, each with all of its faults and no others, once each and in the table's order.
+- An article is set aside just when it has a fault. Those articles are listed in the order of the input, each with exactly its faults, in the table's order.
 - An article that's set aside is never on the page.
 - Each article in the input is placed, omitted or set aside, exactly once.
 
 The page:
 - An event appears at most once.
 - No publisher, region or topic has more slots than its limit.
-- No article is on the page if its correction or retraction is in the input, even in an article that's set aside, or an editor excluded it.
-- If a slot is empty, no article that meets its terms could be added to the page without breaking a rule, apart from those that are set aside. If it's flexible, no article at all could.
+- No article is on the page if an editor excluded it, or if its correction or retraction is in the input, even in an article that's set aside.
+- A slot is only empty if every omitted article that meets its terms would break one of those three rules. For a flexible slot, that's every omitted article.
 
 Terms:
 - A slot holds only an article that meets its terms, unless it's pinned there or the slot is flexible.
 - Just the slots whose articles don't meet their terms are listed as unmet, once each and in page order.
-- Every empty slot that has terms was released before the last making. That no slot is released without cause is only tested.
-- Given the slots that were released, each article that isn't pinned is in the most prominent slot that was free at its turn, accepted it, and wasn't closed to it by a kept place.
-- Given the same, an omission has `page_full`, `no_slot` or `place_kept` just when that applied at its turn, and then it's last. `place_kept` names just the slots that it should, once each and in page order.
+- A slot that has terms is only left empty once it has been released, so no place is kept for an empty slot.
+- Each placed article that isn't pinned is in the most prominent slot that was free at its turn, accepted it, and wasn't closed to it by a kept place.
+- An omission has `page_full`, `no_slot` or `place_kept` just when that applied at its turn, and then it's the last reason. `place_kept` names just the slots that the places were kept for, once each and in page order.
 
 Pins:
 - Each pin is in its slot, listed once as passed, or reported once as a conflict, and just one of these. Both lists are in the order of the pins.
-- A pin that's listed as passed names its successor, which is in the pin's slot and marked as pinned. So none passes unless the id that it names is corrected.
+- A pin only passes to its successor, as described under "Which correction". That's the article that the answer names, and it's in the pin's slot and marked as pinned.
 - An article is only marked as pinned if a pin for its slot names it, or an id that it corrects, and that id isn't retracted or excluded.
-- A pin is only refused if it's invalid, or conflicts with earlier pins that are in place or passed. If it has a successor, that's the article that it's judged by. So it never gives way to a later pin or to an automatic choice.
-- Each reason for a conflict is true of the id that the pin names, and none is left out, apart from the shorter lists that NOTES.md gives for a pin that's unknown, set aside or already placed elsewhere.
+- A pin never gives way to a later pin or to an automatic choice. It's only a conflict if it couldn't be followed even on an empty page, or if it clashes with earlier pins that are in place or passed. A pin that has a successor is judged by that article.
+- Each reason for a conflict is true of the id that the pin names, and none is left out. The list is shorter, as NOTES.md says, if the article or the slot is unknown, or the article is set aside or pinned elsewhere. What stopped a correction from taking the pin may not be in it.
 
 Omissions:
 - An omission has at least one reason, and each is true. A slot that it blames holds a pin or an article that ranks higher, unless the reason is `place_kept`.
-- No reason is left out. Every bar is listed, with the first notice of each kind, and so is every rule that the pins and the higher articles leave no room under.
+- No reason is left out. An omission lists any exclusion, the first retraction and the first correction. It also says if the pins and the articles that rank higher had covered its event or used up one of its limits.
 
 Ranking:
 - Each reported strength, pinned or not, comes from the article's own score and age, by one formula. A negative age counts as zero.
@@ -125,12 +125,13 @@ Ranking:
 
 Calls:
 - It ends without a panic, given enough memory.
-- It refuses a request just when two slots have one name, or there are terms for a slot that doesn't exist. The refusal points to one such slot or name.
+- It refuses a request just when two slots have one name, or there are terms for a slot that doesn't exist. The refusal points to one such slot or name. The Go package refuses a few more, which are listed below.
 
 ### Where the proofs stop
 - They end at the Stet function. Nothing about the Go package is proved.
-- The prover can't follow `exp2`, so nothing is proved about the size of a strength. The claims repeat the code's formula, and it's only tested that this gives score × 2^(−age ÷ half-life). What's proved about rank, and about terms and kept places at an article's turn, holds for strengths that are numbers, and that none is NaN is only tested.
-- They rely on Stet's compiler, and on what its standard library says of itself, some of which is assumed and not proved.
+- The proofs would allow any slot to be released, even one that didn't need it. So it's only tested that a reserved slot really has a place kept for it, and that a flexible slot keeps to its terms unless it would be left empty.
+- It's only tested that a strength comes to score × 2^(−age ÷ half-life), and is never NaN. The claims just repeat the code's formula, since the prover can't follow `exp2`. The rules about rank, and about what happens at an article's turn, assume that no strength is NaN.
+- The proofs rely on Stet's compiler, and on what its standard library says of itself, some of which is assumed and not proved.
 
 ## What's checked on each call
 The Go package refuses a negative limit or greatest age, a half-life under a microsecond, and text that isn't UTF-8.
