@@ -20,3 +20,27 @@ Each of these does what NOTES.md says, but could hurt a news desk. The slots are
 4. **A story that's corrected twice can still drop off the page** (question 2). a2 corrects a, and a3 corrects only a2. Lead is b, side is c, and the pin is a conflict, as corrected by a2.
 5. **A conflict can give an editor the wrong idea** (question 3). a has left the feed, and a2 corrects it. Each publisher may have one slot, and an earlier pin puts b, here from a's publisher, in side. The pin's only reason is "no article has that ID", though it was the limit that stopped it.
 6. **A story that's excluded or retracted can lead, as its correction.** There's no pin, an editor excludes a, and a2 (95) corrects it. Lead is a2. It's the same if a is retracted instead. Should that bar its corrections too?
+
+## 2027-01-07, of 8c1ec99
+**No bug was found.** This review looked where the one above didn't. It adds cases 7 to 14 for the owner to decide.
+
+### What was tried
+All of it went through the Go package, from callers that aren't committed. The current code was a release build.
+- The tickets' promise of "the same answer as today, about as fast". The code from before each of the last three tickets gave the same answers as today's, on 100,000 to 300,000 drawn requests that don't use what was added since. Its times were alike too.
+- Text of up to 1,200 bytes in read-only memory that touches an unreadable page, and every Unicode character as the id of a tied article. Nothing crashed, and the order was right.
+- Running out of memory in the library, four times in one process. Each call returned an error, and the next small one was right. Memory leveled off over six rounds of eight large calls at once.
+- The Go tests, less the large ones, with AddressSanitizer and with the profiler, and the concurrent one with constant garbage collection. The demo as a static, position-independent or unoptimized build, and from a folder with an Arabic name.
+- 100,000 articles with sorted or sawtooth scores, with 1,800-byte ids, with a million exclusions, or with a live blog whose 2,000 updates each correct all the earlier ones. The slowest took 2.4 s.
+- 300,000 drawn pages with terms, searched for what an editor wouldn't expect, with no model of the rules. That found cases 10 and 11.
+
+### For the owner to decide
+Each of these follows NOTES.md or a ticket, or isn't covered by either, but could hurt a news desk. Cases 7, 8, 12 and 13 start from the same page as those above, with a pinned to lead. In cases 10 and 11 the slots are lead, side and box, each topic may have one slot, side takes only uae, and box takes only sport that's at most an hour old.
+
+7. **Retracting or excluding the latest correction pins an older one in its place** (NOTES.md, question 1). a2 (2 hours old) and a3 (an hour old) correct a, so a3 leads. The publisher then retracts a3, or an editor excludes it. Lead is now a2, pinned, with no conflict. So withdrawing the version that's on the page brings back one that it had replaced. Should the pin be a conflict?
+8. **A blank pin can put any article in the lead, and push out a real pin.** Go's `strings.Split("", ",")` gives `[""]`, so a caller that splits an empty field has every article "correct" the empty id. That does no harm until a pin's article is left blank too. Put such a pin of lead before a's, make b and c an hour old, and add z (0, new). Lead is z, pinned, the blank pin is listed as passed, and a's pin is a conflict with `slot_taken`. Without the `[""]`, the blank pin is the conflict and a leads. Should a pin of the empty id never pass?
+9. **A request that goes through JSON loses its limits, with no error.** `json.Marshal` writes any `Limit` as `{}`, which reads back as no limit, while the rest of the request survives. With `AtMost(1)` and three articles from one publisher, that publisher has one slot before the round trip and both after it. This would catch a service that stores, queues or replays its requests. Should a `Limit` survive that, or refuse it?
+10. **Marking a slot flexible can cost it an article that meets its terms.** The articles are p (60, egypt, politics), q (50, egypt, business) and u (40, uae, sport, 2 hours old). If side isn't flexible, it's u. If it is, it's q, unmet, and u is omitted with only `no_slot`. That follows from releasing all at once, which is settled. But the comment on `Flexible` says that it only opens a slot that "would otherwise be left empty", and README.md says much the same under "Where the proofs stop". Should those words change, or the rule?
+11. **The sport box can still be empty because sport used up its limit higher on the page,** which kept places were meant to stop. Each region may have one slot too. The articles are s (90, egypt, sport, 2 hours old) and t (40, uae, sport). Lead is s, side and box are both empty, and t, which either would accept, is omitted with only `topic_limit`, naming lead. This also follows from the settled rules, and can happen when the day's one UAE story is also its one fresh sport story.
+12. **A correction that's fetched twice may not get the pin.** a2 comes first with no `Corrects`, and then again, naming a, as when a feed adds the link later. The second copy is set aside, so it bars a but can't take the pin. Lead is b, side is c, and the pin is a conflict "corrected by a2", though a2 is omitted with only `page_full`. With the copies in the other order, a2 leads. Should the copy that stands get the pin?
+13. **An editor can't undo a mistaken notice.** x, from another publisher, retracts a by mistake. Its publisher retracts x, and an editor excludes x too. a is still off the page, and its pin is a conflict, until the caller takes x out of the input. Should a notice that's retracted or excluded still count?
+14. **One article in the wrong encoding still costs the whole page, and the error doesn't say which.** The refusal is settled. But for a topic in Windows-1256, the message is just `"\xd1\xed\xc7\xd6\xc9" isn't valid UTF-8`, with no position, id or field to find the feed by. Should it name them?
