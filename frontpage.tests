@@ -769,3 +769,30 @@ test "a pin only passes to a correction's correction if that names the original 
   request.articles[4].corrects.push("a")
   expect layout(request) == ["a3", "b"] and passed(request) == [(0, "a3")]
 }
+
+// The article a is pinned to lead, and these follow it, b and c in the input.
+fn pinned_lead(more: [Article]) -> Request {
+  articles = [story("a", 90.0, age: 3h), story("b", 80.0), story("c", 70.0)] + more
+  with_pins(lead_and_side(articles), [("a", "lead")])
+}
+
+test "a pin passes to a correction about the same event, whoever published it" {
+  request = pinned_lead([
+    story("a2", 60.0, event: "a", publisher: each("a", "a2"), age: 1h, corrects: ["a"]),
+    story("x", 0.0, publisher: each("x", "a"), corrects: ["a"]),
+  ])
+  expect layout(request) == ["a2", "b"] and pinned_slots(request) == [true, false]
+  expect passed(request) == [(0, "a2")] and conflicts(request) == []
+}
+
+test "a correction about another event bars the pinned article, and doesn't take its pin" {
+  request = pinned_lead([story("x", 0.0, corrects: ["a"])])
+  expect layout(request) == ["b", "c"] and passed(request) == []
+  expect conflicts(request) == [(0, [:corrected(3)])]
+}
+
+test "a correction about any event takes the pin of an id that no article stands under" {
+  var request = pinned_lead([correction_of_a("a2", 60.0, 1h), story("x", 0.0, corrects: ["a"])])
+  if each(true, false) { _ = request.articles.remove(0) } else { request.articles[0].score = -1.0 }
+  expect layout(request) == ["x", "b"] and passed(request) == [(0, "x")]
+}
