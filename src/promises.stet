@@ -792,6 +792,17 @@ pub spec fn lists_true_successors(
   }
 }
 
+// No pin passes to an article about another event than the one that its editor chose.
+pub spec fn keeps_pins_to_their_events(request: Request, passed: [PassedPin]) -> Bool {
+  every entry in passed {
+    request.pins.get(entry.pin) is some(pin)
+      and request.articles.get(entry.correction) is some(correction)
+      and (if standing_under(request, pin.article) is some(chosen) {
+        correction.event == chosen.event
+      })
+  }
+}
+
 // Nothing is shown as an editor's choice unless an editor pinned it, or a story that it corrects,
 // to that slot, and that story wasn't retracted or excluded.
 pub spec fn forges_no_pin(request: Request, pinned: [Placement?]) -> Bool {
