@@ -21,6 +21,7 @@
 13. Terms never get an article past an event, a limit, a notice or an exclusion, and never move a pin.
 14. Only `place_kept` may name a weaker article that isn't pinned.
 15. A pin only passes to an article that corrects the id that it names, and never if that id is retracted or excluded. So where no pin names an id that's corrected, none passes.
+16. A pin never passes to an article about another event than the pinned article's, if that article stands.
 
 ## Other rules that a user would notice
 - Ids, slot names and tags are compared byte for byte. Two spellings of an Arabic name are two publishers, so pass stable keys.
@@ -34,7 +35,7 @@
 - The region and topic limits bind editors too, and a slot stays empty rather than pass one.
 - Of two pins that conflict the earlier stands, and an exclusion beats any pin. So list pins by authority.
 - A retraction, or a correction that no pin passed to, competes on its own score, like any article.
-- A pin passes whatever the correction's event or publisher, and it's the correction's own tags that count toward the limits.
+- When a pin passes, it's the correction's own tags that count toward the limits.
 - Corrections that are dated ahead count as new, as in the ranking. So among those and any of age zero, the id decides which gets the pin.
 - A pin that can't pass because of its correction's event or a limit doesn't try an older correction.
 - The same pin given twice is no conflict, and if it passes it's listed twice. A pin also passes if another pin put its correction in the same slot.

@@ -248,7 +248,8 @@ test "a refused pin holds nothing, and is reported against later pins too" {
 }
 
 test "a pin can't bring back a withdrawn article" {
-  articles = [story("a", 9.0), story("b", 8.0), story("c", 1.0, corrects: ["a"], retracts: ["b"])]
+  notice = story("c", 1.0, event: "a", corrects: ["a"], retracts: ["b"])
+  articles = [story("a", 9.0), story("b", 8.0), notice]
   request = with_pins(request_for(2, articles), [("a", "0"), ("b", "1")])
   expect layout(request) == ["c", "-"]
   expect passed(request) == [(0, "c")] and conflicts(request) == [(1, [:retracted(2)])]
@@ -744,8 +745,9 @@ test "it's the correction's own event that counts, and its omission says what st
   var request = with_pins(corrected_lead(), [("c", "side"), ("a", "lead")])
   request.articles[3].event = "c"
   request.articles.push(correction_of_a("older", 1.0, 1h))
-  expect layout(request) == ["b", "c"] and conflicts(request) == [(1, [:corrected(3)])]
-  expect left_off(request)[1] == ("a2", [:same_event(1), :page_full])
+  _ = request.articles.remove(0)
+  expect layout(request) == ["b", "c"] and conflicts(request) == [(1, [:unknown_article])]
+  expect left_off(request)[0] == ("a2", [:same_event(1), :page_full])
 }
 
 test "a pin can't bring back a correction that's retracted, excluded or set aside" {

@@ -710,13 +710,16 @@ pub spec fn pinned_part(slots: [Placement?]) -> [Placement?] {
   slots.map(held => if held is some(placed) and placed.is_pinned { held } else { none })
 }
 
-// The article at this position corrects the id, which isn't retracted or excluded, and nothing
-// about the article itself keeps it off the page.
+// The article at this position corrects the id, which isn't retracted or excluded, and is about
+// the event of any article that stands under the id. Nothing about it keeps it off the page.
 pub spec fn may_succeed(request: Request, id: Str, at: Int) -> Bool {
   not request.exclusions.has(id)
     and not request.articles.any(notice => notice.retracts.has(id))
     and stands(request, at)
     and request.articles[at].corrects.has(id)
+    and (if standing_under(request, id) is some(original) {
+      original.event == request.articles[at].event
+    })
     and not is_barred(request, request.articles[at].id)
 }
 

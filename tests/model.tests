@@ -63,15 +63,24 @@ fn draw_request_with_terms(seed: u64) -> Request {
   request
 }
 
-// The same, but about half of the articles also correct an id that's pinned.
+// The same, but about half of the articles also correct an id that's pinned, and most of those are
+// about its event.
 fn draw_corrected_request(seed: u64) -> Request {
   var request = draw_request_with_terms(seed), rng = random.new(seed +% 2)
-  for edit article in request.articles {
+  for at in 0..request.articles.size {
     pin = rng.choice(request.pins) else break
-    if rng.below(2) == 0 { article.corrects.push(pin.article) }
+    if rng.below(2) == 0 { correct(edit rng, edit request.articles, at, pin.article) }
   }
 
   request
+}
+
+// Has the article at this position correct the id, and usually gives it that id's event.
+fn correct(edit rng: random.Rng, edit articles: List<Article>, at: Size, id: Str) {
+  articles[at].corrects.push(id)
+  if articles.find_where(article => article.id == id) is some(original) and rng.below(4) > 0 {
+    articles[at].event = articles[original].event
+  }
 }
 
 fn draw_tags(edit rng: random.Rng) -> Tags {
@@ -163,7 +172,10 @@ fn wanted(request: Request, id: Text) -> Text {
     .sorted_by(article => article.id[..])
     .sorted_by(article => max(article.age, 0s))
   for article in newest_first {
-    if article.corrects.has(id) and not barred.has(article.id) { return article.id }
+    is_astray = standing(request).any(other => other.id == id and other.event != article.event)
+    if article.corrects.has(id) and not barred.has(article.id) and not is_astray {
+      return article.id
+    }
   }
 
   id

@@ -72,14 +72,23 @@ func drawRequest(seed int64) (r drawnRequest) {
 }
 
 // drawCorrectedRequest returns a request in which about half of the articles correct a pinned ID.
+// Most of those are about its event.
 func drawCorrectedRequest(seed int64) drawnRequest {
 	r, d := drawRequest(seed), drawer{rand.New(rand.NewSource(^seed))}
 	for i := range r.Articles {
 		if len(r.Pins) > 0 && d.Intn(2) == 0 {
-			r.Articles[i].Corrects = append(r.Articles[i].Corrects, pick(d, r.Pins).Article)
+			d.correct(r.Articles, i, pick(d, r.Pins).Article)
 		}
 	}
 	return r
+}
+
+// correct has the article at this position correct the ID, and usually gives it that ID's event.
+func (d drawer) correct(articles []Article, at int, id string) {
+	articles[at].Corrects = append(articles[at].Corrects, id)
+	if original, ok := first(articles, hasID(id)); ok && d.Intn(4) > 0 {
+		articles[at].Event = original.Event
+	}
 }
 
 // drawCrowdedRequest returns a request whose slots compete for a few articles, so that one release

@@ -186,8 +186,10 @@ func (m model) successor(id string) (string, bool) {
 	slices.SortFunc(newestFirst, func(a, b Article) int {
 		return cmp.Or(cmp.Compare(max(a.Age, 0), max(b.Age, 0)), cmp.Compare(a.ID, b.ID))
 	})
+	original, stands := first(m.standing, hasID(id))
 	found, ok := first(newestFirst, func(a Article) bool {
-		return slices.Contains(a.Corrects, id) && !slices.Contains(gone, a.ID) && !slices.Contains(corrected, a.ID)
+		return slices.Contains(a.Corrects, id) && (!stands || a.Event == original.Event) &&
+			!slices.Contains(gone, a.ID) && !slices.Contains(corrected, a.ID)
 	})
 	return found.ID, ok && !slices.Contains(gone, id)
 }
