@@ -1,4 +1,4 @@
-import ./src/page { Fault, Reason }
+import ./src/page { Fault, Placement, Reason }
 import ./src/request { Article, Limit, Pin, Tags, Terms }
 import ./src/samples { request_for, story }
 
@@ -797,4 +797,54 @@ test "a correction about any event takes the pin of an id that no article stands
   var request = pinned_lead([correction_of_a("a2", 60.0, 1h), story("x", 0.0, corrects: ["a"])])
   if each(true, false) { _ = request.articles.remove(0) } else { request.articles[0].score = -1.0 }
   expect layout(request) == ["x", "b"] and passed(request) == [(0, "x")]
+}
+
+// Returns an article with the event and the publisher of a.
+fn version(id: Str, age: Duration, corrects: List<Text>) -> Article {
+  Article { ..correction_of_a(id, 5.0, age), corrects }
+}
+
+test "a pin follows a chain of corrections to its end, and is listed once" {
+  request = pinned_lead([version("a2", 1h, ["a"]), version("a3", 0s, ["a2"])])
+  expect layout(request) == ["a3", "b"] and pinned_slots(request) == [true, false]
+  expect passed(request) == [(0, "a3")] and conflicts(request) == []
+}
+
+// The article a is pinned to lead. Both a2 and the later a3 correct it.
+fn corrected_twice(more: [Article] = []) -> Request {
+  pinned_lead([version("a2", 2h, ["a"]), version("a3", 1h, ["a"])] + more)
+}
+
+test "where corrections fork, a pin follows only the newest" {
+  request = corrected_twice([version("a4", 0s, ["a3"])])
+  expect layout(request) == ["a4", "b"] and passed(request) == [(0, "a4")]
+  expect left_off(request).has(("a2", [:same_event(0), :page_full]))
+
+  other_branch = corrected_twice([version("a4", 0s, ["a2"])])
+  expect layout(other_branch) == ["a3", "b"] and passed(other_branch) == [(0, "a3")]
+}
+
+test "of two corrections that are dated ahead, a pin passes to the later" {
+  request = pinned_lead([version("a2", -2h, ["a"]), version("a3", -3h, ["a"])])
+  expect layout(request) == ["a3", "b"] and passed(request) == [(0, "a3")]
+  expect select(request).slots[0] == Placement { article: 4, strength: 5.0, is_pinned: true }
+}
+
+test "a pin doesn't fall back on an older correction if the latest is retracted or excluded" {
+  retracted = corrected_twice([story("r", 1.0, retracts: ["a3"])])
+  request = each(retracted, Request { ..corrected_twice(), exclusions: ["a3"] })
+  expect layout(request) == ["b", "c"] and passed(request) == []
+  expect conflicts(request) == [(0, [:corrected(3)])]
+}
+
+test "a pin skips a correction that's set aside" {
+  var request = corrected_twice()
+  request.articles[4].score = -1.0
+  expect layout(request) == ["a2", "b"] and passed(request) == [(0, "a2")]
+}
+
+test "a pin whose steps lead round in a ring is a conflict" {
+  request = pinned_lead([version("a2", 0s, ["a", "a3"]), version("a3", 0s, ["a2"])])
+  expect layout(request) == ["b", "c"] and passed(request) == []
+  expect conflicts(request) == [(0, [:corrected(3)])]
 }

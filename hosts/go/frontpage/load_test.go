@@ -102,6 +102,32 @@ func TestALargePageWhosePinsAllPass(t *testing.T) {
 	expectEqual(t, len(page.Conflicts), 0)
 }
 
+func TestAPinFollowsALongChainOfCorrectionsUnlessItIsARing(t *testing.T) {
+	request := Request{
+		Articles: []Article{story("a", 90), story("b", 80), story("c", 70)},
+		Slots:    []string{"lead", "side"},
+		HalfLife: 6 * time.Hour,
+		Pins:     []Pin{{"a", "lead"}},
+	}
+	last := "a"
+	for i := range 100_000 {
+		correction := story("a", 5)
+		correction.ID, correction.Corrects = fmt.Sprint("a-", i), []string{last}
+		request.Articles, last = append(request.Articles, correction), correction.ID
+	}
+
+	page := mustSelect(t, request)
+	expectEqual(t, page.Placements, []Placement{{"lead", last, 5, true}, {"side", "b", 80, false}})
+	expectEqual(t, page.PassedPins, []PassedPin{{0, request.Pins[0], last}})
+	expectEqual(t, len(page.Conflicts), 0)
+
+	request.Articles[3].Corrects = []string{"a", last}
+	page = mustSelect(t, request)
+	expectEqual(t, page.Placements, []Placement{{"lead", "b", 80, false}, {"side", "c", 70, false}})
+	expectEqual(t, len(page.PassedPins), 0)
+	expectEqual(t, page.Conflicts, []Conflict{{Pin: request.Pins[0], Reasons: []Reason{{Kind: Corrected, Notice: "a-0"}}}})
+}
+
 func TestALargeFeedThatIsFetchedTwiceGivesTheSamePage(t *testing.T) {
 	request := busyDay(1, 50_000, 100)
 	want := mustSelect(t, request)
