@@ -710,8 +710,8 @@ pub spec fn pinned_part(slots: [Placement?]) -> [Placement?] {
   slots.map(held => if held is some(placed) and placed.is_pinned { held } else { none })
 }
 
-// The article at this position corrects the id, which isn't retracted or excluded, and is about
-// the event of any article that stands under the id. Nothing about it keeps it off the page.
+// The article at this position may take a pin from the id. It stands and corrects the id, which
+// isn't retracted or excluded, and it's about the event of any article that stands under the id.
 pub spec fn may_succeed(request: Request, id: Str, at: Int) -> Bool {
   not request.exclusions.has(id)
     and not request.articles.any(notice => notice.retracts.has(id))
@@ -720,15 +720,15 @@ pub spec fn may_succeed(request: Request, id: Str, at: Int) -> Bool {
     and (if standing_under(request, id) is some(original) {
       original.event == request.articles[at].event
     })
-    and not is_barred(request, request.articles[at].id)
 }
 
-// Of the articles that may succeed the id, it's the newest, and then has the id that sorts first.
+// Of the articles that may succeed the id, it has the latest date, and then the id that sorts
+// first.
 pub spec fn is_successor(request: Request, id: Str, at: Int) -> Bool {
   may_succeed(request, id, at) and every other, rival in request.articles {
     if other != at and may_succeed(request, id, other) {
-      age_of(request.articles[at]) < age_of(rival)
-        or (age_of(request.articles[at]) == age_of(rival) and request.articles[at].id < rival.id)
+      request.articles[at].age < rival.age
+        or (request.articles[at].age == rival.age and request.articles[at].id < rival.id)
     }
   }
 }
@@ -737,9 +737,31 @@ pub spec fn successor_of(request: Request, id: Str) -> Int? {
   range_list(0, request.articles.size).find_where(at => is_successor(request, id, at))
 }
 
-// The id of the article that the pin asks for, which is the one that it names or its successor.
+// Any number of steps, without even an Int's limit.
+pub spec data Steps { count: Int }
+
+// Where a pin of the id is after one step or more, or none if it stopped before the last of them.
+pub spec fn after_steps(request: Request, id: Str, count: Int) -> Int? {
+  if count <= 1 { return successor_of(request, id) }
+  previous = try request.articles.get(try after_steps(request, id, count - 1))
+  successor_of(request, previous.id)
+}
+
+// A pin of the id gets to the article at this position, and no correction takes it further.
+pub spec fn stops_at(request: Request, id: Str, at: Int) -> Bool {
+  request.articles.get(at) is some(article)
+    and successor_of(request, article.id) is none
+    and any steps: Steps { after_steps(request, id, steps.count) == at }
+}
+
+// This is none for a pin that doesn't move, or whose steps lead round in a ring.
+pub spec fn stop_of(request: Request, id: Str) -> Int? {
+  range_list(0, request.articles.size).find_where(at => stops_at(request, id, at))
+}
+
+// The id of the article that the pin asks for: the one where it stops, or else the one it names.
 pub spec fn wanted_by(request: Request, pin: Pin) -> Str {
-  if successor_of(request, pin.article) is some(at) { request.articles[at].id } else { pin.article }
+  if stop_of(request, pin.article) is some(at) { request.articles[at].id } else { pin.article }
 }
 
 // Each pin is in place, listed as passed or reported as a conflict, and just one of these. It's a
@@ -777,7 +799,7 @@ pub spec fn is_in_place(request: Request, pinned: [Placement?], pin: Pin) -> Boo
   }
 }
 
-// The passed pins are in order, and each names the successor, which is in that pin's slot.
+// The passed pins are in order, and each names the correction where it stops, which is in its slot.
 pub spec fn lists_true_successors(
   request: Request,
   pinned: [Placement?],
@@ -785,7 +807,7 @@ pub spec fn lists_true_successors(
 ) -> Bool {
   (every i in 1..passed.size { passed[i - 1].pin < passed[i].pin }) and every entry in passed {
     entry.pin < request.pins.size
-      and is_successor(request, request.pins[entry.pin].article, entry.correction)
+      and stops_at(request, request.pins[entry.pin].article, entry.correction)
       and any slot, name in request.slots {
         name == request.pins[entry.pin].slot
           and slot < pinned.size
@@ -806,19 +828,31 @@ pub spec fn keeps_pins_to_their_events(request: Request, passed: [PassedPin]) ->
   }
 }
 
-// Nothing is shown as an editor's choice unless an editor pinned it, or a story that it corrects,
-// to that slot, and that story wasn't retracted or excluded.
+// Nothing is shown as an editor's choice unless an editor pinned it, or an earlier version of it,
+// to that slot, and what was pinned wasn't retracted or excluded.
 pub spec fn forges_no_pin(request: Request, pinned: [Placement?]) -> Bool {
   every slot, name in request.slots {
     if slot < pinned.size and article_in(request, pinned[slot]) is some(article) {
       any pin in request.pins {
         pin.slot == name
-          and (article.id == pin.article or article.corrects.has(pin.article))
+          and (article.id == pin.article or descends_from(request, article, pin.article))
           and not request.exclusions.has(pin.article)
           and not request.articles.any(notice => notice.retracts.has(pin.article))
       }
     }
   }
+}
+
+// The article corrects the id, or corrects an article that does, and so on.
+pub spec fn descends_from(request: Request, article: Article, id: Str) -> Bool {
+  any steps: Steps { descends_within(request, article, id, steps.count) }
+}
+
+pub spec fn descends_within(request: Request, article: Article, id: Str, count: Int) -> Bool {
+  article.corrects.has(id)
+    or (count > 1 and any earlier in request.articles {
+      article.corrects.has(earlier.id) and descends_within(request, earlier, id, count - 1)
+    })
 }
 
 pub spec fn has_only_pins(request: Request, pinned: [Placement?]) -> Bool {

@@ -75,6 +75,20 @@ fn draw_corrected_request(seed: u64) -> Request {
   request
 }
 
+// The same, but an article may also correct one that a pin leads to, so there are chains and rings.
+fn draw_chained_request(seed: u64) -> Request {
+  var request = draw_request_with_terms(seed), rng = random.new(seed +% 3)
+  var ids = request.pins.map(pin => pin.article)
+  for _ in 0..request.articles.size {
+    id = rng.choice(ids.last_items(2)) else break
+    at = rng.below(request.articles.size)
+    correct(edit rng, edit request.articles, at, id)
+    ids.push(request.articles[at].id)
+  }
+
+  request
+}
+
 // Has the article at this position correct the id, and usually gives it that id's event.
 fn correct(edit rng: random.Rng, edit articles: List<Article>, at: Size, id: Str) {
   articles[at].corrects.push(id)
@@ -161,24 +175,28 @@ fn standing(request: Request) -> List<Article> {
   kept
 }
 
-// Returns the id that a pin of this one asks for.
-fn wanted(request: Request, id: Text) -> Text {
+// Returns the id of the correction that a pin of this one would move to next.
+fn step(request: Request, id: Text) -> Text? {
   if request.exclusions.has(id) or request.articles.any(notice => notice.retracts.has(id)) {
-    return id
+    return none
   }
 
-  barred = request.exclusions + request.articles.flat_map(other => other.corrects + other.retracts)
-  newest_first = standing(request)
-    .sorted_by(article => article.id[..])
-    .sorted_by(article => max(article.age, 0s))
+  newest_first =
+    standing(request).sorted_by(article => article.id[..]).sorted_by(article => article.age)
   for article in newest_first {
-    is_astray = standing(request).any(other => other.id == id and other.event != article.event)
-    if article.corrects.has(id) and not barred.has(article.id) and not is_astray {
-      return article.id
-    }
+    is_astray = newest_first.any(other => other.id == id and other.event != article.event)
+    if article.corrects.has(id) and not is_astray { return article.id }
   }
 
-  id
+  none
+}
+
+// Returns the id that a pin of this one asks for. In a ring that's a corrected one, which is
+// barred.
+fn wanted(request: Request, id: Text) -> Text {
+  var path: List<Text> = [id]
+  while step(request, path[path.size - 1]) is some(next) and not path.has(next) { path.push(next) }
+  path[path.size - 1]
 }
 
 fn model_page(request: Request) -> List<Article?> {
@@ -211,6 +229,40 @@ test "the page is the model's" (seed: u64) {
   expect layout(request) == model_page(request).map(held => held.map(article => article.id))
 }
 
+test "the page is the model's where pins move" (seed: u64) {
+  request = Request {
+    ..each(draw_corrected_request(seed), draw_chained_request(seed)),
+    terms: Map(),
+  }
+
+  expect layout(request) == model_page(request).map(held => held.map(article => article.id))
+}
+
+// This doesn't follow the steps. Each version corrects the one before it, and perhaps earlier ones.
+test "a pinned story is shown in its latest version, or its pin is a conflict" (seed: u64) {
+  var rng = random.new(seed), versions = List<Article>(), age = 1h * (rng.below(20) - 10)
+  for at in 0..2 + rng.below(6) {
+    age -= each(1us, 1h)
+    corrects =
+      List.filled_by(at, earlier => "{earlier}").filter(id => id == "{at - 1}" or rng.below(2) == 0)
+    versions.push(story("{at}", F64(rng.below(3)), event: "story", age: age, corrects: corrects))
+  }
+
+  latest = "{versions.size - 1}"
+  is_excluded = each(false, true)
+  var request = Request {
+    articles: versions,
+    slots: ["lead"],
+    half_life: 1h,
+    pins: [Pin { article: "{rng.below(versions.size)}", slot: "lead" }],
+    exclusions: if is_excluded { [latest] } else { [] },
+  }
+
+  rng.shuffle(edit request.articles)
+  expect layout(request)[0] == if is_excluded { none } else { some(latest) }
+  expect select(request).conflicts.size == Int(is_excluded)
+}
+
 test "the omissions are all the other articles that stand, strongest first" (seed: u64) {
   request = each(draw_request(seed), draw_faulty_request(seed))
   page = model_page(request)
@@ -224,8 +276,12 @@ fn outcome(request: Request) -> Page { Page { ..select(request), set_aside: [] }
 test "an article that's set aside changes the page only by what it corrects or retracts" (
   seed: u64,
 ) {
-  request =
-    each(draw_faulty_request(seed), draw_request_with_terms(seed), draw_corrected_request(seed))
+  request = each(
+    draw_faulty_request(seed),
+    draw_request_with_terms(seed),
+    draw_corrected_request(seed),
+    draw_chained_request(seed),
+  )
 
   // Each keeps its notices, and the id that a pin may be reported against, and loses all else.
   var blanked = copy request
@@ -240,8 +296,12 @@ test "an article that's set aside changes the page only by what it corrects or r
 test "the page is the same without the articles that are set aside, if their notices are kept" (
   seed: u64,
 ) {
-  request =
-    each(draw_faulty_request(seed), draw_request_with_terms(seed), draw_corrected_request(seed))
+  request = each(
+    draw_faulty_request(seed),
+    draw_request_with_terms(seed),
+    draw_corrected_request(seed),
+    draw_chained_request(seed),
+  )
 
   // An exclusion would stop a pin from passing, and an id that a standing article corrects needs
   // none.
@@ -294,7 +354,7 @@ test "pinning a whole page gives that page, with no conflict" (seed: u64) {
 }
 
 test "a pin that passes gives the answer that a pin of its correction would" (seed: u64) {
-  request = draw_corrected_request(seed)
+  request = each(draw_corrected_request(seed), draw_chained_request(seed))
   page = select(request)
   var repinned = copy request
   for entry in page.passed {

@@ -83,6 +83,25 @@ func drawCorrectedRequest(seed int64) drawnRequest {
 	return r
 }
 
+// drawChainedRequest returns a request whose articles correct pinned IDs and then each other, in
+// chains, forks and rings.
+func drawChainedRequest(seed int64) drawnRequest {
+	r, d := drawRequest(seed), drawer{rand.New(rand.NewSource(^seed))}
+	order := d.Perm(len(r.Articles))
+	for _, pin := range r.Pins {
+		versions := []string{pin.Article}
+		for range min(d.Intn(5), len(order)) {
+			at := order[0]
+			d.correct(r.Articles, at, pick(d, versions[len(versions)/2:]))
+			versions, order = append(versions, r.Articles[at].ID), order[1:]
+		}
+		if at := slices.IndexFunc(r.Articles, hasID(pick(d, versions))); at >= 0 && d.Intn(4) == 0 {
+			d.correct(r.Articles, at, versions[len(versions)-1])
+		}
+	}
+	return r
+}
+
 // correct has the article at this position correct the ID, and usually gives it that ID's event.
 func (d drawer) correct(articles []Article, at int, id string) {
 	articles[at].Corrects = append(articles[at].Corrects, id)

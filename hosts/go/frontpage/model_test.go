@@ -53,7 +53,7 @@ func modelPage(request drawnRequest, strengths map[string]float64) (page Page) {
 	m.standing, page.SetAside = screen(m.Articles)
 	passed := map[int]bool{}
 	for i, pin := range m.Pins {
-		if id, ok := m.successor(pin.Article); ok && m.objections(Pin{id, pin.Slot}) == nil {
+		if id, ok := m.stop(pin.Article); ok && m.objections(Pin{id, pin.Slot}) == nil {
 			m.page[pin.Slot], passed[i] = Placement{pin.Slot, id, strengths[id], true}, true
 			page.PassedPins = append(page.PassedPins, PassedPin{i, pin, id})
 		} else if m.objections(pin) == nil {
@@ -176,20 +176,30 @@ func (m model) strongestFirst() []Article {
 	return articles
 }
 
-// successor returns the ID of the newest correction that may be shown, if a pin of this ID may pass.
+// stop returns the ID of the correction where a pin of this ID stops, if it moves and meets no ring.
+func (m model) stop(id string) (string, bool) {
+	for path := []string{id}; ; path = append(path, id) {
+		next, ok := m.successor(id)
+		if !ok || slices.Contains(path, next) {
+			return id, !ok && len(path) > 1
+		}
+		id = next
+	}
+}
+
+// successor returns the ID of the newest correction that may take a pin from this ID.
 func (m model) successor(id string) (string, bool) {
-	gone, corrected := slices.Clone(m.Exclusions), []string{}
+	gone := slices.Clone(m.Exclusions)
 	for _, a := range m.Articles {
-		gone, corrected = append(gone, a.Retracts...), append(corrected, a.Corrects...)
+		gone = append(gone, a.Retracts...)
 	}
 	newestFirst := slices.Clone(m.standing)
 	slices.SortFunc(newestFirst, func(a, b Article) int {
-		return cmp.Or(cmp.Compare(max(a.Age, 0), max(b.Age, 0)), cmp.Compare(a.ID, b.ID))
+		return cmp.Or(cmp.Compare(a.Age, b.Age), cmp.Compare(a.ID, b.ID))
 	})
 	original, stands := first(m.standing, hasID(id))
 	found, ok := first(newestFirst, func(a Article) bool {
-		return slices.Contains(a.Corrects, id) && (!stands || a.Event == original.Event) &&
-			!slices.Contains(gone, a.ID) && !slices.Contains(corrected, a.ID)
+		return slices.Contains(a.Corrects, id) && (!stands || a.Event == original.Event)
 	})
 	return found.ID, ok && !slices.Contains(gone, id)
 }
@@ -370,5 +380,35 @@ func TestAPageWhosePinsAreCorrectedIsTheModels(t *testing.T) {
 	}
 	if passed < 500 {
 		t.Errorf("only %d pins passed", passed)
+	}
+}
+
+// Nor does it often take more than one step.
+func TestAPageWhoseCorrectionsAreCorrectedIsTheModels(t *testing.T) {
+	passedFar, rings := 0, 0
+	for seed := range int64(3000) {
+		request := drawChainedRequest(seed)
+		page := mustSelect(t, request.Request)
+		expectEqual(t, page, modelPage(request, checkedStrengths(t, request.Request, page)))
+		if t.Failed() {
+			t.Fatalf("with seed %d, which draws %+v", seed, request)
+		}
+
+		m := model{drawnRequest: request}
+		m.standing, _ = screen(request.Articles)
+		for _, passed := range page.PassedPins {
+			if next, _ := m.successor(passed.Pin.Article); next != passed.Correction {
+				passedFar++
+			}
+		}
+		for _, conflict := range page.Conflicts {
+			_, moves := m.successor(conflict.Pin.Article)
+			if _, stops := m.stop(conflict.Pin.Article); moves && !stops {
+				rings++
+			}
+		}
+	}
+	if passedFar < 100 || rings < 100 {
+		t.Errorf("only %d pins passed by several steps, and %d met a ring", passedFar, rings)
 	}
 }
