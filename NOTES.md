@@ -1,9 +1,7 @@
 # Notes
 
 ## Open questions about the spec
-1. What should happen to a pin whose correction can't be on the page? The ticket has it pass regardless, but rules 1 to 4 and 9 below outrank that. For now a correction that's set aside, corrected, retracted or excluded is skipped, and the pin passes to the newest of the rest. If there's none, or that one would repeat an earlier pin's event or go over a limit, the pin is a conflict.
-2. Should a pin follow a chain of corrections? Say that a is pinned, a2 corrects a, and a3 corrects only a2. For now the pin is a conflict, since a2 can't be shown and a3 doesn't correct the id that the pin names. It passes if a3 names a as well.
-3. Should such a conflict say what stopped the correction? For now its reasons are about the id that the pin names, like those of any pin that doesn't pass, so they may be just `corrected` or `unknown_article`. What stopped the correction is in its own entry, if it's omitted or set aside.
+1. Should a pin's conflict say what stopped its correction? For now its reasons are about the id that the pin names, like those of any pin that doesn't pass, so they may be just `corrected` or `unknown_article`. What stopped the correction is in its own entry, if it's omitted or set aside.
 
 ## Rules that must always hold
 1. An event appears on the page at most once.
@@ -20,7 +18,7 @@
 12. A slot holds only an article that meets its terms, unless an editor pinned it there, a pin passed to it, or the slot is flexible. Just the slots whose terms aren't met are listed as unmet.
 13. Terms never get an article past an event, a limit, a notice or an exclusion, and never move a pin.
 14. Only `place_kept` may name a weaker article that isn't pinned.
-15. A pin only passes to an article that corrects the id that it names, and never if that id is retracted or excluded. So where no pin names an id that's corrected, none passes.
+15. A pin only passes to the correction where its steps stop. It never falls back on an older one, and never moves on from an id that's retracted or excluded. So where no pin names an id that's corrected, none passes.
 16. A pin never passes to an article about another event than the pinned article's, if that article stands.
 
 ## Other rules that a user would notice
@@ -36,8 +34,9 @@
 - Of two pins that conflict the earlier stands, and an exclusion beats any pin. So list pins by authority.
 - A retraction, or a correction that no pin passed to, competes on its own score, like any article.
 - When a pin passes, it's the correction's own tags that count toward the limits.
-- Corrections that are dated ahead count as new, as in the ranking. So among those and any of age zero, the id decides which gets the pin.
-- A pin that can't pass because of its correction's event or a limit doesn't try an older correction.
+- A step goes to the newest correction of an id even if that's dated before the article that it corrects.
+- A correction that's set aside is no link in a chain. So a pin doesn't reach an article that corrects only that one.
+- An article that corrects its own id is a ring of one, unless a newer correction takes the pin from it.
 - The same pin given twice is no conflict, and if it passes it's listed twice. A pin also passes if another pin put its correction in the same slot.
 - A refused pin holds nothing. Its slot is filled like any other, and its article still competes.
 - A refused pin is reported against the pins that stand, and not against other refused pins.

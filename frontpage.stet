@@ -16,6 +16,7 @@ import ./src/promises {
 }
 import ./src/request { Request }
 import ./src/screening { screen }
+import ./src/successors { find_stops }
 import ./src/validation { Problem, validate }
 
 // Returns the page for a request. Editors' pins are placed first, and the ranking fills the rest.
@@ -103,8 +104,9 @@ export fn select(request: Request) -> Page fails Problem {
 
   (standing, set_aside) = screen(request)
   bars = Bars(request)
-  pinned = place_pins(request, bars, standing)
-  (passed, conflicts) = report_pins(request, bars, standing, pinned)
+  stops = find_stops(request, bars, standing)
+  pinned = place_pins(request, bars, stops)
+  (passed, conflicts) = report_pins(request, bars, stops, pinned)
   var layout = Layout(request)
   (slots, omissions) = make_page(request, bars, standing, pinned, edit layout)
   unmet = layout.find_unmet(request, slots)

@@ -762,13 +762,9 @@ test "a pin can't bring back a correction that's retracted, excluded or set asid
   expect conflicts(request) == [(0, [:corrected(3)])]
 }
 
-// This is the second open question in NOTES.md.
-test "a pin only passes to a correction's correction if that names the original too" {
+test "a pin passes to a correction's correction, whether or not that names the original too" {
   var request = corrected_lead()
-  request.articles.push(story("a3", 1.0, event: "a", corrects: ["a2"]))
-  expect layout(request) == ["b", "c"] and conflicts(request) == [(0, [:corrected(3)])]
-
-  request.articles[4].corrects.push("a")
+  request.articles.push(story("a3", 1.0, event: "a", corrects: each(["a2"], ["a2", "a"])))
   expect layout(request) == ["a3", "b"] and passed(request) == [(0, "a3")]
 }
 

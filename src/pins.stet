@@ -5,7 +5,7 @@ import ./lemmas
 import ./obstacles { obstacles, slot_of }
 import ./page { Conflict, PassedPin, Placement, Reason }
 import ./promises {
-  accounts_for_every_pin, are_all_that_stand, could_be_added, explains_conflicts, forges_no_pin,
+  accounts_for_every_pin, are_stops, could_be_added, explains_conflicts, forges_no_pin,
   has_only_pins, is_followed, is_in_place, is_legal, is_true_of_pin, is_valid,
   lists_every_objection, lists_true_successors, pinned_before, places_at_true_strength,
   reports_conflicts_in_full, times_passed, times_refused, yields_only_to_earlier_pins,
@@ -13,11 +13,10 @@ import ./promises {
 import ./ranking { strength }
 import ./request { Pin, Request }
 import ./screening { find_standing }
-import ./successors { find_successor }
 
 // Returns a page that has only the pins. Of two that conflict, the earlier one stands.
-pub fn place_pins(request: Request, bars: Bars, standing: [Size]) -> List<Placement?> {
-  proved require bars.are_for(request), is_valid(request), are_all_that_stand(request, standing)
+pub fn place_pins(request: Request, bars: Bars, stops: [Size?]) -> List<Placement?> {
+  proved require bars.are_for(request), is_valid(request), are_stops(request, stops)
   claim is_legal(request, result)
     and has_only_pins(request, result)
     and forges_no_pin(request, result)
@@ -37,8 +36,7 @@ pub fn place_pins(request: Request, bars: Bars, standing: [Size]) -> List<Placem
         or not could_be_added(request, pinned_before(request, slots, i), request.pins[i])
     }
 
-    successor = find_successor(request, bars, standing, pin.article)
-    article = (successor else find_standing(request, pin.article)) else continue
+    article = (stops[at] else find_standing(request, pin.article)) else continue
     slot = request.find_slot(pin.slot) else continue
     if slots[slot] is none and obstacles(request, bars, slots, article).is_empty() {
       placed = Placement {
@@ -71,11 +69,11 @@ pub fn place_pins(request: Request, bars: Bars, standing: [Size]) -> List<Placem
 pub fn report_pins(
   request: Request,
   bars: Bars,
-  standing: [Size],
+  stops: [Size?],
   slots: [Placement?],
 ) -> (List<PassedPin>, List<Conflict>) {
   proved require bars.are_for(request), is_legal(request, slots), is_valid(request)
-  proved require has_only_pins(request, slots), are_all_that_stand(request, standing)
+  proved require has_only_pins(request, slots), are_stops(request, stops)
   proved require every pin in request.pins { not could_be_added(request, slots, pin) }
   claim accounts_for_every_pin(request, slots, result.0, result.1)
   claim lists_true_successors(request, slots, result.0)
@@ -98,7 +96,7 @@ pub fn report_pins(
     }
 
     proof lemmas.only_the_successor_follows_its_pin(request, slots, pin)
-    if find_successor(request, bars, standing, pin.article) is some(correction)
+    if stops[at] is some(correction)
         and request.find_slot(pin.slot) is some(slot)
         and slots[slot]?.article == correction {
       passed.push(PassedPin { pin: at, correction })

@@ -759,6 +759,12 @@ pub spec fn stop_of(request: Request, id: Str) -> Int? {
   range_list(0, request.articles.size).find_where(at => stops_at(request, id, at))
 }
 
+// These are where the request's pins stop, in their order.
+pub spec fn are_stops(request: Request, stops: [Size?]) -> Bool {
+  stops.size == request.pins.size
+    and every at, pin in request.pins { stops[at] == stop_of(request, pin.article) }
+}
+
 // The id of the article that the pin asks for: the one where it stops, or else the one it names.
 pub spec fn wanted_by(request: Request, pin: Pin) -> Str {
   if stop_of(request, pin.article) is some(at) { request.articles[at].id } else { pin.article }

@@ -87,7 +87,9 @@ func drawCorrectedRequest(seed int64) drawnRequest {
 // chains, forks and rings.
 func drawChainedRequest(seed int64) drawnRequest {
 	r, d := drawRequest(seed), drawer{rand.New(rand.NewSource(^seed))}
-	order := d.Perm(len(r.Articles))
+	order := slices.DeleteFunc(d.Perm(len(r.Articles)), func(at int) bool {
+		return slices.ContainsFunc(r.Pins, func(pin Pin) bool { return pin.Article == r.Articles[at].ID })
+	})
 	for _, pin := range r.Pins {
 		versions := []string{pin.Article}
 		for range min(d.Intn(5), len(order)) {
@@ -95,7 +97,7 @@ func drawChainedRequest(seed int64) drawnRequest {
 			d.correct(r.Articles, at, pick(d, versions[len(versions)/2:]))
 			versions, order = append(versions, r.Articles[at].ID), order[1:]
 		}
-		if at := slices.IndexFunc(r.Articles, hasID(pick(d, versions))); at >= 0 && d.Intn(4) == 0 {
+		if at := slices.IndexFunc(r.Articles, hasID(pick(d, versions))); at >= 0 && d.Intn(8) == 0 {
 			d.correct(r.Articles, at, versions[len(versions)-1])
 		}
 	}

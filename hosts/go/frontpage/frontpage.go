@@ -57,8 +57,8 @@ type Terms struct {
 	Flexible bool
 }
 
-// Pin is an editor's choice of an article, by its ID, for a slot, by its name. If an article corrects
-// that ID, the pin passes to it. See PassedPin.
+// Pin is an editor's choice of an article, by its ID, for a slot, by its name. If an article about the
+// same event corrects that ID, the pin moves to it, and so on a step at a time. See PassedPin.
 type Pin struct{ Article, Slot string }
 
 // Limit is how many slots each publisher, each region or each topic may have. The zero Limit
@@ -116,8 +116,8 @@ type Omission struct {
 	Reasons  []Reason
 }
 
-// PassedPin is a pin whose slot went to the newest correction of the article that it names. Index is
-// its position in the request's pins, and Correction is the ID of the article that's in the slot.
+// PassedPin is a pin whose slot went to the correction where its steps stopped. Index is its
+// position in the request's pins, and Correction is the ID of the article that's in the slot.
 type PassedPin struct {
 	Index      int
 	Pin        Pin

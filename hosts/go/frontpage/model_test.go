@@ -369,7 +369,7 @@ func TestACrowdedPageIsTheModels(t *testing.T) {
 // In the requests above, a pin seldom has more than one correction to choose from.
 func TestAPageWhosePinsAreCorrectedIsTheModels(t *testing.T) {
 	passed := 0
-	for seed := range int64(3000) {
+	for seed := range int64(5000) {
 		request := drawCorrectedRequest(seed)
 		page := mustSelect(t, request.Request)
 		expectEqual(t, page, modelPage(request, checkedStrengths(t, request.Request, page)))
@@ -386,7 +386,7 @@ func TestAPageWhosePinsAreCorrectedIsTheModels(t *testing.T) {
 // Nor does it often take more than one step.
 func TestAPageWhoseCorrectionsAreCorrectedIsTheModels(t *testing.T) {
 	passedFar, rings := 0, 0
-	for seed := range int64(3000) {
+	for seed := range int64(5000) {
 		request := drawChainedRequest(seed)
 		page := mustSelect(t, request.Request)
 		expectEqual(t, page, modelPage(request, checkedStrengths(t, request.Request, page)))
