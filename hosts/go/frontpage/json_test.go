@@ -2,6 +2,9 @@ package frontpage
 
 import (
 	"encoding/json"
+	"math"
+	"reflect"
+	"slices"
 	"testing"
 	"time"
 )
@@ -44,4 +47,45 @@ func TestAStoredRequestKeepsItsLimits(t *testing.T) {
 			}
 		}
 	}
+}
+
+// This compares the whole request, so it would notice the loss of any other part too.
+func TestEveryRequestComesBackFromJSONAsItWas(t *testing.T) {
+	for seed := range int64(2000) {
+		request := drawRequest(seed).Request
+
+		// JSON has no way to write these scores, and json.Marshal says so.
+		request.Articles = slices.DeleteFunc(request.Articles, func(a Article) bool {
+			return math.IsNaN(a.Score) || math.IsInf(a.Score, 0)
+		})
+		if back := throughJSON(t, request); !reflect.DeepEqual(back, request) {
+			t.Fatalf("with seed %d\n got %+v\nwant %+v", seed, back, request)
+		}
+	}
+}
+
+// A part that's added later, and isn't drawn, mustn't be dropped in silence either.
+func TestNoPartOfARequestOrAPageIsHiddenFromJSON(t *testing.T) {
+	var check func(reflect.Type)
+	check = func(part reflect.Type) {
+		_, writesItself := reflect.Zero(part).Interface().(json.Marshaler)
+		_, readsItself := reflect.New(part).Interface().(json.Unmarshaler)
+		if writesItself && readsItself {
+			return
+		}
+		switch part.Kind() {
+		case reflect.Slice, reflect.Map, reflect.Pointer:
+			check(part.Elem())
+		case reflect.Struct:
+			for _, field := range reflect.VisibleFields(part) {
+				if field.IsExported() {
+					check(field.Type)
+				} else {
+					t.Errorf("JSON would lose %v.%s", part, field.Name)
+				}
+			}
+		}
+	}
+	check(reflect.TypeFor[Request]())
+	check(reflect.TypeFor[Page]())
 }
