@@ -20,6 +20,7 @@
 14. Only `place_kept` may name a weaker article that isn't pinned.
 15. A pin only passes to the correction where its steps stop. It never falls back on an older one, and never moves on from an id that's retracted or excluded. So where no pin names an id that's corrected, none passes.
 16. A pin never passes to an article about another event than the pinned article's, if that article stands.
+17. No limit is lost or changed by going through JSON.
 
 ## Other rules that a user would notice
 - Ids, slot names and tags are compared byte for byte. Two spellings of an Arabic name are two publishers, so pass stable keys.
@@ -44,6 +45,7 @@
 - A pin of an id that only articles that were set aside have gets only `set_aside`, whatever its slot, unless it passes. That goes for the empty id too, if an article has no id.
 - A pin of an article that's already pinned elsewhere gets only that reason, and that its slot is taken if it is.
 - Reasons are listed in this order: retracted, corrected, excluded, same event, the publisher's, region's and topic's limits, pinned elsewhere, and last a full page, `no_slot`, `place_kept` or a taken slot.
+- A limit that's read from JSON replaces all that its variable held, even if it's `null` or `{}`. A negative one is written and read as it is, and it's `Select` that refuses it.
 - A slot's name may be empty.
 - A slot that lists the same region or topic twice, and no other, takes exactly one, and so is reserved for it.
 - A slot that both takes and refuses a tag refuses it. Such terms aren't an error. Only the list of what it takes decides whether it's reserved, so one that takes sport and culture, and refuses culture, isn't.

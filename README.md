@@ -64,6 +64,17 @@ A slot *accepts* an article that meets all of its terms. An empty list, or an ag
 - **Editors.** Neither terms nor kept places bind a pin. `UnmetSlots` lists each slot whose article doesn't meet the terms that you gave it.
 - **Reasons.** If slots were free at an omitted article's turn, its last reason may be `no_slot`, when none of them accepted it, or `place_kept`, when kept places shut it out of all that did. `place_kept` names the slots that those places were kept for, with the articles that they ended up holding, which may be weaker.
 
+## Storing a request as JSON
+A `Request` goes through `encoding/json` under its fields' names, and each of its three limits has this form:
+
+```json
+{"Publishers": {"AtMost": 1, "Except": {"wam": 2}}, "Regions": {"Except": {"": 0}}, "Topics": {}}
+```
+
+- **Both fields are optional.** Without `AtMost`, only the names in `Except` are limited. A limit that's left out, `null` or `{}` is no limit.
+- **Anything else in a limit is an error.** That covers a field that's misspelled or in another case, a field or a name that's given twice, a `null` inside the limit, and a number that isn't written as an integer or doesn't fit in an `int`. A name that isn't UTF-8 can be neither written nor read.
+- **The rest of a request is read in Go's usual way,** which ignores unknown fields. So a misspelled `Publishers` is a limit that's left out, unless your decoder has `DisallowUnknownFields`.
+
 ## How it chooses
 1. An article with any fault in the table below goes in `SetAside`, with its position, its id and all of its faults, and the page is made from the rest. It has no strength, takes no slot, and uses up no event or limit.
 2. An article is barred if any article's `Corrects` or `Retracts` names it, even its own or those of one that's set aside, or if it's in the editors' `Exclusions`.

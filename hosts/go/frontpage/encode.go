@@ -111,16 +111,8 @@ func (e *encoder) limit(l Limit) (out C.frontpage_Limit) {
 		out.usual = C.frontpage_IntOrNone{is_some: true, value: e.allowance(*l.usual)}
 	}
 
-	var latest []*exception
-	seen := map[string]bool{}
-	for x := l.exceptions; x != nil; x = x.earlier {
-		if !seen[x.name] {
-			seen[x.name] = true
-			latest = append(latest, x)
-		}
-	}
 	var entries C.frontpage_TextIntTupleList
-	entries.data, entries.size = lend(e, latest, func(x *exception) C.frontpage_TextIntTuple {
+	entries.data, entries.size = lend(e, l.latest(), func(x *exception) C.frontpage_TextIntTuple {
 		return C.frontpage_TextIntTuple{item0: e.text(x.name), item1: e.allowance(x.slots)}
 	})
 

@@ -62,7 +62,7 @@ type Terms struct {
 type Pin struct{ Article, Slot string }
 
 // Limit is how many slots each publisher, each region or each topic may have. The zero Limit
-// allows any number.
+// allows any number. It can be stored as JSON.
 type Limit struct {
 	usual      *int
 	exceptions *exception
@@ -82,6 +82,18 @@ func AtMost(slots int) Limit { return Limit{usual: &slots} }
 // That replaces any earlier exception for the name.
 func (l Limit) Except(name string, slots int) Limit {
 	return Limit{l.usual, &exception{name, slots, l.exceptions}}
+}
+
+// latest returns the exceptions that no later one has replaced, newest first.
+func (l Limit) latest() (latest []*exception) {
+	seen := map[string]bool{}
+	for x := l.exceptions; x != nil; x = x.earlier {
+		if !seen[x.name] {
+			seen[x.name] = true
+			latest = append(latest, x)
+		}
+	}
+	return latest
 }
 
 // Page is what Select chose, and why.

@@ -2,6 +2,7 @@ package frontpage
 
 import (
 	"encoding/json"
+	"fmt"
 	"math"
 	"reflect"
 	"slices"
@@ -88,4 +89,76 @@ func TestNoPartOfARequestOrAPageIsHiddenFromJSON(t *testing.T) {
 	}
 	check(reflect.TypeFor[Request]())
 	check(reflect.TypeFor[Page]())
+}
+
+// Stored requests have to stay readable, so the form is written out here.
+func TestTheFormOfALimit(t *testing.T) {
+	for text, limit := range map[string]Limit{
+		`{}`:                 {},
+		`{"AtMost":0}`:       AtMost(0),
+		`{"Except":{"p":0}}`: Limit{}.Except("p", 0),
+
+		`{"AtMost":1,"Except":{"وام":2,"":9223372036854775807}}`: AtMost(1).Except("وام", 2).Except("", math.MaxInt),
+		`{"Except":{"AtMost":1,"\"\u0000�":2}}`:                  Limit{}.Except("AtMost", 1).Except("\"\x00\ufffd", 2),
+
+		// It's for Select to refuse these, as it would have before they were stored.
+		`{"AtMost":-1,"Except":{"p":-2}}`: AtMost(-1).Except("p", -2),
+	} {
+		data, err := json.Marshal(limit)
+		expectEqual(t, err, nil)
+		expectEqual(t, string(data), text)
+
+		back := AtMost(7).Except("stale", 7)
+		expectEqual(t, json.Unmarshal(data, &back), nil)
+		expectEqual(t, back, limit)
+	}
+}
+
+func TestAnExceptionThatWasReplacedIsNotStored(t *testing.T) {
+	request := Request{Publishers: AtMost(1).Except("p", -1).Except("q", 2).Except("p", 3)}
+	expectEqual(t, throughJSON(t, request).Publishers, AtMost(1).Except("q", 2).Except("p", 3))
+}
+
+func TestANameThatJSONWouldChangeIsNotStored(t *testing.T) {
+	if data, err := json.Marshal(Request{Topics: Limit{}.Except("قم\xd8", 0)}); err == nil {
+		t.Errorf("it was stored as %s", data)
+	}
+}
+
+func TestALimitThatIsLeftOutNullOrEmptyIsNoLimit(t *testing.T) {
+	var request Request
+	expectEqual(t, json.Unmarshal([]byte(`{"Regions": null, "Topics": { }}`), &request), nil)
+	expectEqual(t, request, Request{})
+
+	used := Request{Regions: AtMost(1), Topics: AtMost(1)}
+	expectEqual(t, json.Unmarshal([]byte(`{"Regions": null, "Topics": {"Except": {}}}`), &used), nil)
+	expectEqual(t, used, Request{})
+}
+
+func TestALimitThatIsNotInTheFormIsAnError(t *testing.T) {
+	const notWhole = "expected a whole number that fits in an int"
+	for text, message := range map[string]string{
+		`1`:                               "expected an object",
+		`[]`:                              "expected an object",
+		`"null"`:                          "expected an object",
+		`{"AtMots":1}`:                    `"AtMots": expected "AtMost" or "Except"`,
+		`{"atmost":1}`:                    `"atmost": expected "AtMost" or "Except"`,
+		`{"AtMost":1,"Exept":{}}`:         `"Exept": expected "AtMost" or "Except"`,
+		`{"AtMost":1,"AtMost":2}`:         `"AtMost" is given twice`,
+		`{"AtMost":null}`:                 `"AtMost": ` + notWhole,
+		`{"AtMost":"1"}`:                  `"AtMost": ` + notWhole,
+		`{"AtMost":1.5}`:                  `"AtMost": ` + notWhole,
+		`{"AtMost":9223372036854775808}`:  `"AtMost": ` + notWhole,
+		`{"Except":null}`:                 `"Except": expected an object`,
+		`{"Except":[["p",1]]}`:            `"Except": expected an object`,
+		`{"Except":{"p":null}}`:           `"Except": "p": ` + notWhole,
+		`{"Except":{"p":{"AtMost":1}}}`:   `"Except": "p": ` + notWhole,
+		`{"Except":{"p":1,"\u0070":2}}`:   `"Except": "p" is given twice`,
+		`{"Except":{"` + "\xff" + `":1}}`: "it isn't valid JSON in UTF-8",
+	} {
+		request := Request{Regions: AtMost(7)}
+		err := json.Unmarshal([]byte(`{"Regions":`+text+`}`), &request)
+		expectEqual(t, fmt.Sprint(err), "frontpage: invalid limit: "+message)
+		expectEqual(t, request.Regions, AtMost(7))
+	}
 }
