@@ -184,6 +184,14 @@ fn conflicts(request: Request) -> List<(Size, List<Reason>)> {
   select(request).conflicts.map(conflict => (conflict.pin, conflict.reasons))
 }
 
+// Returns each conflict that names a correction where its pin stopped.
+fn stopped(request: Request) -> List<(Size, Text, List<Reason>)> {
+  select(request).conflicts.filter_map(conflict => {
+    stop = try conflict.stop
+    (conflict.pin, request.articles[stop.correction].id, stop.reasons)
+  })
+}
+
 fn passed(request: Request) -> List<(Size, Text)> {
   select(request).passed.map(entry => (entry.pin, request.articles[entry.correction].id))
 }
@@ -786,7 +794,7 @@ test "a pin passes to a correction about the same event, whoever published it" {
 test "a correction about another event bars the pinned article, and doesn't take its pin" {
   request = pinned_lead([story("x", 0.0, corrects: ["a"])])
   expect layout(request) == ["b", "c"] and passed(request) == []
-  expect conflicts(request) == [(0, [:corrected(3)])]
+  expect conflicts(request) == [(0, [:corrected(3)])] and stopped(request) == []
 }
 
 test "a correction about any event takes the pin of an id that no article stands under" {
@@ -842,5 +850,33 @@ test "a pin skips a correction that's set aside" {
 test "a pin whose steps lead round in a ring is a conflict" {
   request = pinned_lead([version("a2", 0s, ["a", "a3"]), version("a3", 0s, ["a2"])])
   expect layout(request) == ["b", "c"] and passed(request) == []
-  expect conflicts(request) == [(0, [:corrected(3)])]
+  expect conflicts(request) == [(0, [:corrected(3)])] and stopped(request) == []
+}
+
+test "a conflict says what stopped the correction, though the original has left the feed" {
+  articles = [story("b", 80.0, publisher: "a"), story("c", 70.0), version("a2", 0s, ["a"])]
+  limited = Request {
+    ..with_pins(lead_and_side(articles), [("b", "side"), ("a", "lead")]),
+    publishers: Limit { usual: 1 },
+  }
+
+  expect layout(limited) == ["c", "b"] and pinned_slots(limited) == [false, true]
+  expect conflicts(limited) == [(1, [:unknown_article])]
+  expect stopped(limited) == [(1, "a2", [:limit_reached(:publisher, [1])])]
+
+  taken = with_pins(lead_and_side(articles), [("b", "lead"), ("a", "lead")])
+  expect conflicts(taken) == [(1, [:unknown_article])]
+  expect stopped(taken) == [(1, "a2", [:slot_taken(0)])]
+}
+
+test "a conflict names the latest correction, and says that it's retracted or excluded" {
+  expect stopped(corrected_twice([story("r", 1.0, retracts: ["a3"])]))
+    == [(0, "a3", [:retracted(5)])]
+  expect stopped(Request { ..corrected_twice(), exclusions: ["a3"] }) == [(0, "a3", [:excluded])]
+}
+
+test "a conflict says if the correction is pinned elsewhere, or the slot doesn't exist" {
+  elsewhere = with_pins(corrected_lead(), [("a2", "side"), ("a", "lead")])
+  expect stopped(elsewhere) == [(1, "a2", [:pinned_elsewhere(1)])]
+  expect stopped(with_pins(corrected_lead(), [("a", "banner")])) == [(0, "a2", [:unknown_slot])]
 }

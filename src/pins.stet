@@ -104,7 +104,7 @@ pub fn report_pins(
     }
 
     reasons = objections(request, bars, slots, pin)
-    if not reasons.is_empty() { conflicts.push(Conflict { pin: at, reasons }) }
+    if not reasons.is_empty() { conflicts.push(Conflict { pin: at, reasons, stop: none }) }
   }
 
   (passed, conflicts)
