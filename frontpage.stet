@@ -7,12 +7,13 @@ import ./src/page { Page }
 import ./src/pins { place_pins, report_pins }
 import ./src/promises {
   accounts_for_every_article, accounts_for_every_pin, explains_conflicts, explains_lack_of_slots,
-  explains_omissions, fills_slots_in_order, forges_no_pin, gives_each_its_slot, has_no_event_twice,
-  has_nothing_barred, has_nothing_set_aside, has_problem, has_true_faults, is_page_for, is_settled,
-  is_valid, is_within_limits, keeps_pins_to_their_events, keeps_to_terms, leaves_out_no_reason,
-  lists_omissions_in_order, lists_the_unmet, lists_true_successors, never_favors_the_weaker,
-  omits_at_true_strength, pinned_part, places_at_true_strength, reports_conflicts_in_full,
-  sets_aside_the_faulty, strengths_are_numbers, wastes_no_slot, yields_only_to_earlier_pins,
+  explains_omissions, explains_stops, fills_slots_in_order, forges_no_pin, gives_each_its_slot,
+  has_no_event_twice, has_nothing_barred, has_nothing_set_aside, has_problem, has_true_faults,
+  is_page_for, is_settled, is_valid, is_within_limits, keeps_pins_to_their_events, keeps_to_terms,
+  leaves_out_no_reason, lists_omissions_in_order, lists_the_unmet, lists_true_successors,
+  never_favors_the_weaker, omits_at_true_strength, pinned_part, places_at_true_strength,
+  reports_conflicts_in_full, sets_aside_the_faulty, strengths_are_numbers, wastes_no_slot,
+  yields_only_to_earlier_pins,
 }
 import ./src/request { Request }
 import ./src/screening { screen }
@@ -86,6 +87,10 @@ export fn select(request: Request) -> Page fails Problem {
 
   claim if succeeds {
     reports_conflicts_in_full(request, pinned_part(result.slots), result.conflicts)
+  }
+
+  claim if succeeds {
+    explains_stops(request, pinned_part(result.slots), result.conflicts)
   }
 
   claim if succeeds {

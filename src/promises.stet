@@ -1,7 +1,7 @@
 // The terms that select's claims use. They're written from the spec, and call none of the code that
 // they judge, so that one slip can't change both.
 
-import ./page { Conflict, Fault, Omission, PassedPin, Placement, Reason, SetAside }
+import ./page { Conflict, Fault, Omission, PassedPin, Placement, Reason, SetAside, Stop }
 import ./request { Article, Facet, HalfLife, Pin, Request, Tags, Terms }
 import ./validation { Problem }
 
@@ -962,6 +962,25 @@ pub spec fn reports_conflicts_in_full(
       conflict.pin < request.pins.size
         and lists_every_objection(request, pinned, request.pins[conflict.pin], conflict.reasons)
     }
+}
+
+// A conflict names a correction just if its pin stopped at one, and gives all the reasons, and only
+// those, that a pin of that correction to the same slot would get.
+pub spec fn explains_stops(request: Request, pinned: [Placement?], conflicts: [Conflict]) -> Bool {
+  every conflict in conflicts {
+    request.pins.get(conflict.pin) is some(pin)
+      and explains_stop(request, pinned, pin, conflict.stop)
+  }
+}
+
+pub spec fn explains_stop(request: Request, pinned: [Placement?], pin: Pin, named: Stop?) -> Bool {
+  stop = named else return stop_of(request, pin.article) is none
+  if stop_of(request, pin.article) != stop.correction { return false }
+
+  moved = Pin { article: request.articles[stop.correction].id, slot: pin.slot }
+  not stop.reasons.is_empty()
+    and lists_every_objection(request, pinned, moved, stop.reasons)
+    and every reason in stop.reasons { is_true_of_pin(request, pinned, moved, reason) }
 }
 
 pub spec fn lists_every_objection(

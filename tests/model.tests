@@ -364,6 +364,23 @@ test "a pin that passes gives the answer that a pin of its correction would" (se
   expect outcome(repinned) == Page { ..outcome(request), passed: [] }
 }
 
+test "a pin that stops at a correction is told what a pin of that correction would be" (seed: u64) {
+  request = each(draw_corrected_request(seed), draw_chained_request(seed))
+  for at, conflict in select(request).conflicts {
+    named = request.pins[conflict.pin].article
+    last = wanted(request, named)
+    if last == named or step(request, last) is not none {
+      expect conflict.stop is none
+      continue
+    }
+
+    var repinned = copy request
+    repinned.pins[conflict.pin].article = last
+    expect conflict.stop.map(stop => request.articles[stop.correction].id) == last
+    expect conflict.stop?.reasons == select(repinned).conflicts[at].reasons
+  }
+}
+
 fn meets(article: Article, terms: Terms) -> Bool {
   [(terms.regions, article.region), (terms.topics, article.topic)].all(
     ((tags, tag)) => not tags.refuses.has(tag) and (tags.takes.size == 0 or tags.takes.has(tag))
