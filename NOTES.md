@@ -1,14 +1,14 @@
 # Notes
 
 ## Open questions about the spec
-1. Should a pin's conflict say what stopped its correction? For now its reasons are about the id that the pin names, like those of any pin that doesn't pass, so they may be just `corrected` or `unknown_article`. What stopped the correction is in its own entry, if it's omitted or set aside.
+None.
 
 ## Rules that must always hold
 1. An event appears on the page at most once.
 2. No publisher has more slots than it's allowed, and nor does a region or a topic.
 3. An article whose correction or retraction is in the input is never on the page, even if an editor pinned it or what it corrects, or the notice is in an article that's set aside.
 4. An editor's valid choice stays in place: a pinned article, or the correction that its pin passed to, is in its slot, and an excluded one is off the page.
-5. Every pin is in place, listed as passed, or reported with what it conflicts with, and just one of these. It only gives way to earlier pins, which may have passed.
+5. Every pin is in place, listed as passed, or reported with what it conflicts with, and just one of these. It only gives way to earlier pins, which may have passed. If it stopped at a correction, its conflict says what kept that one out.
 6. Every article that's omitted has a reason. Its reasons are true, and are all that stood in its way at its turn.
 7. A slot is only empty if no omitted article that it accepts could be added to the finished page. For a flexible slot, that's no omitted article at all.
 8. Each strength that's reported is the article's score, discounted for its age, whether or not it's pinned.

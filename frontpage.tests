@@ -748,13 +748,13 @@ test "a pin can't pass if that would repeat an earlier pin's event, or go over a
   expect conflicts(same_publisher) == [(1, [:corrected(3), :limit_reached(:publisher, [1])])]
 }
 
-// This is the third open question in NOTES.md.
-test "it's the correction's own event that counts, and its omission says what stopped it" {
+test "it's the correction's own event that counts, and no older correction is tried" {
   var request = with_pins(corrected_lead(), [("c", "side"), ("a", "lead")])
   request.articles[3].event = "c"
   request.articles.push(correction_of_a("older", 1.0, 1h))
   _ = request.articles.remove(0)
   expect layout(request) == ["b", "c"] and conflicts(request) == [(1, [:unknown_article])]
+  expect stopped(request) == [(1, "a2", [:same_event(1)])]
   expect left_off(request)[0] == ("a2", [:same_event(1), :page_full])
 }
 

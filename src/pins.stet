@@ -3,10 +3,10 @@
 import ./bars { Bars }
 import ./lemmas
 import ./obstacles { obstacles, slot_of }
-import ./page { Conflict, PassedPin, Placement, Reason }
+import ./page { Conflict, PassedPin, Placement, Reason, Stop }
 import ./promises {
-  accounts_for_every_pin, are_stops, could_be_added, explains_conflicts, forges_no_pin,
-  has_only_pins, is_followed, is_in_place, is_legal, is_true_of_pin, is_valid,
+  accounts_for_every_pin, are_stops, could_be_added, explains_conflicts, explains_stops,
+  forges_no_pin, has_only_pins, is_followed, is_in_place, is_legal, is_true_of_pin, is_valid,
   lists_every_objection, lists_true_successors, pinned_before, places_at_true_strength,
   reports_conflicts_in_full, times_passed, times_refused, yields_only_to_earlier_pins,
 }
@@ -79,6 +79,7 @@ pub fn report_pins(
   claim lists_true_successors(request, slots, result.0)
   claim explains_conflicts(request, slots, result.1)
   claim reports_conflicts_in_full(request, slots, result.1)
+  claim explains_stops(request, slots, result.1)
 
   var passed = List<PassedPin>(), conflicts = List<Conflict>()
   for at, pin in request.pins {
@@ -104,7 +105,14 @@ pub fn report_pins(
     }
 
     reasons = objections(request, bars, slots, pin)
-    if not reasons.is_empty() { conflicts.push(Conflict { pin: at, reasons, stop: none }) }
+    if reasons.is_empty() { continue }
+
+    stop = stops[at].map(correction => {
+      moved = Pin { article: request.articles[correction].id, slot: pin.slot }
+      Stop { correction, reasons: objections(request, bars, slots, moved) }
+    })
+
+    conflicts.push(Conflict { pin: at, reasons, stop })
   }
 
   (passed, conflicts)

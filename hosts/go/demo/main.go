@@ -53,6 +53,7 @@ func main() {
 			{Article: "bayan-books", Slot: "feature"},
 			{Article: "bayan-metro", Slot: "feature"},
 			{Article: "nahar-port", Slot: "third"},
+			{Article: "nahar-port", Slot: "lead"},
 		},
 	})
 	if err != nil {
@@ -83,6 +84,10 @@ func main() {
 	for _, conflict := range page.Conflicts {
 		fmt.Printf("  %s in %s\n", conflict.Pin.Article, conflict.Pin.Slot)
 		printReasons(conflict.Reasons)
+		if conflict.StoppedAt != "" {
+			fmt.Printf("  which stopped at %s\n", conflict.StoppedAt)
+			printReasons(conflict.StopReasons)
+		}
 	}
 
 	fmt.Println("Left off, strongest first")

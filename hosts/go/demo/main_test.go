@@ -16,6 +16,12 @@ func Example() {
 	//   bayan-metro in feature
 	//     - its publisher is allowed no more slots (bayan-books in feature)
 	//     - another pin has the slot (bayan-books in feature)
+	//   nahar-port in lead
+	//     - it was corrected (by nahar-port-2)
+	//     - its event is already covered (nahar-port-2 in third)
+	//     - its publisher is allowed no more slots (nahar-port-2 in third)
+	//   which stopped at nahar-port-2
+	//     - it's pinned to another slot (nahar-port-2 in third)
 	// Left off, strongest first
 	//   bayan-summit, 84.6
 	//     - its event is already covered (wam-summit in lead)

@@ -50,11 +50,7 @@ func decodePage(request Request, in *C.frontpage_Page) (page Page) {
 		})
 	}
 	for _, conflict := range unsafe.Slice(in.conflicts.data, in.conflicts.size) {
-		page.Conflicts = append(page.Conflicts, Conflict{
-			Index:   int(conflict.pin),
-			Pin:     request.Pins[conflict.pin],
-			Reasons: d.reasons(conflict.reasons),
-		})
+		page.Conflicts = append(page.Conflicts, d.conflict(conflict))
 	}
 	for _, entry := range unsafe.Slice(in.set_aside.data, in.set_aside.size) {
 		page.SetAside = append(page.SetAside, SetAside{
@@ -64,6 +60,15 @@ func decodePage(request Request, in *C.frontpage_Page) (page Page) {
 		})
 	}
 	return page
+}
+
+func (d decoder) conflict(in C.frontpage_Conflict) Conflict {
+	out := Conflict{Index: int(in.pin), Pin: d.request.Pins[in.pin], Reasons: d.reasons(in.reasons)}
+	if in.stop.is_some {
+		out.StoppedAt = d.request.Articles[in.stop.value.correction].ID
+		out.StopReasons = d.reasons(in.stop.value.reasons)
+	}
+	return out
 }
 
 var faults = map[C.frontpage_Fault]Fault{

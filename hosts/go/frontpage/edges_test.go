@@ -124,6 +124,6 @@ func TestEmptyNamesAreNamesLikeAnyOther(t *testing.T) {
 	expectEqual(t, page, Page{
 		Placements: []Placement{{"", "a", 1, true}},
 		EmptySlots: []string{"lead"},
-		Conflicts:  []Conflict{{0, Pin{"", "lead"}, []Reason{{Kind: UnknownArticle}}}},
+		Conflicts:  []Conflict{{Index: 0, Pin: Pin{"", "lead"}, Reasons: []Reason{{Kind: UnknownArticle}}}},
 	})
 }

@@ -138,9 +138,14 @@ type PassedPin struct {
 
 // Conflict is a pin that wasn't followed. Index is its position in the request's pins.
 type Conflict struct {
-	Index   int
-	Pin     Pin
+	Index int
+	Pin   Pin
+	// Reasons are about the ID that the pin names.
 	Reasons []Reason
+	// StoppedAt is the ID of the correction where the pin stopped, and StopReasons are what a pin of
+	// that one would get in its place. Both are empty if the pin didn't move, or met a ring.
+	StoppedAt   string
+	StopReasons []Reason
 }
 
 // SetAside is an article that the page was made without. Index is its position in the request's

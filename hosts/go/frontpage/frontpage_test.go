@@ -81,10 +81,10 @@ func TestEveryFieldAndReasonCrossesOver(t *testing.T) {
 			}},
 		},
 		Conflicts: []Conflict{
-			{1, request.Pins[1], []Reason{{Kind: PinnedElsewhere, Rivals: []Placement{side}}}},
-			{2, request.Pins[2], []Reason{{Kind: SlotTaken, Rivals: []Placement{side}}}},
-			{3, request.Pins[3], []Reason{{Kind: UnknownArticle}}},
-			{4, request.Pins[4], []Reason{{Kind: UnknownSlot}}},
+			{Index: 1, Pin: request.Pins[1], Reasons: []Reason{{Kind: PinnedElsewhere, Rivals: []Placement{side}}}},
+			{Index: 2, Pin: request.Pins[2], Reasons: []Reason{{Kind: SlotTaken, Rivals: []Placement{side}}}},
+			{Index: 3, Pin: request.Pins[3], Reasons: []Reason{{Kind: UnknownArticle}}},
+			{Index: 4, Pin: request.Pins[4], Reasons: []Reason{{Kind: UnknownSlot}}},
 		},
 	})
 }
@@ -107,8 +107,30 @@ func TestAPassedPinCrossesOver(t *testing.T) {
 			{"c", 70, []Reason{{Kind: PageFull}}},
 		},
 		PassedPins: []PassedPin{{1, request.Pins[1], "a2"}},
-		Conflicts:  []Conflict{{0, request.Pins[0], []Reason{{Kind: UnknownArticle}}}},
+		Conflicts:  []Conflict{{Index: 0, Pin: request.Pins[0], Reasons: []Reason{{Kind: UnknownArticle}}}},
 	})
+}
+
+func TestAPinThatStoppedAtACorrectionCrossesOver(t *testing.T) {
+	correction := story("a2", 5)
+	correction.Publisher, correction.Corrects = "b", []string{"a"}
+	request := Request{
+		Articles:   []Article{story("b", 80), story("c", 70), correction},
+		Slots:      []string{"lead", "side"},
+		HalfLife:   6 * time.Hour,
+		Publishers: AtMost(1),
+		Pins:       []Pin{{"b", "side"}, {"a", "lead"}},
+	}
+
+	page, side := mustSelect(t, request), Placement{"side", "b", 80, true}
+	expectEqual(t, page.Placements, []Placement{{"lead", "c", 70, false}, side})
+	expectEqual(t, page.Conflicts, []Conflict{{
+		Index:       1,
+		Pin:         request.Pins[1],
+		Reasons:     []Reason{{Kind: UnknownArticle}},
+		StoppedAt:   "a2",
+		StopReasons: []Reason{{Kind: PublisherLimit, Rivals: []Placement{side}}},
+	}})
 }
 
 func TestEmptyPages(t *testing.T) {

@@ -62,7 +62,11 @@ func modelPage(request drawnRequest, strengths map[string]float64) (page Page) {
 	}
 	for i, pin := range m.Pins {
 		if reasons := m.objections(pin); reasons != nil && !passed[i] {
-			page.Conflicts = append(page.Conflicts, Conflict{i, pin, reasons})
+			conflict := Conflict{Index: i, Pin: pin, Reasons: reasons}
+			if id, ok := m.stop(pin.Article); ok {
+				conflict.StoppedAt, conflict.StopReasons = id, m.objections(Pin{id, pin.Slot})
+			}
+			page.Conflicts = append(page.Conflicts, conflict)
 		}
 	}
 
