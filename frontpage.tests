@@ -880,3 +880,17 @@ test "a conflict says if the correction is pinned elsewhere, or the slot doesn't
   expect stopped(elsewhere) == [(1, "a2", [:pinned_elsewhere(1)])]
   expect stopped(with_pins(corrected_lead(), [("a", "banner")])) == [(0, "a2", [:unknown_slot])]
 }
+
+test "a pin of the empty id never moves, and leaves its slot to a real pin" {
+  var request = with_pins(pinned_lead([story("z", 0.0)]), [("", "lead"), ("a", "lead")])
+  request.articles[1].age = 1h
+  request.articles[2].age = 1h
+  for edit article in request.articles { article.corrects = [""] }
+  expect layout(request) == ["a", "b"] and pinned_slots(request) == [true, false]
+  expect passed(request) == [] and stopped(request) == []
+  expect conflicts(request) == [(0, [:unknown_article])]
+
+  request.articles.push(story("", 1.0))
+  expect layout(request) == ["a", "b"] and stopped(request) == []
+  expect conflicts(request) == [(0, [:set_aside])]
+}
