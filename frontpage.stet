@@ -12,8 +12,8 @@ import ./src/promises {
   is_page_for, is_settled, is_valid, is_within_limits, keeps_pins_to_their_events, keeps_to_terms,
   leaves_out_no_reason, lists_omissions_in_order, lists_the_unmet, lists_true_successors,
   never_favors_the_weaker, omits_at_true_strength, pinned_part, places_at_true_strength,
-  reports_conflicts_in_full, sets_aside_the_faulty, strengths_are_numbers, wastes_no_slot,
-  yields_only_to_earlier_pins,
+  refuses_blank_pins, reports_conflicts_in_full, sets_aside_the_faulty, strengths_are_numbers,
+  wastes_no_slot, yields_only_to_earlier_pins,
 }
 import ./src/request { Request }
 import ./src/screening { screen }
@@ -103,6 +103,7 @@ export fn select(request: Request) -> Page fails Problem {
   }
 
   claim if succeeds { keeps_pins_to_their_events(request, result.passed) }
+  claim if succeeds { refuses_blank_pins(request, result.conflicts) }
   claim if succeeds { forges_no_pin(request, pinned_part(result.slots)) }
 
   validate(request)

@@ -834,14 +834,24 @@ pub spec fn keeps_pins_to_their_events(request: Request, passed: [PassedPin]) ->
   }
 }
 
+// A pin that names no article is a conflict, whatever the feed says, and names no correction.
+pub spec fn refuses_blank_pins(request: Request, conflicts: [Conflict]) -> Bool {
+  every at, pin in request.pins {
+    if pin.article == "" {
+      conflicts.any(conflict => conflict.pin == at and conflict.stop is none)
+    }
+  }
+}
+
 // Nothing is shown as an editor's choice unless an editor pinned it, or an earlier version of it,
-// to that slot, and what was pinned wasn't retracted or excluded.
+// to that slot, and the id that was pinned isn't empty, retracted or excluded.
 pub spec fn forges_no_pin(request: Request, pinned: [Placement?]) -> Bool {
   every slot, name in request.slots {
     if slot < pinned.size and article_in(request, pinned[slot]) is some(article) {
       any pin in request.pins {
         pin.slot == name
           and (article.id == pin.article or descends_from(request, article, pin.article))
+          and pin.article != ""
           and not request.exclusions.has(pin.article)
           and not request.articles.any(notice => notice.retracts.has(pin.article))
       }

@@ -381,6 +381,25 @@ test "a pin that stops at a correction is told what a pin of that correction wou
   }
 }
 
+// This is what a caller gets by splitting empty fields, wherever a request has a list of ids.
+test "blank pins, notices and exclusions add only the blank pins' conflicts" (seed: u64) {
+  request = each(draw_request_with_terms(seed), draw_chained_request(seed))
+  var blank = copy request, rng = random.new(seed)
+  for edit article in blank.articles {
+    if rng.below(2) == 0 { article.corrects.push("") }
+    if rng.below(40) == 0 { article.retracts.push("") }
+  }
+
+  if rng.below(8) == 0 { blank.exclusions.push("") }
+  for slot in request.slots {
+    blank.pins.insert(rng.below(blank.pins.size + 1), Pin { article: "", slot })
+  }
+
+  (page, plain) = (select(blank), select(request))
+  expect page.slots == plain.slots and page.omissions == plain.omissions
+  expect page.conflicts.size == plain.conflicts.size + request.slots.size
+}
+
 fn meets(article: Article, terms: Terms) -> Bool {
   [(terms.regions, article.region), (terms.topics, article.topic)].all(
     ((tags, tag)) => not tags.refuses.has(tag) and (tags.takes.size == 0 or tags.takes.has(tag))
