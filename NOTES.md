@@ -18,7 +18,7 @@ None.
 12. A slot holds only an article that meets its terms, unless an editor pinned it there, a pin passed to it, or the slot is flexible. Just the slots whose terms aren't met are listed as unmet.
 13. Terms never get an article past an event, a limit, a notice or an exclusion, and never move a pin.
 14. Only `place_kept` may name a weaker article that isn't pinned.
-15. A pin only passes to the correction where its steps stop. It never falls back on an older one, and never moves on from an id that's retracted or excluded. So where no pin names an id that's corrected, none passes.
+15. A pin only passes to the correction where its steps stop. It never falls back on an older one, and never moves on from an id that's empty, retracted or excluded. So where no pin names an id that's corrected, none passes.
 16. A pin never passes to an article about another event than the pinned article's, if that article stands.
 17. No limit is lost or changed by going through JSON.
 

@@ -711,9 +711,10 @@ pub spec fn pinned_part(slots: [Placement?]) -> [Placement?] {
 }
 
 // The article at this position may take a pin from the id. It stands and corrects the id, which
-// isn't retracted or excluded, and it's about the event of any article that stands under the id.
+// isn't empty, retracted or excluded, and is about the event of any article standing under the id.
 pub spec fn may_succeed(request: Request, id: Str, at: Int) -> Bool {
-  not request.exclusions.has(id)
+  id != ""
+    and not request.exclusions.has(id)
     and not request.articles.any(notice => notice.retracts.has(id))
     and stands(request, at)
     and request.articles[at].corrects.has(id)

@@ -18,7 +18,7 @@ pub fn find_stops(request: Request, bars: Bars, standing: [Size]) -> List<Size?>
   claim are_stops(request, result)
 
   // This only saves time.
-  if not request.pins.any(pin => bars.is_only_corrected(pin.article)) {
+  if not request.pins.any(pin => may_move(bars, pin.article)) {
     return List.filled(request.pins.size, none)
   }
 
@@ -53,7 +53,7 @@ fn find_successors(request: Request, bars: Bars, standing: [Size]) -> Successors
   for at in standing {
     correction = request.articles[at]
     for id in correction.corrects {
-      if not bars.is_only_corrected(id) { continue }
+      if not may_move(bars, id) { continue }
 
       // If no article stands under the id, its event is unknown, and a correction about any will
       // do.
@@ -68,6 +68,9 @@ fn find_successors(request: Request, bars: Bars, standing: [Size]) -> Successors
 
   successors
 }
+
+// The empty id names no article, though a caller that splits an empty field may "correct" it.
+fn may_move(bars: Bars, id: Str) -> Bool { not id.is_empty() and bars.is_only_corrected(id) }
 
 // Unlike the ranking, this tells dates in the future apart. On a tie, the id that sorts first wins.
 fn is_newer(a: Article, b: Article) -> Bool { (a.age, a.id[..]) < (b.age, b.id[..]) }

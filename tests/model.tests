@@ -177,7 +177,9 @@ fn standing(request: Request) -> List<Article> {
 
 // Returns the id of the correction that a pin of this one would move to next.
 fn step(request: Request, id: Text) -> Text? {
-  if request.exclusions.has(id) or request.articles.any(notice => notice.retracts.has(id)) {
+  if id == ""
+      or request.exclusions.has(id)
+      or request.articles.any(notice => notice.retracts.has(id)) {
     return none
   }
 

@@ -84,9 +84,12 @@ func drawCorrectedRequest(seed int64) drawnRequest {
 }
 
 // drawChainedRequest returns a request whose articles correct pinned IDs and then each other, in
-// chains, forks and rings.
+// chains, forks and rings. One in eight has a blank pin as well.
 func drawChainedRequest(seed int64) drawnRequest {
 	r, d := drawRequest(seed), drawer{rand.New(rand.NewSource(^seed))}
+	if len(r.Slots) > 0 && seed%8 == 0 {
+		r.Pins = slices.Insert(r.Pins, d.Intn(len(r.Pins)+1), Pin{"", pick(d, r.Slots)})
+	}
 	order := slices.DeleteFunc(d.Perm(len(r.Articles)), func(at int) bool {
 		return slices.ContainsFunc(r.Pins, func(pin Pin) bool { return pin.Article == r.Articles[at].ID })
 	})

@@ -205,7 +205,7 @@ func (m model) successor(id string) (string, bool) {
 	found, ok := first(newestFirst, func(a Article) bool {
 		return slices.Contains(a.Corrects, id) && (!stands || a.Event == original.Event)
 	})
-	return found.ID, ok && !slices.Contains(gone, id)
+	return found.ID, ok && id != "" && !slices.Contains(gone, id)
 }
 
 func (m model) objections(pin Pin) (reasons []Reason) {
