@@ -4,11 +4,16 @@ import ./bars { Bars }
 import ./promises { are_all_that_stand, are_stops, stop_of, successor_of }
 import ./request { Article, Request }
 
-// Takes an id to the position of the correction that a pin of it moves to next.
-type Successors = Map<Text, Size>
+// The position of the correction that a pin moves to next, from an id or from an article. Steps go
+// by position, since looking up an id at each would make many pins on a long chain slow.
+type Successors { by_id: Map<Text, Size>, by_position: List<Size?> }
 
-spec fn are_successors(request: Request, successors: Successors) -> Bool {
-  every id: Text { successors.get(id) == successor_of(request, id) }
+spec fn Successors.are_for(self, request: Request) -> Bool {
+  (every id: Text { @by_id.get(id) == successor_of(request, id) })
+    and @by_position.size == request.articles.size
+    and every at, article in request.articles {
+      @by_position[at] == successor_of(request, article.id)
+    }
 }
 
 // Returns the position of the correction where each pin stops. That's none for a pin that doesn't
@@ -22,17 +27,17 @@ pub fn find_stops(request: Request, bars: Bars, standing: [Size]) -> List<Size?>
     return List.filled(request.pins.size, none)
   }
 
-  successors = find_successors(request, bars, standing)
-  request.pins.map(pin => follow(request, successors, pin.article))
+  successors = Successors(request, bars, standing)
+  request.pins.map(pin => successors.follow(request, pin.article))
 }
 
-fn follow(request: Request, successors: Successors, id: Str) -> Size? {
-  proved require are_successors(request, successors)
+fn Successors.follow(self, request: Request, id: Str) -> Size? {
+  proved require @are_for(request)
   claim result == stop_of(request, id)
 
-  var at = try successors.get(id)
+  var at = try @by_id.get(id)
   var visited = List.filled(request.articles.size, false)
-  while successors.get(request.articles[at].id) is some(next) {
+  while @by_position[at] is some(next) {
     decreases visited.count(is_visited => not is_visited)
 
     if visited[at] { return none }
@@ -44,29 +49,27 @@ fn follow(request: Request, successors: Successors, id: Str) -> Size? {
 }
 
 // A correction that's barred itself isn't skipped, or a pin would fall back on an outdated one.
-fn find_successors(request: Request, bars: Bars, standing: [Size]) -> Successors {
+fn Successors.new(request: Request, bars: Bars, standing: [Size]) -> Successors {
   proved require bars.are_for(request), are_all_that_stand(request, standing)
-  claim are_successors(request, result)
+  claim result.are_for(request)
 
   events = Map.of(standing, at => (request.articles[at].id[..], request.articles[at].event[..]))
-  var successors = Successors()
+  var by_id = Map<Text, Size>()
   for at in standing {
     correction = request.articles[at]
     for id in correction.corrects {
       if not may_move(bars, id) { continue }
 
-      // If no article stands under the id, its event is unknown, and a correction about any will
-      // do.
+      // If no article stands under the id, its event is unknown, so any will do.
       if events.get(id) is some(event) and event != correction.event { continue }
-      if successors.get(id) is some(rival) and is_newer(request.articles[rival], correction) {
-        continue
-      }
+      if by_id.get(id) is some(rival) and is_newer(request.articles[rival], correction) { continue }
 
-      successors[id] = at
+      by_id[id] = at
     }
   }
 
-  successors
+  by_position = request.articles.map(article => by_id.get(article.id))
+  Successors { by_id, by_position }
 }
 
 // The empty id names no article, though a caller that splits an empty field may "correct" it.
