@@ -6,6 +6,7 @@ import ./promises {
   has_no_event_twice, is_first_to_take, is_followed, is_free, is_in_place, is_in_slot, is_legal,
   is_reserved, is_settled, is_successor, is_true, limit_for, lists_every_obstacle, may_take,
   outranks, says_why_no_slot, share, stands, strengths_are_numbers, successor_of, tag_of,
+  after_steps, descends_from, descends_within, standing_under, Steps, stop_of, stops_at,
   times_placed, wastes_no_slot,
 }
 import ./request { Article, Facet, Pin, Request }
@@ -263,14 +264,123 @@ pub proof fn there_is_one_successor(request: Request, id: Str, at: Size) {
   claim successor_of(request, id) == at
 }
 
-// What's corrected is never on the page, and no other article there has its successor's id.
-pub proof fn only_the_successor_follows_its_pin(request: Request, slots: [Placement?], pin: Pin) {
+// Steps that have stopped go no further.
+proof fn nothing_follows_a_stop(request: Request, id: Str, count: Int, at: Int, later: Int) {
+  require 1 <= count < later, after_steps(request, id, count) == at
+  require successor_of(request, request.articles[at].id) is none
+  claim after_steps(request, id, later) is none
+
+  if later > count + 1 { nothing_follows_a_stop(request, id, count, at, later - 1) }
+}
+
+pub proof fn there_is_one_stop(request: Request, id: Str, count: Int, at: Size) {
+  require count >= 1, after_steps(request, id, count) == at
+  require successor_of(request, request.articles[at].id) is none
+  claim stop_of(request, id) == at
+
+  spec taken = Steps { count }
+  prove after_steps(request, id, taken.count) == at
+  prove stops_at(request, id, at)
+  prove every steps: Steps {
+    if after_steps(request, id, steps.count) is some(other)
+        and successor_of(request, request.articles[other].id) is none {
+      other == at
+    }
+  } by {
+    if after_steps(request, id, steps.count) is some(other) {
+      if steps.count > count { nothing_follows_a_stop(request, id, count, at, steps.count) }
+      if max(steps.count, 1) < count {
+        nothing_follows_a_stop(request, id, max(steps.count, 1), other, count)
+      }
+    }
+  }
+}
+
+// The step from the id, and from each visited article, leads to a visited one or to this one.
+pub spec fn leads_only_to(request: Request, id: Str, visited: [Bool], at: Int) -> Bool {
+  visited.size == request.articles.size
+    and successor_of(request, id) is some(first)
+    and (first == at or visited[first])
+    and every i, article in request.articles {
+      if visited[i] {
+        successor_of(request, article.id) is some(next) and (next == at or visited[next])
+      }
+    }
+}
+
+proof fn a_ring_is_never_left(request: Request, id: Str, visited: [Bool], at: Size, count: Int) {
+  require leads_only_to(request, id, visited, at), at < visited.size, visited[at]
+  claim after_steps(request, id, count) is some(reached) and visited[reached]
+
+  if count > 1 { a_ring_is_never_left(request, id, visited, at, count - 1) }
+}
+
+pub proof fn a_ring_has_no_stop(request: Request, id: Str, visited: [Bool], at: Size) {
+  require leads_only_to(request, id, visited, at), at < visited.size, visited[at]
+  claim stop_of(request, id) is none
+
+  prove every steps: Steps {
+    after_steps(request, id, steps.count) is some(reached) and visited[reached]
+  } by {
+    a_ring_is_never_left(request, id, visited, at, steps.count)
+  }
+}
+
+// Each step leads to a later version of the same story.
+proof fn steps_keep_to_the_story(request: Request, id: Str, count: Int) {
+  claim if after_steps(request, id, count) is some(at) {
+    descends_within(request, request.articles[at], id, count)
+      and (if standing_under(request, id) is some(original) {
+        request.articles[at].event == original.event
+      })
+  }
+
+  if count > 1 {
+    steps_keep_to_the_story(request, id, count - 1)
+    if after_steps(request, id, count - 1) is some(previous) {
+      prove identical(
+        standing_under(request, request.articles[previous].id),
+        request.articles[previous],
+      )
+    }
+  }
+}
+
+// A pin that stops at a correction named a corrected id, and has reached its story's last version.
+pub proof fn a_stop_is_a_later_version(request: Request, id: Str) {
+  claim if stop_of(request, id) is some(at) {
+    stands(request, at)
+      and stops_at(request, id, at)
+      and successor_of(request, id) is not none
+      and stop_of(request, request.articles[at].id) is none
+      and descends_from(request, request.articles[at], id)
+      and (if standing_under(request, id) is some(original) {
+        request.articles[at].event == original.event
+      })
+  }
+
+  prove every steps: Steps {
+    if after_steps(request, id, steps.count) is some(at) {
+      descends_within(request, request.articles[at], id, steps.count)
+        and (if standing_under(request, id) is some(original) {
+          request.articles[at].event == original.event
+        })
+    }
+  } by {
+    steps_keep_to_the_story(request, id, steps.count)
+  }
+}
+
+// What's corrected is never on the page, and no other article there has the id of a pin's stop.
+pub proof fn only_its_stop_follows_a_pin(request: Request, slots: [Placement?], pin: Pin) {
   require is_legal(request, slots)
-  claim match successor_of(request, pin.article) {
+  claim match stop_of(request, pin.article) {
     none => is_followed(request, slots, pin) == is_in_place(request, slots, pin)
     some(at) => not is_in_place(request, slots, pin) and every slot, held in slots {
       is_in_slot(request, slots, pin, slot)
         == (request.slots[slot] == pin.slot and held is some(placed) and placed.article == at)
     }
   }
+
+  a_stop_is_a_later_version(request, pin.article)
 }

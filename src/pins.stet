@@ -6,9 +6,10 @@ import ./obstacles { obstacles, slot_of }
 import ./page { Conflict, PassedPin, Placement, Reason, Stop }
 import ./promises {
   accounts_for_every_pin, are_stops, could_be_added, explains_conflicts, explains_stops,
-  forges_no_pin, has_only_pins, is_followed, is_in_place, is_legal, is_true_of_pin, is_valid,
-  lists_every_objection, lists_true_successors, pinned_before, places_at_true_strength,
-  reports_conflicts_in_full, times_passed, times_refused, yields_only_to_earlier_pins,
+  forges_no_pin, has_only_pins, is_followed, is_in_place, is_in_slot, is_legal, is_true_of_pin,
+  is_valid, keeps_pins_to_their_events, refuses_blank_pins, lists_every_objection,
+  lists_true_successors, pinned_before, places_at_true_strength, reports_conflicts_in_full,
+  times_passed, times_refused, yields_only_to_earlier_pins,
 }
 import ./ranking { strength }
 import ./request { Pin, Request }
@@ -36,6 +37,7 @@ pub fn place_pins(request: Request, bars: Bars, stops: [Size?]) -> List<Placemen
         or not could_be_added(request, pinned_before(request, slots, i), request.pins[i])
     }
 
+    proof lemmas.a_stop_is_a_later_version(request, pin.article)
     article = (stops[at] else find_standing(request, pin.article)) else continue
     slot = request.find_slot(pin.slot) else continue
     if slots[slot] is none and obstacles(request, bars, slots, article).is_empty() {
@@ -49,6 +51,10 @@ pub fn place_pins(request: Request, bars: Bars, stops: [Size?]) -> List<Placemen
       proof lemmas.placing_removes_no_obstacle(request, slots, slot, placed)
 
       // This pin is no repeat of an earlier one, so it changes nothing that they were judged by.
+      prove every earlier in request.pins[..at] {
+        not is_in_slot(request, slots.with_item_at(slot, placed), earlier, slot)
+      }
+
       prove every i in 0..=at {
         identical(
           pinned_before(request, slots.with_item_at(slot, placed), i),
@@ -80,6 +86,8 @@ pub fn report_pins(
   claim explains_conflicts(request, slots, result.1)
   claim reports_conflicts_in_full(request, slots, result.1)
   claim explains_stops(request, slots, result.1)
+  claim keeps_pins_to_their_events(request, result.0)
+  claim refuses_blank_pins(request, result.1)
 
   var passed = List<PassedPin>(), conflicts = List<Conflict>()
   for at, pin in request.pins {
@@ -96,7 +104,8 @@ pub fn report_pins(
       )
     }
 
-    proof lemmas.only_the_successor_follows_its_pin(request, slots, pin)
+    proof lemmas.only_its_stop_follows_a_pin(request, slots, pin)
+    proof lemmas.a_stop_is_a_later_version(request, pin.article)
     if stops[at] is some(correction)
         and request.find_slot(pin.slot) is some(slot)
         and slots[slot]?.article == correction {
@@ -107,10 +116,12 @@ pub fn report_pins(
     reasons = objections(request, bars, slots, pin)
     if reasons.is_empty() { continue }
 
-    stop = stops[at].map(correction => {
+    var stop: Stop? = none
+    if stops[at] is some(correction) {
       moved = Pin { article: request.articles[correction].id, slot: pin.slot }
-      Stop { correction, reasons: objections(request, bars, slots, moved) }
-    })
+      proof lemmas.only_its_stop_follows_a_pin(request, slots, moved)
+      stop = Stop { correction, reasons: objections(request, bars, slots, moved) }
+    }
 
     conflicts.push(Conflict { pin: at, reasons, stop })
   }

@@ -635,7 +635,7 @@ pub spec fn stands(request: Request, at: Int) -> Bool {
 }
 
 // The article that stands under the id.
-spec fn standing_under(request: Request, id: Str) -> Article? {
+pub spec fn standing_under(request: Request, id: Str) -> Article? {
   request.articles.first_where(each => each.id == id and is_sound(each))
 }
 
@@ -743,6 +743,10 @@ pub spec data Steps { count: Int }
 
 // Where a pin of the id is after one step or more, or none if it stopped before the last of them.
 pub spec fn after_steps(request: Request, id: Str, count: Int) -> Int? {
+  claim if result is some(at) {
+    stands(request, at) and successor_of(request, id) is not none
+  }
+
   if count <= 1 { return successor_of(request, id) }
   previous = try request.articles.get(try after_steps(request, id, count - 1))
   successor_of(request, previous.id)
@@ -757,6 +761,10 @@ pub spec fn stops_at(request: Request, id: Str, at: Int) -> Bool {
 
 // This is none for a pin that doesn't move, or whose steps lead round in a ring.
 pub spec fn stop_of(request: Request, id: Str) -> Int? {
+  opaque
+
+  claim if result is some(at) { 0 <= at < request.articles.size }
+
   range_list(0, request.articles.size).find_where(at => stops_at(request, id, at))
 }
 

@@ -1,7 +1,11 @@
 // Follows each pin from correction to correction, to the one where it stops.
 
 import ./bars { Bars }
-import ./promises { are_all_that_stand, are_stops, stop_of, successor_of }
+import ./lemmas
+import ./promises {
+  after_steps, are_all_that_stand, are_stops, is_successor, may_succeed, standing_under, stop_of,
+  successor_of,
+}
 import ./request { Article, Request }
 
 // The position of the correction that a pin moves to next, from an id or from an article. Steps go
@@ -24,6 +28,7 @@ pub fn find_stops(request: Request, bars: Bars, standing: [Size]) -> List<Size?>
 
   // This only saves time.
   if not request.pins.any(pin => may_move(bars, pin.article)) {
+    prove every pin in request.pins { successor_of(request, pin.article) is none }
     return List.filled(request.pins.size, none)
   }
 
@@ -37,14 +42,24 @@ fn Successors.follow(self, request: Request, id: Str) -> Size? {
 
   var at = try @by_id.get(id)
   var visited = List.filled(request.articles.size, false)
+  spec var count = 1
   while @by_position[at] is some(next) {
+    invariant at < request.articles.size and visited.size == request.articles.size
+    invariant count >= 1 and after_steps(request, id, count) == at
+    invariant lemmas.leads_only_to(request, id, visited, at)
     decreases visited.count(is_visited => not is_visited)
 
-    if visited[at] { return none }
+    if visited[at] {
+      proof lemmas.a_ring_has_no_stop(request, id, visited, at)
+      return none
+    }
+
     visited[at] = true
     at = next
+    spec count += 1
   }
 
+  proof lemmas.there_is_one_stop(request, id, count, at)
   at
 }
 
@@ -52,12 +67,43 @@ fn Successors.follow(self, request: Request, id: Str) -> Size? {
 fn Successors.new(request: Request, bars: Bars, standing: [Size]) -> Successors {
   proved require bars.are_for(request), are_all_that_stand(request, standing)
   claim result.are_for(request)
+  claim every id: Text {
+    every at in 0..request.articles.size {
+      if may_succeed(request, id, at) { result.by_id.has(id) }
+    }
+  }
 
   events = Map.of(standing, at => (request.articles[at].id[..], request.articles[at].event[..]))
+  prove every at in standing {
+    events.get(request.articles[at].id) == request.articles[at].event
+  }
+
+  prove every id: Text {
+    match standing_under(request, id) {
+      some(original) => events.get(id) == original.event
+      none => not events.has(id)
+    }
+  }
+
   var by_id = Map<Text, Size>()
-  for at in standing {
+  for turn, at in standing {
+    invariant every id: Text { is_newest_of(request, id, by_id.get(id), standing[..turn]) }
+
+    spec before = by_id
     correction = request.articles[at]
-    for id in correction.corrects {
+    for done, id in correction.corrects {
+      invariant every other: Text {
+        by_id.get(other)
+          == if correction.corrects[..done].has(other)
+              and may_succeed(request, other, at)
+              and not (before.get(other) is some(rival)
+                and is_newer(request.articles[rival], correction)) {
+                  some(at)
+                } else {
+                  before.get(other)
+                }
+      }
+
       if not may_move(bars, id) { continue }
 
       // If no article stands under the id, its event is unknown, so any will do.
@@ -68,8 +114,21 @@ fn Successors.new(request: Request, bars: Bars, standing: [Size]) -> Successors 
     }
   }
 
+  prove every id: Text { by_id.get(id) == successor_of(request, id) } by {
+    if by_id.get(id) is some(at) { lemmas.there_is_one_successor(request, id, at) }
+  }
+
   by_position = request.articles.map(article => by_id.get(article.id))
   Successors { by_id, by_position }
+}
+
+// Of these articles, what was found is the newest that may succeed the id, if any may.
+spec fn is_newest_of(request: Request, id: Str, found: Size?, positions: [Size]) -> Bool {
+  (if found is some(at) { may_succeed(request, id, at) }) and every other in positions {
+    if may_succeed(request, id, other) {
+      found is some(at) and (at == other or is_newer(request.articles[at], request.articles[other]))
+    }
+  }
 }
 
 // The empty id names no article, though a caller that splits an empty field may "correct" it.
