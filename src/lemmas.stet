@@ -278,8 +278,6 @@ pub proof fn there_is_one_stop(request: Request, id: Str, count: Int, at: Size) 
   require successor_of(request, request.articles[at].id) is none
   claim stop_of(request, id) == at
 
-  spec taken = Steps { count }
-  prove after_steps(request, id, taken.count) == at
   prove stops_at(request, id, at)
   prove every steps: Steps {
     if after_steps(request, id, steps.count) is some(other)
@@ -381,6 +379,4 @@ pub proof fn only_its_stop_follows_a_pin(request: Request, slots: [Placement?], 
         == (request.slots[slot] == pin.slot and held is some(placed) and placed.article == at)
     }
   }
-
-  a_stop_is_a_later_version(request, pin.article)
 }

@@ -44,8 +44,9 @@ fn Successors.follow(self, request: Request, id: Str) -> Size? {
   var visited = List.filled(request.articles.size, false)
   spec var count = 1
   while @by_position[at] is some(next) {
-    invariant at < request.articles.size and visited.size == request.articles.size
     invariant count >= 1 and after_steps(request, id, count) == at
+
+    // So once the pin comes back to an article, it can never leave those that it has visited.
     invariant lemmas.leads_only_to(request, id, visited, at)
     decreases visited.count(is_visited => not is_visited)
 
