@@ -28,7 +28,7 @@ None.
 - Of two articles that are equally strong, the newer goes first, and then the one whose id sorts first. Two that are equal on paper do tie. Two that only differ in about the sixteenth digit may be ranked either way.
 - After about a thousand half-lives an article's strength is reported as zero, but it still ranks by its true strength, above any article whose score is zero.
 - Ages and the half-life count in whole microseconds, and anything finer is dropped, even before an age is compared with the 24 hours or with a slot's greatest age. A greatest age of under a microsecond is still a term, which only new articles meet, and any negative one is refused.
-- A correction or a retraction counts whatever its age, event or publisher, and even if it's excluded, withdrawn or set aside itself. If there are several of one kind, the reason names the first in the input, by its id, even an empty one.
+- A correction or a retraction bars what it names whatever its age, event or publisher, and even if it's excluded, withdrawn or set aside itself. If there are several of one kind, the reason names the first in the input, by its id, even an empty one.
 - A faulty copy of an article that already stands gets `repeated_id` as well as its own faults.
 - Corrections, retractions and exclusions may name ids that aren't in the input, and that isn't reported.
 - The region and topic limits bind editors too, and a slot stays empty rather than pass one.
@@ -39,10 +39,11 @@ None.
 - A correction that's set aside is no link in a chain. So a pin doesn't reach an article that corrects only that one.
 - An article that corrects its own id is a ring of one, unless a newer correction takes the pin from it.
 - The same pin given twice is no conflict, and if it passes it's listed twice. A pin also passes if another pin put its correction in the same slot.
+- A pin that moved names where it stopped even if its slot doesn't exist, and then that correction's only reason is `unknown_slot`.
 - A refused pin holds nothing. Its slot is filled like any other, and its article still competes.
 - A refused pin is reported against the pins that stand, and not against other refused pins.
 - A pin of an unknown article or slot gets only that reason, unless it passes. If both are unknown, it's the article that's reported.
-- A pin of an id that only articles that were set aside have gets only `set_aside`, whatever its slot, unless it passes. That goes for the empty id too, if an article has no id.
+- A pin of an id that only articles that were set aside have gets only `set_aside`, whatever its slot, unless it passes. A pin of the empty id gets it too, if an article has no id.
 - A pin of an article that's already pinned elsewhere gets only that reason, and that its slot is taken if it is.
 - Reasons are listed in this order: retracted, corrected, excluded, same event, the publisher's, region's and topic's limits, pinned elsewhere, and last a full page, `no_slot`, `place_kept` or a taken slot.
 - A limit that's read from JSON replaces all that its variable held, even if it's `null` or `{}`. A negative one is written and read as it is, and it's `Select` that refuses it.

@@ -39,14 +39,21 @@ A limit that you leave out allows any number of slots. Each reason has a stable 
 When you prepare the articles:
 - **Have a notice name each publisher's copy of a wire story.** It bars only the ids that it names, so a copy that it leaves out may take the story's slot.
 - **Untagged articles share a limit,** since an empty region or topic is a tag like any other. To exempt them, use `Except("", math.MaxInt)`.
-- **Have a second correction name the original too.** A pin only passes to an article that corrects the very id that it names.
+- **Give a correction its original's event, and keep each version in the input while it's pinned.** A pin can't follow a chain of corrections past one that's missing or set aside, unless a later one names the earlier version too.
 - **An article that's corrected in place mustn't name its own id** in `Corrects`. It would bar itself, and the corrected text would never show. Pass just the new version, under the old id, since of two sound copies the first stands.
 
 ## When a pinned article is corrected
-The pin *passes* to the correction, which takes the pin's slot whatever its score and the slot's terms, and is marked as pinned. That goes even if the original has left the feed, or was set aside. `PassedPins` lists each such pin, with its position and the correction's id, and it isn't a conflict.
+The pin moves a step at a time, to the newest correction that may take it, and is then treated as a pin of that one. If the correction where it *stops* can be placed, the pin *passes* to it. That correction takes the pin's slot whatever its score and the slot's terms, and is marked as pinned. `PassedPins` lists each such pin once, with its position and the correction's id, and it isn't a conflict.
 
-- **Which correction.** The pin's *successor* is the newest correction, and of two that are equally new, the one whose id sorts first. Any that's dated ahead counts as new, so its date doesn't put it before another. A correction that's set aside or barred itself is skipped, and the pin may then pass to an older one.
-- **When it doesn't pass.** A pin keeps its place in the order of the pins. It stays a conflict if the id that it names is also retracted or excluded, its slot doesn't exist, an earlier pin put another article there, or it has no successor. So it does if the successor would repeat an earlier pin's event or go over a limit. The conflict's reasons are about the id that the pin names.
+- **Which corrections may take it.** Those that aren't set aside and are about the same event as the article that they correct, whatever their publisher. Any other still bars what it names.
+- **Which is newest.** The one with the latest date, even among those that are dated ahead. On a tie, it's the one whose id sorts first. One that's barred isn't skipped.
+- **Where it stops.** At an id that's retracted or excluded, or that no correction may take it from. A pin of the empty id never moves.
+- **When it doesn't pass.** A pin keeps its place in the order of the pins. It's a conflict if the article where it stops is barred, would repeat an earlier pin's event or go over a limit, or if its slot doesn't exist or an earlier pin put another article there. So it is if its steps lead round in a ring. It never falls back on an older correction.
+- **What the conflict says.** `Reasons` are about the id that the pin names. If the pin moved, `StoppedAt` is the correction where it stopped, and `StopReasons` are what a pin of that one would get in its place. Both are empty if the pin didn't move, or met a ring.
+
+Two limits to know:
+- **If no article stands under the pinned id, a correction about any event can take the pin.** When the original has left the feed or is set aside, its event is unknown, so one wrong id in a feed can still put an unrelated article in the slot. That only goes for the first step.
+- **Where corrections fork, a pin follows only one branch.** If a2 and the later a3 both correct a, the pin goes to a3. It stays there even if a4, the latest of all, corrects a2.
 
 ## Saying what a slot is for
 ```go
@@ -78,7 +85,7 @@ A `Request` goes through `encoding/json` under its fields' names, and each of it
 ## How it chooses
 1. An article with any fault in the table below goes in `SetAside`, with its position, its id and all of its faults, and the page is made from the rest. It has no strength, takes no slot, and uses up no event or limit.
 2. An article is barred if any article's `Corrects` or `Retracts` names it, even its own or those of one that's set aside, or if it's in the editors' `Exclusions`.
-3. Pins are placed in the order given, and one whose article is corrected passes to the correction if it can. Any other that would break a rule, names an unknown article or slot, or names only articles that were set aside, goes in `Conflicts`. A pin or an exclusion means the article that stands under its id.
+3. Pins are placed in the order given, and one whose article is corrected passes to the correction where it stops, if it can. Any other that would break a rule, names an unknown article or slot, or names only articles that were set aside, goes in `Conflicts`. A pin or an exclusion means the article that stands under its id.
 4. An article's *strength* is its score, halved for each `HalfLife` of its age.
 5. Strongest first, each article takes the most prominent free slot that accepts it and that no kept place shuts it out of, unless it's barred, its event is covered, or its publisher, region or topic is at its limit. So an event is represented by its strongest article that the rules let in.
 6. The rest go in `Omissions`, strongest first, with all that stood in their way at their turn. Slots that nothing could fill are in `EmptySlots`.
@@ -94,7 +101,7 @@ A stronger article is never moved aside to fit in more weak ones, so under tight
 
 `Select` returns an error that wraps `ErrInvalidRequest` for a repeated slot name, terms for a slot that doesn't exist, a negative limit or greatest age, a half-life under a microsecond, or text that isn't UTF-8, even in an article that would be set aside.
 
-A call takes about 3 ms for 1,000 articles and 20 slots. For 100,000 articles and 100 slots it takes 0.6 s and 300 MB with limits of 3 to 25, and up to 2 s and 2 GB with limits near 100. Its time grows with articles × (slots + pins). Its memory grows with articles × limits, since a reason lists every placement that used up a limit.
+A call takes about 3 ms for 1,000 articles and 20 slots. For 100,000 articles and 100 slots it takes 0.6 s and 300 MB with limits of 3 to 25, and up to 2 s and 2 GB with limits near 100. With a pin on a chain of 100,000 corrections it takes 0.5 s, and with 1,000 such pins 1.8 s. Its time grows with articles × (slots + pins). Its memory grows with articles × limits, since a reason lists every placement that used up a limit.
 
 With terms, the page may be made once more for each slot that has them. With terms on half of those 100 slots a call took 0.7 s. When all 100 were released one by one, it took 4 to 12 s.
 
@@ -121,10 +128,13 @@ Terms:
 
 Pins:
 - Each pin is in its slot, listed once as passed, or reported once as a conflict, and just one of these. Both lists are in the order of the pins.
-- A pin only passes to its successor, as described under "Which correction". That's the article that the answer names, and it's in the pin's slot and marked as pinned.
-- An article is only marked as pinned if a pin for its slot names it, or an id that it corrects, and that id isn't retracted or excluded.
-- A pin never gives way to a later pin or to an automatic choice. It's only a conflict if it couldn't be followed even on an empty page, or if it clashes with earlier pins that are in place or passed. A pin that has a successor is judged by that article.
-- Each reason for a conflict is true of the id that the pin names, and none is left out. The list is shorter, as NOTES.md says, if the article or the slot is unknown, or the article is set aside or pinned elsewhere. What stopped a correction from taking the pin may not be in it.
+- A pin only passes to the correction where its steps stop, as described under "When a pinned article is corrected", however many steps that takes. That's the article that the answer names, and it's in the pin's slot and marked as pinned.
+- A pin never passes to an article about another event than the pinned article's, if that article stands.
+- A pin of the empty id is always a conflict, and names no correction.
+- An article is only marked as pinned if a pin for its slot names it, or an id that it corrects, directly or through other corrections. That id isn't empty, retracted or excluded.
+- A pin never gives way to a later pin or to an automatic choice. It's only a conflict if it couldn't be followed even on an empty page, or if it clashes with earlier pins that are in place or passed. A pin that stops at a correction is judged by that article.
+- Each of a conflict's own reasons is true of the id that the pin names, and none is left out. The list is shorter, as NOTES.md says, if the article or the slot is unknown, or the article is set aside or pinned elsewhere.
+- A conflict names a correction just when its pin stopped at one, and names that one. The reasons that come with it are true and complete, in the same way, of a pin of that correction to the same slot.
 
 Omissions:
 - An omission has at least one reason, and each is true. A slot that it blames holds a pin or an article that ranks higher, unless the reason is `place_kept`.
@@ -153,10 +163,11 @@ The Go package refuses a negative limit or greatest age, a half-life under a mic
 - That an article that's set aside changes the page only by what it corrects or retracts. The claims above are each about one request, so tests compare the page with the one that's made when such articles are blanked or removed (tests/model.tests).
 - That where no article is faulty, the page doesn't change with the order of the articles, or when they all age by whole half-lives (tests/model.tests).
 - That a slot is released only when a making leaves it empty. The Go model below makes the page again as often as the rule says, and compares the answers, also on 3,000 requests whose slots compete for a few articles.
-- That a pin which passes gives the same answer as a pin of its correction would (tests/model.tests).
+- That a pin which passes gives the same answer as a pin of its correction would, and that one which stops at a correction gets that pin's reasons in the same order (tests/model.tests).
+- That a request comes back from JSON with every limit and exception as it was, on 2,000 drawn requests, and that a limit which isn't in the form is an error (hosts/go/frontpage/json_test.go).
 - That terms change no pin, passed or not, and no conflict, and that terms which ask for nothing change nothing (tests/model.tests).
 - The order of the other reasons in a list, that none is repeated, and the wording of reasons and errors.
-- That the Go package passes on the whole request and returns the whole page. Every field of its answer is compared with a slow model on 9,000 drawn requests, about half of them with faulty articles and about half with terms, and on 3,000 more in which many articles correct a pinned id (hosts/go/frontpage/model_test.go). Other tests try extreme values, concurrent calls, requests of 100,000 articles, and how Go's memory grows with each part of a request. test/hosts.sh runs them all.
+- That the Go package passes on the whole request and returns the whole page. Every field of its answer is compared with a slow model on 9,000 drawn requests, about half of them with faulty articles and about half with terms, on 5,000 more in which many articles correct a pinned id, and on 5,000 with chains, forks and rings of corrections (hosts/go/frontpage/model_test.go). Other tests try extreme values, concurrent calls, requests of 100,000 articles, and how Go's memory grows with each part of a request. test/hosts.sh runs them all.
 - That a call frees its memory, even if it's refused. A process may hold at most 8 MB more after 1,000 calls than after 100, so a leak of under 9 KB a call would pass (hosts/go/leaks, on Linux only).
 
 No test checks the times and sizes above. Those were measured by hand.
