@@ -2,11 +2,11 @@
 
 import ./page { Placement, Reason }
 import ./promises {
-  accepts, ahead_of, covers, fits, free_reserved, gives_each_its_slot, goes_before,
-  has_no_event_twice, is_first_to_take, is_followed, is_free, is_in_place, is_in_slot, is_legal,
-  is_reserved, is_settled, is_successor, is_true, limit_for, lists_every_obstacle, may_take,
-  outranks, says_why_no_slot, share, stands, strengths_are_numbers, successor_of, tag_of,
-  after_steps, descends_from, descends_within, standing_under, Steps, stop_of, stops_at,
+  Steps, accepts, after_steps, ahead_of, covers, descends_from, descends_within, fits,
+  free_reserved, gives_each_its_slot, goes_before, has_no_event_twice, is_first_to_take,
+  is_followed, is_free, is_in_place, is_in_slot, is_legal, is_reserved, is_settled, is_successor,
+  is_true, limit_for, lists_every_obstacle, may_take, outranks, says_why_no_slot, share,
+  standing_under, stands, stop_of, stops_at, strengths_are_numbers, successor_of, tag_of,
   times_placed, wastes_no_slot,
 }
 import ./request { Article, Facet, Pin, Request }

@@ -7,9 +7,9 @@ import ./page { Conflict, PassedPin, Placement, Reason, Stop }
 import ./promises {
   accounts_for_every_pin, are_stops, could_be_added, explains_conflicts, explains_stops,
   forges_no_pin, has_only_pins, is_followed, is_in_place, is_in_slot, is_legal, is_true_of_pin,
-  is_valid, keeps_pins_to_their_events, refuses_blank_pins, lists_every_objection,
-  lists_true_successors, pinned_before, places_at_true_strength, reports_conflicts_in_full,
-  times_passed, times_refused, yields_only_to_earlier_pins,
+  is_valid, keeps_pins_to_their_events, lists_every_objection, lists_true_successors, pinned_before,
+  places_at_true_strength, refuses_blank_pins, reports_conflicts_in_full, times_passed,
+  times_refused, yields_only_to_earlier_pins,
 }
 import ./ranking { strength }
 import ./request { Pin, Request }

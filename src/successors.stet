@@ -3,8 +3,7 @@
 import ./bars { Bars }
 import ./lemmas
 import ./promises {
-  after_steps, are_all_that_stand, are_stops, is_successor, may_succeed, standing_under, stop_of,
-  successor_of,
+  after_steps, are_all_that_stand, are_stops, may_succeed, standing_under, stop_of, successor_of,
 }
 import ./request { Article, Request }
 
