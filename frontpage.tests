@@ -1,20 +1,9 @@
-import ./src/page { Fault, Placement, Reason }
-import ./src/request { Article, Limit, Pin, Tags, Terms }
+import ./src/page { Placement }
+import ./src/request { Article, Limit, Tags, Terms }
 import ./src/samples { request_for, story }
-
-// Returns the id in each slot, or "-" for an empty one.
-fn layout(request: Request) -> List<Text> {
-  select(request).slots
-    .map(held => held.map(placed => request.articles[placed.article].id) else "-")
-}
-
-fn left_off(request: Request) -> List<(Text, List<Reason>)> {
-  select(request).omissions
-    .map(omission => (request.articles[omission.article].id, omission.reasons))
-}
-
-fn faulty(request: Request) -> List<(Size, List<Fault>)> {
-  select(request).set_aside.map(entry => (entry.article, entry.faults))
+import ./tests/helpers {
+  conflicts, faulty, layout, lead_and_side, left_off, passed, pinned_slots, stopped, three_stories,
+  with_pins,
 }
 
 test "the strongest articles get the most prominent slots" {
@@ -175,31 +164,6 @@ test "articles that correct each other, or themselves, are all left off" {
   expect layout(request) == ["-"]
 }
 
-// Each pin is an article's id and a slot's name.
-fn with_pins(request: Request, pins: [(Str, Str)]) -> Request {
-  Request { ..request, pins: pins.map(((article, slot)) => Pin { article, slot }) }
-}
-
-fn conflicts(request: Request) -> List<(Size, List<Reason>)> {
-  select(request).conflicts.map(conflict => (conflict.pin, conflict.reasons))
-}
-
-// Returns each conflict that names a correction where its pin stopped.
-fn stopped(request: Request) -> List<(Size, Text, List<Reason>)> {
-  select(request).conflicts.filter_map(conflict => {
-    stop = try conflict.stop
-    (conflict.pin, request.articles[stop.correction].id, stop.reasons)
-  })
-}
-
-fn passed(request: Request) -> List<(Size, Text)> {
-  select(request).passed.map(entry => (entry.pin, request.articles[entry.correction].id))
-}
-
-fn three_stories() -> Request {
-  request_for(3, [story("a", 9.0), story("b", 8.0), story("c", 7.0)])
-}
-
 test "a pin stays in its slot, and the ranking fills the slots around it" {
   request = with_pins(three_stories(), [("a", "1")])
   expect layout(request) == ["b", "a", "c"]
@@ -302,10 +266,6 @@ test "an article that breaks every rule gets every reason, and the first notice 
   ]
 }
 
-fn lead_and_side(articles: [Article]) -> Request {
-  Request { ..request_for(0, articles), slots: ["lead", "side"] }
-}
-
 test "an article that's fetched twice is set aside, and its first copy stands" {
   request = lead_and_side([story("a", 60.0), story("a", 95.0), story("h", 90.0)])
   expect layout(request) == ["h", "a"] and select(request).slots[1]?.strength == 60.0
@@ -394,6 +354,7 @@ fn lead_side_and_box(terms: [(Str, Terms)], articles: [Article]) -> Request {
 }
 
 fn only(tags: [Text]) -> Tags { Tags { takes: Set.of(tags) } }
+
 fn all_but(tags: [Text]) -> Tags { Tags { refuses: Set.of(tags) } }
 
 test "an article takes the most prominent free slot that accepts it" {
@@ -632,10 +593,6 @@ test "with more reserved slots than places, the first gets the place" {
   request = with_topic_limit(lead_side_and_box([("side", sport), ("box", sport)], articles), 1)
   expect layout(request) == ["p", "s", "-"]
   expect left_off(request) == [("t", [:limit_reached(:topic, [1])])]
-}
-
-fn pinned_slots(request: Request) -> List<Bool> {
-  select(request).slots.map(held => held?.is_pinned == true)
 }
 
 fn correction_of_a(id: Str, score: F64, age: Duration = 0s) -> Article {
