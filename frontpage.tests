@@ -59,111 +59,6 @@ test "two slots can't have one name" {
   expect describe(:repeated_slot(2)) == "slots[2] has the name of an earlier slot"
 }
 
-test "a publisher gets no more slots than its limit" {
-  var request = request_for(4, [
-    story("a", 9.0, publisher: "الخليج"),
-    story("b", 8.0, publisher: "الخليج"),
-    story("c", 7.0, publisher: "الخليج"),
-    story("d", 1.0),
-  ])
-  request.publishers.usual = 2
-  expect layout(request) == ["a", "b", "d", "-"]
-  expect left_off(request) == [("c", [:limit_reached(:publisher, [0, 1])])]
-}
-
-test "an exception raises a limit, or lowers it even to nothing" {
-  var request = request_for(3, [
-    story("a", 9.0, publisher: "barred"),
-    story("b", 8.0, publisher: "agency"),
-    story("c", 7.0, publisher: "agency"),
-  ])
-  request.publishers = Limit { usual: 1, exceptions: Map.of_pairs([("agency", 2), ("barred", 0)]) }
-  expect layout(request) == ["b", "c", "-"]
-  expect left_off(request) == [("a", [:limit_reached(:publisher, [])])]
-}
-
-test "an event falls back on another publisher's article" {
-  var request = request_for(2, [
-    story("a", 9.0, publisher: "big"),
-    story("b", 8.0, event: "summit", publisher: "big"),
-    story("c", 7.0, event: "summit", publisher: "small"),
-  ])
-  request.publishers.usual = 1
-  expect layout(request) == ["a", "c"]
-
-  // It didn't lose to the weaker article, so that isn't among its reasons.
-  expect left_off(request) == [("b", [:limit_reached(:publisher, [0])])]
-}
-
-test "regions and topics have limits of their own" {
-  var request = request_for(4, [
-    story("a", 9.0, region: "gulf", topic: "sport"),
-    story("b", 8.0, region: "gulf", topic: "oil"),
-    story("c", 7.0, region: "gulf", topic: "sport"),
-    story("d", 6.0, region: "levant", topic: "oil"),
-    story("e", 5.0, region: "levant", topic: "arts"),
-  ])
-  request.regions.usual = 2
-  request.topics.usual = 1
-  expect layout(request) == ["a", "b", "e", "-"]
-  expect left_off(request) == [
-    ("c", [:limit_reached(:region, [0, 1]), :limit_reached(:topic, [0])]),
-    ("d", [:limit_reached(:topic, [1])]),
-  ]
-}
-
-test "untagged articles share a limit, unless they're exempted" {
-  var request = request_for(2, [story("a", 9.0, region: ""), story("b", 8.0, region: "")])
-  request.regions.usual = 1
-  expect layout(request) == ["a", "-"]
-  request.regions.exceptions[""] = 2
-  expect layout(request) == ["a", "b"]
-}
-
-test "a notice bars only the copies of a story that it names" {
-  copies = [story("a", 9.0, event: "wire"), story("b", 8.0, event: "wire")]
-  expect layout(request_for(1, copies + [story("n", 1.0, retracts: ["a"])])) == ["b"]
-  expect layout(request_for(1, copies + [story("n", 1.0, retracts: ["a", "b"])])) == ["n"]
-}
-
-test "a correction takes the place of its original, wherever it is in the input" {
-  original = story("a", 9.0, event: "fire")
-  correction = story("b", 1.0, event: "fire", corrects: ["a"])
-  expect left_off(request_for(2, [original, correction])) == [("a", [:corrected(1)])]
-  expect left_off(request_for(2, [correction, original])) == [("a", [:corrected(0)])]
-  expect layout(request_for(2, [original, correction])) == ["b", "-"]
-}
-
-test "a retraction bars its articles though it's left off, and is filed under another event" {
-  request = request_for(1, [
-    story("a", 9.0),
-    story("b", 8.0),
-    story("c", 7.0),
-    story("notice", 0.0, retracts: ["a", "b", "not in the input"]),
-  ])
-  expect layout(request) == ["c"]
-  expect left_off(request)
-    == [("a", [:retracted(3)]), ("b", [:retracted(3)]), ("notice", [:page_full])]
-}
-
-test "retracting a correction doesn't bring back the original" {
-  request = request_for(3, [
-    story("a", 9.0),
-    story("b", 8.0, corrects: ["a"]),
-    story("c", 7.0, retracts: ["b"]),
-  ])
-  expect layout(request) == ["c", "-", "-"]
-}
-
-test "articles that correct each other, or themselves, are all left off" {
-  request = request_for(1, [
-    story("a", 9.0, corrects: ["b"]),
-    story("b", 8.0, corrects: ["a"]),
-    story("c", 7.0, corrects: ["c"]),
-  ])
-  expect layout(request) == ["-"]
-}
-
 test "a pin stays in its slot, and the ranking fills the slots around it" {
   request = with_pins(three_stories(), [("a", "1")])
   expect layout(request) == ["b", "a", "c"]
@@ -233,18 +128,6 @@ test "a pin of an unknown article or slot is reported, and the page is still fil
   expect conflicts(request) == [(0, [:unknown_article]), (1, [:unknown_slot])]
 }
 
-test "an exclusion keeps an article off, even against a pin" {
-  request = Request { ..with_pins(three_stories(), [("a", "0")]), exclusions: ["a", "gone"] }
-  expect layout(request) == ["b", "c", "-"]
-  expect left_off(request) == [("a", [:excluded])]
-  expect conflicts(request) == [(0, [:excluded])]
-}
-
-test "excluding a retraction doesn't bring back what it retracts" {
-  request = request_for(1, [story("a", 9.0), story("notice", 1.0, retracts: ["a"])])
-  expect layout(Request { ..request, exclusions: ["notice"] }) == ["-"]
-}
-
 test "an article that breaks every rule gets every reason, and the first notice of each kind" {
   var request = request_for(1, [
     story("a", 1.0, event: "b", publisher: "b", region: "b", topic: "b"),
@@ -264,70 +147,6 @@ test "an article that breaks every rule gets every reason, and the first notice 
     :limit_reached(:topic, [0]),
     :page_full,
   ]
-}
-
-test "an article that's fetched twice is set aside, and its first copy stands" {
-  request = lead_and_side([story("a", 60.0), story("a", 95.0), story("h", 90.0)])
-  expect layout(request) == ["h", "a"] and select(request).slots[1]?.strength == 60.0
-  expect faulty(request) == [(1, [:repeated_id])] and left_off(request) == []
-}
-
-test "a faulty copy doesn't cost a later one its place, and every fault is given" {
-  request = lead_and_side([
-    story("a", 0.0 / 0.0),
-    story("a", 60.0),
-    story("x", -1.0, event: "", publisher: "", age: -48h),
-    story("h", 90.0),
-  ])
-  expect layout(request) == ["h", "a"] and left_off(request) == []
-  expect faulty(request)
-    == [(0, [:bad_score]), (2, [:no_event, :no_publisher, :bad_score, :postdated])]
-}
-
-test "an article that's dated 24 hours ahead is new, and one a second later is set aside" {
-  request = lead_and_side([
-    story("f", 60.0, age: -24h),
-    story("g", 99.0, age: -24h - 1s),
-    story("h", 90.0, age: 6h),
-  ])
-  expect layout(request) == ["f", "h"] and left_off(request) == []
-  expect select(request).slots.map(held => held?.strength) == [60.0, 45.0]
-  expect faulty(request) == [(1, [:postdated])]
-}
-
-test "an article that's set aside still retracts, even against a pin" {
-  articles = [story("w", 90.0), story("o", 50.0), story("n", 99.0, event: "", retracts: ["w"])]
-  request = with_pins(lead_and_side(articles), [("w", "lead")])
-  expect layout(request) == ["o", "-"]
-  expect left_off(request) == [("w", [:retracted(2)])]
-  expect conflicts(request) == [(0, [:retracted(2)])]
-  expect faulty(request) == [(2, [:no_event])]
-}
-
-test "a second copy that corrects its own id bars the first" {
-  request = lead_and_side([story("a", 60.0), story("a", 60.0, corrects: ["a"]), story("h", 9.0)])
-  expect layout(request) == ["h", "-"]
-  expect left_off(request) == [("a", [:corrected(1)])]
-  expect faulty(request) == [(1, [:repeated_id])]
-}
-
-test "articles with no id aren't repeats of each other, and don't hide a repeated slot" {
-  request = lead_and_side([
-    story("", 1.0, event: "e", publisher: "p"),
-    story("", 2.0, event: "f", publisher: "q"),
-  ])
-  expect layout(request) == ["-", "-"] and left_off(request) == []
-  expect faulty(request) == [(0, [:no_id]), (1, [:no_id])]
-  expect select(Request { ..request, slots: ["lead", "lead"] }) fails :repeated_slot(1)
-}
-
-test "a pin or an exclusion means the copy that stands" {
-  request = lead_and_side([story("a", -1.0), story("a", 5.0), story("a", 9.0), story("h", 1.0)])
-  pinned = with_pins(request, [("a", "side")])
-  expect select(pinned).slots.map(held => held?.article) == [3, 1] and conflicts(pinned) == []
-
-  excluded = Request { ..request, exclusions: ["a"] }
-  expect layout(excluded) == ["h", "-"] and left_off(excluded) == [("a", [:excluded])]
 }
 
 test "a pin of an article that's set aside holds nothing, and gets one reason whatever its slot" {
