@@ -2,11 +2,20 @@
 
 import /frontpage { select }
 import /src/page { Fault, Reason }
-import /src/request { Article, Pin, Request }
+import /src/request { Article, Pin, Request, Tags, Terms }
 import /src/samples { request_for, story }
 
 pub fn lead_and_side(articles: [Article]) -> Request {
   Request { ..request_for(0, articles), slots: ["lead", "side"] }
+}
+
+// Each pair is a slot's name and its terms.
+pub fn lead_side_and_box(terms: [(Str, Terms)], articles: [Article]) -> Request {
+  Request {
+    ..request_for(0, articles),
+    slots: ["lead", "side", "box"],
+    terms: Map.of(terms, ((name, given)) => ("{name}", given)),
+  }
 }
 
 pub fn three_stories() -> Request {
@@ -17,6 +26,8 @@ pub fn three_stories() -> Request {
 pub fn with_pins(request: Request, pins: [(Str, Str)]) -> Request {
   Request { ..request, pins: pins.map(((article, slot)) => Pin { article, slot }) }
 }
+
+pub fn only(tags: [Text]) -> Tags { Tags { takes: Set.of(tags) } }
 
 // Returns the id in each slot, or "-" for an empty one.
 pub fn layout(request: Request) -> List<Text> {
