@@ -1,6 +1,9 @@
-import ./src/request { Article, Limit, Terms }
+// How select ranks a plain page, and which requests it refuses. Each other subject has a file in
+// tests/: limits, bars, faults, terms, pins and corrected pins.
+
+import ./src/request { Limit, Terms }
 import ./src/samples { request_for, story }
-import ./tests/helpers { faulty, layout, lead_side_and_box, left_off }
+import ./tests/helpers { layout, lead_side_and_box, left_off }
 
 test "the strongest articles get the most prominent slots" {
   request = request_for(2, [story("d", 1.0), story("b", 8.0), story("c", 5.0), story("a", 9.0)])
@@ -33,28 +36,6 @@ test "a page may have no articles, or no slots" {
   expect left_off(request_for(0, [story("a", 1.0)])) == [("a", [:page_full])]
 }
 
-fn after_a_good_one(article: Article) -> Request { request_for(1, [story("a", 1.0), article]) }
-
-test "an article needs an id of its own, an event and a publisher" {
-  expect faulty(after_a_good_one(story("", 1.0))) == [(1, [:no_id, :no_event, :no_publisher])]
-  expect faulty(after_a_good_one(story("a", 2.0))) == [(1, [:repeated_id])]
-  expect faulty(after_a_good_one(story("b", 1.0, event: ""))) == [(1, [:no_event])]
-  expect faulty(after_a_good_one(story("b", 1.0, publisher: ""))) == [(1, [:no_publisher])]
-  expect layout(after_a_good_one(story("b", 2.0, region: "", topic: ""))) == ["b"]
-}
-
-test "a score has to be a finite number that isn't negative" {
-  bad = each(-0.5, F64.infinity(), -F64.infinity(), 0.0 / 0.0)
-  expect faulty(after_a_good_one(story("b", bad))) == [(1, [:bad_score])]
-  expect layout(request_for(2, [story("a", 0.0), story("b", F64.max_value())])) == ["b", "a"]
-}
-
-test "two slots can't have one name" {
-  request = Request { ..request_for(0, []), slots: ["lead", "side", "lead"] }
-  expect select(request) fails :repeated_slot(2)
-  expect describe(:repeated_slot(2)) == "slots[2] has the name of an earlier slot"
-}
-
 test "an article that breaks every rule gets every reason, and the first notice of each kind" {
   var request = request_for(1, [
     story("a", 1.0, event: "b", publisher: "b", region: "b", topic: "b"),
@@ -74,6 +55,12 @@ test "an article that breaks every rule gets every reason, and the first notice 
     :limit_reached(:topic, [0]),
     :page_full,
   ]
+}
+
+test "two slots can't have one name" {
+  request = Request { ..request_for(0, []), slots: ["lead", "side", "lead"] }
+  expect select(request) fails :repeated_slot(2)
+  expect describe(:repeated_slot(2)) == "slots[2] has the name of an earlier slot"
 }
 
 test "terms for a slot that doesn't exist are refused, even if they ask for nothing" {

@@ -6,6 +6,12 @@ import /src/request { Request }
 import /src/samples { story }
 import ./helpers { conflicts, faulty, layout, lead_and_side, left_off, with_pins }
 
+test "an article with no region or topic, or with the least or the greatest score, gets a slot" {
+  untagged = story("b", 2.0, region: "", topic: "")
+  expect layout(lead_and_side([story("a", 1.0), untagged])) == ["b", "a"]
+  expect layout(lead_and_side([story("a", 0.0), story("b", F64.max_value())])) == ["b", "a"]
+}
+
 test "an article that's fetched twice is set aside, and its first copy stands" {
   request = lead_and_side([story("a", 60.0), story("a", 95.0), story("h", 90.0)])
   expect layout(request) == ["h", "a"] and select(request).slots[1]?.strength == 60.0
