@@ -1,4 +1,4 @@
-// What becomes of a pin whose article is corrected.
+// What becomes of a pin whose article is corrected or retracted.
 
 import /frontpage { select }
 import /src/page { Placement, Reason }
@@ -149,6 +149,28 @@ test "a pin skips a correction that's set aside" {
   expect layout(request) == ["a2", "b"] and passed(request) == [(0, "a2")]
 }
 
+test "a pin passes to a correction that's dated before its original, and its own publisher counts" {
+  var request = pinned_lead([correction("a2", age: 6h)])
+  request.article("a2").publisher = "b"
+  request.publishers.usual = 1
+  expect layout(request) == ["a2", "c"] and pinned_slots(request) == [true, false]
+  expect select(request).slots[0]?.strength == 2.5 and passed(request) == [(0, "a2")]
+  expect left_off(request).has(("b", [:limit_reached(:publisher, [0])]))
+}
+
+test "a correction that's fetched twice takes a pin only if its first copy names the original" {
+  (unlinked, linked) = (correction("a2", of: []), correction("a2"))
+  request = pinned_lead([unlinked, linked])
+  second_copy = request.position_of("a2") + 1
+  expect faulty(request) == [(second_copy, [:repeated_id])]
+  expect layout(request) == ["b", "c"] and left_off(request).has(("a2", [:page_full]))
+  expect conflicts(request) == [(0, [:corrected(second_copy)])] and stopped(request) == []
+
+  swapped = pinned_lead([linked, unlinked])
+  expect layout(swapped) == ["a2", "b"] and pinned_slots(swapped) == [true, false]
+  expect passed(swapped) == [(0, "a2")]
+}
+
 // Chains, forks and rings.
 
 test "a pin passes to a correction's correction, whether or not that names the original too" {
@@ -161,6 +183,17 @@ test "a pin follows a chain of corrections to its end, and is listed once" {
   request = pinned_lead([correction("a2", age: 1h), correction("a3", of: ["a2"])])
   expect layout(request) == ["a3", "b"] and pinned_slots(request) == [true, false]
   expect passed(request) == [(0, "a3")] and conflicts(request) == []
+}
+
+test "a correction that's set aside is no link in a chain" {
+  var request = pinned_lead([correction("a2", score: -1.0), correction("a3", of: ["a2"])])
+  expect faulty(request) == [(request.position_of("a2"), [:bad_score])]
+  expect layout(request) == ["b", "c"]
+  expect conflicts(request) == [(0, [request.corrected_by("a2")])] and stopped(request) == []
+
+  request.article("a3").corrects.push("a")
+  expect layout(request) == ["a3", "b"] and pinned_slots(request) == [true, false]
+  expect passed(request) == [(0, "a3")]
 }
 
 test "where corrections fork, a pin follows only the newest" {
@@ -188,6 +221,20 @@ test "a pin doesn't pass if its article is also retracted or excluded" {
   excluded = Request { ..pinned_lead([correction("a2")]), exclusions: ["a"] }
   expect layout(excluded) == ["b", "c"] and passed(excluded) == []
   expect conflicts(excluded) == [(0, [excluded.corrected_by("a2"), :excluded])]
+}
+
+test "the correction of an excluded article competes on its own score, without the pin" {
+  request = Request { ..pinned_lead([correction("a2", score: 95.0)]), exclusions: ["a"] }
+  expect layout(request) == ["a2", "b"] and pinned_slots(request) == [false, false]
+  expect passed(request) == [] and stopped(request) == []
+  expect conflicts(request) == [(0, [request.corrected_by("a2"), :excluded])]
+}
+
+test "retracting a retraction doesn't bring back the pinned article" {
+  request = pinned_lead([story("x", 1.0, retracts: ["a"]), story("y", 0.0, retracts: ["x"])])
+  expect layout(request) == ["b", "c"]
+  expect conflicts(request) == [(0, [request.retracted_by("x")])]
+  expect left_off(request).has(("x", [request.retracted_by("y"), :page_full]))
 }
 
 test "a pin doesn't pass to a slot that doesn't exist" {

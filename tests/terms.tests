@@ -176,6 +176,15 @@ test "with more reserved slots than places, the first gets the place" {
   expect left_off(request) == [("t", [:limit_reached(:topic, [1])])]
 }
 
+test "only what a slot takes decides whether it's reserved, and not what it refuses" {
+  articles = [story("s", 90.0, topic: "sport"), story("p", 10.0, topic: "politics")]
+  var box = Terms { topics: Tags { ..only(["sport", "culture"]), refuses: Set.of(["culture"]) } }
+  expect layout(with_topic_limit(lead_side_and_box([("box", box)], articles), 1)) == ["s", "p", "-"]
+
+  box.topics.takes = Set.of(["sport"])
+  expect layout(with_topic_limit(lead_side_and_box([("box", box)], articles), 1)) == ["p", "-", "s"]
+}
+
 // Releases.
 
 test "a stale lead is better than none, if the lead is flexible" {
@@ -243,4 +252,25 @@ test "a place isn't kept for a slot that nothing fills" {
 test "two slots that shut out each other's only article are released together" {
   request = uae_side_and_sport_box([story("x", 90.0, region: "uae", topic: "sport")])
   expect layout(request) == ["x", "-", "-"]
+}
+
+// At first sport's one place is kept for box, which shuts u out of side. So both are released.
+test "a flexible slot may be opened though it would have been filled if it weren't flexible" {
+  terms = [
+    ("side", Terms { regions: only(["uae"]) }),
+    ("box", Terms { topics: only(["sport"]), greatest_age: 1h }),
+  ]
+  articles = [
+    story("p", 60.0, region: "egypt", topic: "politics"),
+    story("q", 50.0, region: "egypt", topic: "business"),
+    story("u", 40.0, region: "uae", topic: "sport", age: 2h),
+  ]
+
+  var request = with_topic_limit(lead_side_and_box(terms, articles), 1)
+  expect layout(request) == ["p", "u", "-"] and select(request).unmet == []
+  expect left_off(request) == [("q", [:no_slot])]
+
+  request.terms["side"].is_flexible = true
+  expect layout(request) == ["p", "q", "-"] and select(request).unmet == [1]
+  expect left_off(request) == [("u", [:no_slot])]
 }
