@@ -4,10 +4,10 @@ import ./page { Placement, Reason }
 import ./promises {
   Steps, accepts, after_steps, ahead_of, covers, descends_from, descends_within, fits,
   free_reserved, gives_each_its_slot, goes_before, has_no_event_twice, is_first_to_take,
-  is_followed, is_free, is_in_place, is_in_slot, is_legal, is_reserved, is_settled, is_successor,
-  is_true, limit_for, lists_every_obstacle, may_take, outranks, says_why_no_slot, share,
-  standing_under, stands, stop_of, stops_at, strengths_are_numbers, successor_of, tag_of,
-  times_placed, wastes_no_slot,
+  shows_wanted_article, is_free, shows_named_article, slot_satisfies_pin, is_legal, is_reserved,
+  is_settled, is_successor, is_true_of_article, limit_for, lists_every_obstacle, may_take, outranks,
+  says_why_no_slot, share, standing_under, stands, stop_of, stops_at, strengths_are_numbers,
+  successor_of, tag_of, times_placed, wastes_no_slot,
 }
 import ./request { Article, Facet, Pin, Request }
 
@@ -39,7 +39,9 @@ pub proof fn placing_removes_no_obstacle(
 
   claim every article in request.articles {
     every reason: Reason {
-      if is_true(request, slots, article, reason) { is_true(request, after, article, reason) }
+      if is_true_of_article(request, slots, article, reason) {
+        is_true_of_article(request, after, article, reason)
+      }
     }
   }
 }
@@ -373,9 +375,9 @@ pub proof fn a_stop_is_a_later_version(request: Request, id: Str) {
 pub proof fn only_its_stop_follows_a_pin(request: Request, slots: [Placement?], pin: Pin) {
   require is_legal(request, slots)
   claim match stop_of(request, pin.article) {
-    none => is_followed(request, slots, pin) == is_in_place(request, slots, pin)
-    some(at) => not is_in_place(request, slots, pin) and every slot, held in slots {
-      is_in_slot(request, slots, pin, slot)
+    none => shows_wanted_article(request, slots, pin) == shows_named_article(request, slots, pin)
+    some(at) => not shows_named_article(request, slots, pin) and every slot, held in slots {
+      slot_satisfies_pin(request, slots, pin, slot)
         == (request.slots[slot] == pin.slot and held is some(placed) and placed.article == at)
     }
   }

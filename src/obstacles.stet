@@ -2,14 +2,19 @@
 
 import ./bars { Bars }
 import ./page { Placement, Reason }
-import ./promises { all_have_tag, fits, is_page_for, is_true, lists_every_obstacle, share }
+import ./promises {
+  all_have_tag, fits, is_page_for, is_true_of_article, lists_every_obstacle, share,
+}
 import ./request { Facet, Request }
 
 // Returns each rule that placing the article would break.
 pub fn obstacles(request: Request, bars: Bars, slots: [Placement?], article: Size) -> List<Reason> {
   proved require bars.are_for(request), is_page_for(request, slots), article < request.articles.size
   claim result.is_empty() == fits(request, slots, request.articles[article])
-  claim every reason in result { is_true(request, slots, request.articles[article], reason) }
+  claim every reason in result {
+    is_true_of_article(request, slots, request.articles[article], reason)
+  }
+
   claim lists_every_obstacle(request, slots, request.articles[article], result)
   claim not result.has(:page_full)
 

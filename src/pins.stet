@@ -6,10 +6,10 @@ import ./obstacles { obstacles, slot_of }
 import ./page { Conflict, PassedPin, Placement, Reason, Stop }
 import ./promises {
   accounts_for_every_pin, are_stops, could_be_added, explains_conflicts, explains_stops,
-  forges_no_pin, has_only_pins, is_followed, is_in_place, is_in_slot, is_legal, is_true_of_pin,
-  is_valid, keeps_pins_to_their_events, lists_every_objection, lists_true_successors, pinned_before,
-  places_at_true_strength, refuses_blank_pins, reports_conflicts_in_full, times_passed,
-  times_refused, yields_only_to_earlier_pins,
+  forges_no_pin, has_only_pins, shows_wanted_article, shows_named_article, slot_satisfies_pin,
+  is_legal, is_true_of_pin, is_valid, keeps_pins_to_their_events, lists_every_objection,
+  passes_pins_to_their_stops, pinned_before, places_at_true_strength, refuses_blank_pins,
+  reports_conflicts_in_full, times_passed, times_refused, yields_only_to_earlier_pins,
 }
 import ./ranking { strength }
 import ./request { Pin, Request }
@@ -33,7 +33,7 @@ pub fn place_pins(request: Request, bars: Bars, stops: [Size?]) -> List<Placemen
     // Each pin is judged by the page that the earlier pins made.
     invariant identical(pinned_before(request, slots, at), slots)
     invariant every i in 0..at {
-      is_followed(request, slots, request.pins[i])
+      shows_wanted_article(request, slots, request.pins[i])
         or not could_be_added(request, pinned_before(request, slots, i), request.pins[i])
     }
 
@@ -52,7 +52,7 @@ pub fn place_pins(request: Request, bars: Bars, stops: [Size?]) -> List<Placemen
 
       // This pin is no repeat of an earlier one, so it changes nothing that they were judged by.
       prove every earlier in request.pins[..at] {
-        not is_in_slot(request, slots.with_item_at(slot, placed), earlier, slot)
+        not slot_satisfies_pin(request, slots.with_item_at(slot, placed), earlier, slot)
       }
 
       prove every i in 0..=at {
@@ -82,7 +82,7 @@ pub fn report_pins(
   proved require has_only_pins(request, slots), are_stops(request, stops)
   proved require every pin in request.pins { not could_be_added(request, slots, pin) }
   claim accounts_for_every_pin(request, slots, result.0, result.1)
-  claim lists_true_successors(request, slots, result.0)
+  claim passes_pins_to_their_stops(request, slots, result.0)
   claim explains_conflicts(request, slots, result.1)
   claim reports_conflicts_in_full(request, slots, result.1)
   claim explains_stops(request, slots, result.1)
@@ -93,14 +93,14 @@ pub fn report_pins(
   for at, pin in request.pins {
     invariant every i in 0..request.pins.size {
       times_refused(conflicts, i)
-        == Int(i < at and not is_followed(request, slots, request.pins[i]))
+        == Int(i < at and not shows_wanted_article(request, slots, request.pins[i]))
     }
 
     invariant every i in 0..request.pins.size {
       times_passed(passed, i) == Int(
         i < at
-          and is_followed(request, slots, request.pins[i])
-          and not is_in_place(request, slots, request.pins[i])
+          and shows_wanted_article(request, slots, request.pins[i])
+          and not shows_named_article(request, slots, request.pins[i])
       )
     }
 
@@ -134,8 +134,9 @@ pub fn report_pins(
 fn objections(request: Request, bars: Bars, slots: [Placement?], pin: Pin) -> List<Reason> {
   proved require bars.are_for(request), is_legal(request, slots), is_valid(request)
   proved require not could_be_added(request, slots, pin)
-  proved require is_followed(request, slots, pin) == is_in_place(request, slots, pin)
-  claim result.is_empty() == is_followed(request, slots, pin)
+  proved require shows_wanted_article(request, slots, pin)
+    == shows_named_article(request, slots, pin)
+  claim result.is_empty() == shows_wanted_article(request, slots, pin)
   claim every reason in result { is_true_of_pin(request, slots, pin, reason) }
   claim result.is_empty() or lists_every_objection(request, slots, pin, result)
 

@@ -144,18 +144,20 @@ pub spec fn explains_omissions(
     omission.article < request.articles.size
       and not omission.reasons.is_empty()
       and every reason in omission.reasons {
-        is_about_terms(reason)
-          or is_true(request, slots, request.articles[omission.article], reason)
+        says_free_slots_were_closed(reason)
+          or is_true_of_article(request, slots, request.articles[omission.article], reason)
       }
   }
 }
 
 // These reasons are only true of the page at the article's turn, so explains_lack_of_slots judges
 // them.
-pub spec fn is_about_terms(reason: Reason) -> Bool { reason is :no_slot | :place_kept(_) }
+pub spec fn says_free_slots_were_closed(reason: Reason) -> Bool {
+  reason is :no_slot | :place_kept(_)
+}
 
 // The reason is one that keeps this article off this page.
-pub spec fn is_true(
+pub spec fn is_true_of_article(
   request: Request,
   slots: [Placement?],
   article: Article,
@@ -471,14 +473,14 @@ pub spec fn ends_with_any_lack_of_slot(
   last = reasons.last() else return false
   has_a_slot = any slot in 0..slots.size { may_take(request, released, slots, slot, article) }
   (if has_a_slot {
-    not is_about_slots(last)
+    not is_lack_of_slot(last)
   } else {
     says_why_no_slot(request, released, slots, article, last)
-  }) and every at in 0..reasons.size - 1 { not is_about_slots(reasons[at]) }
+  }) and every at in 0..reasons.size - 1 { not is_lack_of_slot(reasons[at]) }
 }
 
-pub spec fn is_about_slots(reason: Reason) -> Bool {
-  reason is :page_full or is_about_terms(reason)
+pub spec fn is_lack_of_slot(reason: Reason) -> Bool {
+  reason is :page_full or says_free_slots_were_closed(reason)
 }
 
 // That holds for each omission, of the page as it was at the article's turn.
@@ -788,8 +790,8 @@ pub spec fn accounts_for_every_pin(
   conflicts: [Conflict],
 ) -> Bool {
   has_only_pins(request, pinned) and every at, pin in request.pins {
-    times_refused(conflicts, at) == Int(not is_followed(request, pinned, pin))
-      and Int(is_in_place(request, pinned, pin))
+    times_refused(conflicts, at) == Int(not shows_wanted_article(request, pinned, pin))
+      and Int(shows_named_article(request, pinned, pin))
           + times_passed(passed, at)
           + times_refused(conflicts, at)
         == 1
@@ -805,7 +807,7 @@ pub spec fn times_refused(conflicts: [Conflict], pin: Int) -> Int {
 }
 
 // The pin's slot has the very article that it names.
-pub spec fn is_in_place(request: Request, pinned: [Placement?], pin: Pin) -> Bool {
+pub spec fn shows_named_article(request: Request, pinned: [Placement?], pin: Pin) -> Bool {
   any slot, name in request.slots {
     name == pin.slot
       and slot < pinned.size
@@ -815,7 +817,7 @@ pub spec fn is_in_place(request: Request, pinned: [Placement?], pin: Pin) -> Boo
 }
 
 // The passed pins are in order, and each names the correction where it stops, which is in its slot.
-pub spec fn lists_true_successors(
+pub spec fn passes_pins_to_their_stops(
   request: Request,
   pinned: [Placement?],
   passed: [PassedPin],
@@ -883,17 +885,23 @@ pub spec fn descends_within(request: Request, article: Article, id: Str, count: 
 pub spec fn has_only_pins(request: Request, pinned: [Placement?]) -> Bool {
   every slot, held in pinned {
     if held is some(placed) {
-      placed.is_pinned and any pin in request.pins { is_in_slot(request, pinned, pin, slot) }
+      placed.is_pinned
+        and any pin in request.pins { slot_satisfies_pin(request, pinned, pin, slot) }
     }
   }
 }
 
 // The pin is in place, or has passed.
-pub spec fn is_followed(request: Request, pinned: [Placement?], pin: Pin) -> Bool {
-  any slot in 0..pinned.size { is_in_slot(request, pinned, pin, slot) }
+pub spec fn shows_wanted_article(request: Request, pinned: [Placement?], pin: Pin) -> Bool {
+  any slot in 0..pinned.size { slot_satisfies_pin(request, pinned, pin, slot) }
 }
 
-pub spec fn is_in_slot(request: Request, pinned: [Placement?], pin: Pin, slot: Int) -> Bool {
+pub spec fn slot_satisfies_pin(
+  request: Request,
+  pinned: [Placement?],
+  pin: Pin,
+  slot: Int,
+) -> Bool {
   0 <= slot < min(pinned.size, request.slots.size)
     and request.slots[slot] == pin.slot
     and article_in(request, pinned[slot]) is some(article)
@@ -903,7 +911,7 @@ pub spec fn is_in_slot(request: Request, pinned: [Placement?], pin: Pin, slot: I
 // A pin is only refused if it's invalid, or conflicts with earlier pins that are followed.
 pub spec fn yields_only_to_earlier_pins(request: Request, pinned: [Placement?]) -> Bool {
   every at, pin in request.pins {
-    is_followed(request, pinned, pin)
+    shows_wanted_article(request, pinned, pin)
       or not could_be_added(request, pinned_before(request, pinned, at), pin)
   }
 }
@@ -915,7 +923,9 @@ pub spec fn pinned_before(request: Request, pinned: [Placement?], at: Int) -> [P
 }
 
 pub spec fn is_pinned_before(request: Request, pinned: [Placement?], slot: Int, at: Int) -> Bool {
-  any earlier, pin in request.pins { earlier < at and is_in_slot(request, pinned, pin, slot) }
+  any earlier, pin in request.pins {
+    earlier < at and slot_satisfies_pin(request, pinned, pin, slot)
+  }
 }
 
 // The pin's slot is free, and the article that it asks for would break no rule.
@@ -966,7 +976,7 @@ pub spec fn is_true_of_pin(
     :page_full | :no_slot | :place_kept(_) => false
     :retracted(_) | :corrected(_) | :excluded | :same_event(_) | :limit_reached(_, _) =>
       standing_under(request, pin.article) is some(article)
-        and is_true(request, pinned, article, reason)
+        and is_true_of_article(request, pinned, article, reason)
   }
 }
 
