@@ -1,20 +1,24 @@
 // Fills the page from the ranking.
 
+part lemmas/fill
+
 import ./bars { Bars }
 import ./layout { Layout }
-import ./lemmas
+import ./lemmas/placing { placing_keeps_it_legal, placing_removes_no_obstacle }
 import ./obstacles { obstacles, slot_of }
-import ./page { Omission, Placement }
+import ./page { Omission, Placement, Reason }
 import ./promises {
-  accounts_for_all_that_stand, ahead_of, are_all_that_stand, ends_with_any_lack_of_slot,
-  explains_lack_of_slots, explains_omissions, fills_slots_in_order, gives_each_its_slot,
-  goes_before, is_full, is_legal, is_page_for, is_settled, keeps_to_terms, leaves_out_no_reason,
-  lists_omissions_in_order, never_favors_the_weaker, omits_at_true_strength, outranks, pinned_part,
-  places_at_true_strength, stands, strengths_are_numbers, times_omitted, times_placed,
+  accepts, accounts_for_all_that_stand, ahead_of, are_all_that_stand, covers,
+  ends_with_any_lack_of_slot, explains_lack_of_slots, explains_omissions, fills_slots_in_order,
+  fits, free_reserved, gives_each_its_slot, goes_before, has_no_event_twice, is_first_to_take,
+  is_free, is_full, is_legal, is_page_for, is_reserved, is_settled, keeps_to_terms,
+  leaves_out_no_reason, limit_for, lists_every_obstacle, lists_omissions_in_order, may_take,
+  never_favors_the_weaker, omits_at_true_strength, outranks, pinned_part, places_at_true_strength,
+  says_why_no_slot, share, stands, strengths_are_numbers, tag_of, times_omitted, times_placed,
   wastes_no_slot,
 }
 import ./ranking { Candidate, is_ranking, rank }
-import ./request { Request }
+import ./request { Article, Facet, Request }
 
 spec fn is_just_pins(request: Request, slots: [Placement?]) -> Bool {
   is_legal(request, slots) and places_at_true_strength(request, slots) and every held in slots {
@@ -73,7 +77,7 @@ pub fn make_page(
     var slots = copy pinned
     omissions = fill(request, bars, layout, ranked, edit slots)
     if not layout.release_empty(slots) {
-      proof lemmas.a_settled_page_wastes_no_slot(request, layout.released, slots)
+      proof a_settled_page_wastes_no_slot(request, layout.released, slots)
       return (slots, omissions)
     }
 
@@ -129,12 +133,12 @@ fn fill(
   proved require is_just_pins(request, slots)
   claim is_making(request, layout.released, old slots, slots, result)
   claim every at, article in request.articles {
-    if stands(request, at) { lemmas.is_shut_out(request, layout.released, slots, article) }
+    if stands(request, at) { is_shut_out(request, layout.released, slots, article) }
   }
 
   spec released = layout.released
   prove every at in 0..request.articles.size { times_placed(slots, at) <= 1 } by {
-    lemmas.is_placed_at_most_once(request, slots, at)
+    is_placed_at_most_once(request, slots, at)
   }
 
   var omissions = List<Omission>()
@@ -150,7 +154,7 @@ fn fill(
 
     invariant leaves_out_no_reason(request, slots, omissions) and keeps_to_terms(request, slots)
     invariant every done in ranked[..turn] {
-      lemmas.is_shut_out(request, released, slots, request.articles[done.article])
+      is_shut_out(request, released, slots, request.articles[done.article])
     }
 
     invariant if strengths_are_numbers(request) { gives_each_its_slot(request, released, slots) }
@@ -182,18 +186,18 @@ fn fill(
     prove times_omitted(omissions, article) == 0
 
     if slot_of(slots, article) is not none {  // An editor pinned it.
-      proof lemmas.what_is_placed_is_shut_out(request, released, slots, article)
+      proof what_is_placed_is_shut_out(request, released, slots, article)
       continue
     }
 
-    proof lemmas.all_that_is_placed_is_ahead(request, slots, article, strength)
+    proof all_that_is_placed_is_ahead(request, slots, article, strength)
 
     var reasons = obstacles(request, bars, slots, article)
     offer = layout.offer(request, slots, request.articles[article])
     if offer is :slot(slot) and reasons.is_empty() {
       placed = Placement { article, strength, is_pinned: false }
-      proof lemmas.placing_keeps_it_legal(request, slots, slot, placed)
-      proof lemmas.placing_removes_no_obstacle(request, slots, slot, placed)
+      proof placing_keeps_it_legal(request, slots, slot, placed)
+      proof placing_removes_no_obstacle(request, slots, slot, placed)
 
       // This article isn't ahead of any that was left off, so their reasons are still complete.
       prove every omission in omissions {
@@ -203,18 +207,13 @@ fn fill(
         )
       }
 
-      proof lemmas.placing_lets_nothing_in(request, released, slots, slot, placed)
-      proof lemmas.placing_changes_no_earlier_turn(request, released, slots, slot, placed)
-      proof lemmas.what_is_placed_is_shut_out(
-        request,
-        released,
-        slots.with_item_at(slot, placed),
-        article,
-      )
+      proof placing_lets_nothing_in(request, released, slots, slot, placed)
+      proof placing_changes_no_earlier_turn(request, released, slots, slot, placed)
+      proof what_is_placed_is_shut_out(request, released, slots.with_item_at(slot, placed), article)
       slots[slot] = placed
     } else {
       if offer is :refused(reason) {
-        proof lemmas.what_gets_no_slot_is_shut_out(
+        proof what_gets_no_slot_is_shut_out(
           request,
           released,
           slots,
@@ -225,8 +224,8 @@ fn fill(
       }
 
       prove ends_with_any_lack_of_slot(request, released, slots, request.articles[article], reasons)
-      prove lemmas.is_shut_out(request, released, slots, request.articles[article])
-      proof lemmas.fewer_articles_raise_no_obstacle(request, slots, article, reasons)
+      prove is_shut_out(request, released, slots, request.articles[article])
+      proof fewer_articles_raise_no_obstacle(request, slots, article, reasons)
       prove if is_full(slots) { reasons.has(:page_full) }
       prove if is_full(ahead_of(request, slots, article)) { is_full(slots) }
       omissions.push(Omission { article, strength, reasons })

@@ -1,15 +1,19 @@
 // Places the editors' pins, and reports those that passed to a correction or can't be followed.
 
+part lemmas/pins
+
 import ./bars { Bars }
-import ./lemmas
+import ./lemmas/placing { placing_keeps_it_legal, placing_removes_no_obstacle }
 import ./obstacles { obstacles, slot_of }
 import ./page { Conflict, PassedPin, Placement, Reason, Stop }
 import ./promises {
-  accounts_for_every_pin, are_stops, could_be_added, explains_conflicts, explains_stops,
-  forges_no_pin, has_only_pins, shows_wanted_article, shows_named_article, slot_satisfies_pin,
-  is_legal, is_true_of_pin, is_valid, keeps_pins_to_their_events, lists_every_objection,
+  Steps, accounts_for_every_pin, after_steps, are_stops, could_be_added, descends_from,
+  descends_within, explains_conflicts, explains_stops, forges_no_pin, has_only_pins, is_legal,
+  is_true_of_pin, is_valid, keeps_pins_to_their_events, lists_every_objection,
   passes_pins_to_their_stops, pinned_before, places_at_true_strength, refuses_blank_pins,
-  reports_conflicts_in_full, times_passed, times_refused, yields_only_to_earlier_pins,
+  reports_conflicts_in_full, shows_named_article, shows_wanted_article, slot_satisfies_pin,
+  standing_under, stands, stop_of, stops_at, successor_of, times_passed, times_refused,
+  yields_only_to_earlier_pins,
 }
 import ./ranking { strength }
 import ./request { Pin, Request }
@@ -37,7 +41,7 @@ pub fn place_pins(request: Request, bars: Bars, stops: [Size?]) -> List<Placemen
         or not could_be_added(request, pinned_before(request, slots, i), request.pins[i])
     }
 
-    proof lemmas.a_stop_is_a_later_version(request, pin.article)
+    proof a_stop_is_a_later_version(request, pin.article)
     article = (stops[at] else find_standing(request, pin.article)) else continue
     slot = request.find_slot(pin.slot) else continue
     if slots[slot] is none and obstacles(request, bars, slots, article).is_empty() {
@@ -47,8 +51,8 @@ pub fn place_pins(request: Request, bars: Bars, stops: [Size?]) -> List<Placemen
         is_pinned: true,
       }
 
-      proof lemmas.placing_keeps_it_legal(request, slots, slot, placed)
-      proof lemmas.placing_removes_no_obstacle(request, slots, slot, placed)
+      proof placing_keeps_it_legal(request, slots, slot, placed)
+      proof placing_removes_no_obstacle(request, slots, slot, placed)
 
       // This pin is no repeat of an earlier one, so it changes nothing that they were judged by.
       prove every earlier in request.pins[..at] {
@@ -104,8 +108,8 @@ pub fn report_pins(
       )
     }
 
-    proof lemmas.only_its_stop_follows_a_pin(request, slots, pin)
-    proof lemmas.a_stop_is_a_later_version(request, pin.article)
+    proof only_its_stop_follows_a_pin(request, slots, pin)
+    proof a_stop_is_a_later_version(request, pin.article)
     if stops[at] is some(correction)
         and request.find_slot(pin.slot) is some(slot)
         and slots[slot]?.article == correction {
@@ -119,7 +123,7 @@ pub fn report_pins(
     var stop: Stop? = none
     if stops[at] is some(correction) {
       moved = Pin { article: request.articles[correction].id, slot: pin.slot }
-      proof lemmas.only_its_stop_follows_a_pin(request, slots, moved)
+      proof only_its_stop_follows_a_pin(request, slots, moved)
       stop = Stop { correction, reasons: objections(request, bars, slots, moved) }
     }
 

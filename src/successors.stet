@@ -1,9 +1,11 @@
 // Follows each pin from correction to correction, to the one where it stops.
 
+part lemmas/successors
+
 import ./bars { Bars }
-import ./lemmas
 import ./promises {
-  after_steps, are_all_that_stand, are_stops, may_succeed, standing_under, stop_of, successor_of,
+  Steps, after_steps, are_all_that_stand, are_stops, is_successor, may_succeed, standing_under,
+  stop_of, stops_at, successor_of,
 }
 import ./request { Article, Request }
 
@@ -46,11 +48,11 @@ fn Successors.follow(self, request: Request, id: Str) -> Size? {
     invariant count >= 1 and after_steps(request, id, count) == at
 
     // So once the pin comes back to an article, it can never leave those that it has visited.
-    invariant lemmas.leads_only_to(request, id, visited, at)
+    invariant leads_only_to(request, id, visited, at)
     decreases visited.count(is_visited => not is_visited)
 
     if visited[at] {
-      proof lemmas.a_ring_has_no_stop(request, id, visited, at)
+      proof a_ring_has_no_stop(request, id, visited, at)
       return none
     }
 
@@ -59,7 +61,7 @@ fn Successors.follow(self, request: Request, id: Str) -> Size? {
     spec count += 1
   }
 
-  proof lemmas.there_is_one_stop(request, id, count, at)
+  proof there_is_one_stop(request, id, count, at)
   at
 }
 
@@ -115,7 +117,7 @@ fn Successors.new(request: Request, bars: Bars, standing: [Size]) -> Successors 
   }
 
   prove every id: Text { by_id.get(id) == successor_of(request, id) } by {
-    if by_id.get(id) is some(at) { lemmas.there_is_one_successor(request, id, at) }
+    if by_id.get(id) is some(at) { there_is_one_successor(request, id, at) }
   }
 
   by_position = request.articles.map(article => by_id.get(article.id))
