@@ -1,6 +1,6 @@
 // Discounts stale coverage, and puts the articles in order.
 
-import ./promises { goes_before, is_strength_of, split_strength_of, stands, strength_of }
+import ./promises { goes_before, is_strength_of, split_strength_of, strength_of }
 import ./request { Article, HalfLife, Request }
 
 // An article's position in the request, and its score after the discount for its age.
@@ -27,24 +27,6 @@ fn split_strength(article: Article, half_life: HalfLife) -> (F64, Int) {
   (score, scale) = article.score.frexp()
   (fraction, carry) = (score * (-rest).exp2()).frexp()
   (fraction, scale + carry - age / half_life)
-}
-
-// These are the articles that stand, each once, with its strength, and strongest first.
-pub spec fn is_ranking(request: Request, ranked: [Candidate]) -> Bool {
-  (every candidate in ranked {
-    stands(request, candidate.article)
-      and is_strength_of(request, candidate.article, candidate.strength)
-  })
-    and (every at in 0..request.articles.size {
-      if stands(request, at) { ranked.any(candidate => candidate.article == at) }
-    })
-    and every j in 0..ranked.size {
-      every i in 0..j {
-        ranked[i].article != ranked[j].article
-          and not (ranked[i].strength < ranked[j].strength)
-          and not goes_before(request, ranked[j].article, ranked[i].article)
-      }
-    }
 }
 
 // Returns the articles at these positions, strongest first. Ties go to the newer article and then
