@@ -111,10 +111,10 @@ export fn select(request: Request) -> Page fails Problem {
   (standing, set_aside) = screen(request)
   bars = Bars(request)
   stops = find_stops(request, bars, standing)
-  pinned = place_pins(request, bars, stops)
-  (passed, conflicts) = report_pins(request, bars, stops, pinned)
+  pinned = place_pins(request, bars, standing, stops)
+  (passed, conflicts) = report_pins(request, bars, standing, stops, pinned)
   var layout = Layout(request)
-  (slots, omissions) = make_page(request, bars, standing, pinned, edit layout)
+  (slots, omissions) = make_page(request, bars, standing.positions, pinned, edit layout)
   unmet = layout.find_unmet(request, slots)
   Page { slots, unmet, released: layout.released, omissions, passed, conflicts, set_aside }
 }

@@ -17,11 +17,17 @@ import ./promises {
 }
 import ./ranking { strength }
 import ./request { Pin, Request }
-import ./screening { find_standing }
+import ./screening { Standing }
 
 // Returns a page that has only the pins. Of two that conflict, the earlier one stands.
-pub fn place_pins(request: Request, bars: Bars, stops: [Size?]) -> List<Placement?> {
-  proved require bars.are_for(request), is_valid(request), are_stops(request, stops)
+pub fn place_pins(
+  request: Request,
+  bars: Bars,
+  standing: Standing,
+  stops: [Size?],
+) -> List<Placement?> {
+  proved require bars.are_for(request), standing.is_for(request)
+  proved require is_valid(request), are_stops(request, stops)
   claim is_legal(request, result)
     and has_only_pins(request, result)
     and forges_no_pin(request, result)
@@ -42,7 +48,7 @@ pub fn place_pins(request: Request, bars: Bars, stops: [Size?]) -> List<Placemen
     }
 
     proof a_stop_is_a_later_version(request, pin.article)
-    article = (stops[at] else find_standing(request, pin.article)) else continue
+    article = (stops[at] else standing.by_id.get(pin.article)) else continue
     slot = request.find_slot(pin.slot) else continue
     if slots[slot] is none and obstacles(request, bars, slots, article).is_empty() {
       placed = Placement {
@@ -79,10 +85,12 @@ pub fn place_pins(request: Request, bars: Bars, stops: [Size?]) -> List<Placemen
 pub fn report_pins(
   request: Request,
   bars: Bars,
+  standing: Standing,
   stops: [Size?],
   slots: [Placement?],
 ) -> (List<PassedPin>, List<Conflict>) {
-  proved require bars.are_for(request), is_legal(request, slots), is_valid(request)
+  proved require bars.are_for(request), standing.is_for(request)
+  proved require is_legal(request, slots), is_valid(request)
   proved require has_only_pins(request, slots), are_stops(request, stops)
   proved require every pin in request.pins { not could_be_added(request, slots, pin) }
   claim accounts_for_every_pin(request, slots, result.0, result.1)
@@ -117,14 +125,14 @@ pub fn report_pins(
       continue
     }
 
-    reasons = objections(request, bars, slots, pin)
+    reasons = objections(request, bars, standing, slots, pin)
     if reasons.is_empty() { continue }
 
     var stop: Stop? = none
     if stops[at] is some(correction) {
       moved = Pin { article: request.articles[correction].id, slot: pin.slot }
       proof only_its_stop_follows_a_pin(request, slots, moved)
-      stop = Stop { correction, reasons: objections(request, bars, slots, moved) }
+      stop = Stop { correction, reasons: objections(request, bars, standing, slots, moved) }
     }
 
     conflicts.push(Conflict { pin: at, reasons, stop })
@@ -135,8 +143,15 @@ pub fn report_pins(
 
 // Returns nothing for a pin that's in place, so two editors who make the same choice don't
 // conflict.
-fn objections(request: Request, bars: Bars, slots: [Placement?], pin: Pin) -> List<Reason> {
-  proved require bars.are_for(request), is_legal(request, slots), is_valid(request)
+fn objections(
+  request: Request,
+  bars: Bars,
+  standing: Standing,
+  slots: [Placement?],
+  pin: Pin,
+) -> List<Reason> {
+  proved require bars.are_for(request), standing.is_for(request)
+  proved require is_legal(request, slots), is_valid(request)
   proved require not could_be_added(request, slots, pin)
   proved require shows_wanted_article(request, slots, pin)
     == shows_named_article(request, slots, pin)
@@ -144,7 +159,7 @@ fn objections(request: Request, bars: Bars, slots: [Placement?], pin: Pin) -> Li
   claim every reason in result { is_true_of_pin(request, slots, pin, reason) }
   claim result.is_empty() or lists_every_objection(request, slots, pin, result)
 
-  article = find_standing(request, pin.article) else {
+  article = standing.by_id.get(pin.article) else {
     is_known = request.articles.any(each => each.id == pin.article)
     return if is_known { [:set_aside] } else { [:unknown_article] }
   }

@@ -2,31 +2,44 @@
 
 import ./page { Fault, SetAside }
 import ./promises {
-  are_all_that_stand, has_true_faults, is_sound, sets_aside_the_faulty, stands, times_set_aside,
+  are_all_that_stand, has_true_faults, is_sound, sets_aside_the_faulty, standing_position, stands,
+  times_set_aside,
 }
 import ./request { Article, Request }
 
 // Feeds get time zones wrong, so an article may be dated this far ahead and still count as new.
 const furthest_ahead = 24h
 
-// Returns the positions of the articles that stand, and the articles that are set aside.
-pub fn screen(request: Request) -> (List<Size>, List<SetAside>) {
-  claim are_all_that_stand(request, result.0)
+// The positions of the articles that stand, in order and by their ids.
+pub data Standing { positions: List<Size>, by_id: Map<Str, Size> }
+
+pub spec fn Standing.is_for(self, request: Request) -> Bool {
+  are_all_that_stand(request, @positions)
+    and every id: Text { @by_id.get(id) == standing_position(request, id) }
+}
+
+// Returns the articles that stand, and those that are set aside.
+pub fn screen(request: Request) -> (Standing, List<SetAside>) {
+  claim result.0.is_for(request)
   claim sets_aside_the_faulty(request, result.1) and has_true_faults(request, result.1)
 
-  var standing = List<Size>(), set_aside = List<SetAside>(), ids = Set<Str>()
+  var positions = List<Size>(), by_id = Map<Str, Size>(), set_aside = List<SetAside>()
   for at, article in request.articles {
     // An id is taken once a sound copy has been met, since the first such copy stands.
     invariant every id: Text {
-      ids.has(id) == any i in 0..at { request.articles[i].id == id and stands(request, i) }
+      by_id.has(id) == any i in 0..at { request.articles[i].id == id and stands(request, i) }
     }
 
     invariant every i in 0..at {
-      if is_sound(request.articles[i]) { ids.has(request.articles[i].id) }
+      if is_sound(request.articles[i]) { by_id.has(request.articles[i].id) }
     }
 
     invariant every i in 0..at {
-      if stands(request, i) { standing.any(each => each == i) }
+      if stands(request, i) { positions.any(each => each == i) }
+    }
+
+    invariant every id: Text {
+      if by_id.get(id) is some(i) { stands(request, i) and request.articles[i].id == id }
     }
 
     invariant has_true_faults(request, set_aside)
@@ -36,22 +49,17 @@ pub fn screen(request: Request) -> (List<Size>, List<SetAside>) {
 
     // A faulty copy doesn't take its id, so it can't cost a later sound copy its place.
     var faults = own_faults(article)
-    if ids.has(article.id) { faults.push(:repeated_id) }
+    if by_id.has(article.id) { faults.push(:repeated_id) }
 
     if faults.is_empty() {
-      ids.add(article.id)
-      standing.push(at)
+      by_id[article.id] = at
+      positions.push(at)
     } else {
       set_aside.push(SetAside { article: at, faults })
     }
   }
 
-  (standing, set_aside)
-}
-
-// Returns the position of the article that stands under the id, which is its first sound copy.
-pub fn find_standing(request: Request, id: Str) -> Size? {
-  request.articles.find_where(article => article.id == id and own_faults(article).is_empty())
+  (Standing { positions, by_id }, set_aside)
 }
 
 // Returns the faults that an article has whatever else is in the request.

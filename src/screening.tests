@@ -25,7 +25,7 @@ test "an article may be dated up to 24 hours ahead, and may be any age" {
 
 test "the first sound copy stands, and a faulty one after it is a repeat too" {
   copies = [story("a", -1.0), story("a", -1.0), story("a", 1.0), story("a", 9.0), story("a", -1.0)]
-  expect screen(request_for(0, copies)).0 == [2]
+  expect screen(request_for(0, copies)).0.positions == [2]
   expect faults_in(copies)
     == [(0, [:bad_score]), (1, [:bad_score]), (3, [:repeated_id]), (4, [:bad_score, :repeated_id])]
 }

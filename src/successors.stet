@@ -4,10 +4,10 @@ part lemmas/successors
 
 import ./bars { Bars }
 import ./promises {
-  Steps, after_steps, are_all_that_stand, are_stops, is_successor, may_succeed, standing_under,
-  stop_of, stops_at, successor_of,
+  Steps, after_steps, are_stops, is_successor, may_succeed, stop_of, stops_at, successor_of,
 }
 import ./request { Article, Request }
+import ./screening { Standing }
 
 // The position of the correction that a pin moves to next, from an id or from an article. Steps go
 // by position, since looking up an id at each would make many pins on a long chain slow.
@@ -23,8 +23,8 @@ spec fn Successors.are_for(self, request: Request) -> Bool {
 
 // Returns the position of the correction where each pin stops. That's none for a pin that doesn't
 // move, or whose steps lead round in a ring.
-pub fn find_stops(request: Request, bars: Bars, standing: [Size]) -> List<Size?> {
-  proved require bars.are_for(request), are_all_that_stand(request, standing)
+pub fn find_stops(request: Request, bars: Bars, standing: Standing) -> List<Size?> {
+  proved require bars.are_for(request), standing.is_for(request)
   claim are_stops(request, result)
 
   // This only saves time.
@@ -66,8 +66,8 @@ fn Successors.follow(self, request: Request, id: Str) -> Size? {
 }
 
 // A correction that's barred itself isn't skipped, or a pin would fall back on an outdated one.
-fn Successors.new(request: Request, bars: Bars, standing: [Size]) -> Successors {
-  proved require bars.are_for(request), are_all_that_stand(request, standing)
+fn Successors.new(request: Request, bars: Bars, standing: Standing) -> Successors {
+  proved require bars.are_for(request), standing.is_for(request)
   claim result.are_for(request)
   claim every id: Text {
     every at in 0..request.articles.size {
@@ -75,21 +75,11 @@ fn Successors.new(request: Request, bars: Bars, standing: [Size]) -> Successors 
     }
   }
 
-  events = Map.of(standing, at => (request.articles[at].id[..], request.articles[at].event[..]))
-  prove every at in standing {
-    events.get(request.articles[at].id) == request.articles[at].event
-  }
-
-  prove every id: Text {
-    match standing_under(request, id) {
-      some(original) => events.get(id) == original.event
-      none => not events.has(id)
-    }
-  }
-
   var by_id = Map<Text, Size>()
-  for turn, at in standing {
-    invariant every id: Text { is_newest_of(request, id, by_id.get(id), standing[..turn]) }
+  for turn, at in standing.positions {
+    invariant every id: Text {
+      is_newest_of(request, id, by_id.get(id), standing.positions[..turn])
+    }
 
     spec before = by_id
     correction = request.articles[at]
@@ -109,7 +99,11 @@ fn Successors.new(request: Request, bars: Bars, standing: [Size]) -> Successors 
       if not may_move(bars, id) { continue }
 
       // If no article stands under the id, its event is unknown, so any will do.
-      if events.get(id) is some(event) and event != correction.event { continue }
+      if standing.by_id.get(id) is some(original)
+          and request.articles[original].event != correction.event {
+        continue
+      }
+
       if by_id.get(id) is some(rival) and is_newer(request.articles[rival], correction) { continue }
 
       by_id[id] = at

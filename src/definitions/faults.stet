@@ -25,6 +25,11 @@ pub spec fn standing_under(request: Request, id: Str) -> Article? {
   request.articles.first_where(each => each.id == id and is_sound(each))
 }
 
+// The position of the article that stands under the id.
+pub spec fn standing_position(request: Request, id: Str) -> Int? {
+  request.articles.find_where(each => each.id == id and is_sound(each))
+}
+
 // These are the positions of the articles that stand, each once and in order.
 pub spec fn are_all_that_stand(request: Request, positions: [Size]) -> Bool {
   (every at in positions { stands(request, at) })
