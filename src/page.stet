@@ -35,12 +35,12 @@ pub data Omission { article: Size, strength: F64, reasons: List<Reason> }
 pub data PassedPin { pin: Size, correction: Size }
 
 // The reasons are about the id that the pin names. A pin that didn't move, or met a ring, has no
-// stop.
-pub data Conflict { pin: Size, reasons: List<Reason>, stop: Stop? }
+// correction.
+pub data Conflict { pin: Size, reasons: List<Reason>, correction: RefusedCorrection? }
 
 // The correction where a pin stopped, and the reasons that a pin of it would get in that pin's
 // place.
-pub data Stop { correction: Size, reasons: List<Reason> }
+pub data RefusedCorrection { article: Size, reasons: List<Reason> }
 
 // An article that the page was made without, and every fault that it has, in the order below.
 pub data SetAside { article: Size, faults: List<Fault> }

@@ -5,7 +5,7 @@ part lemmas/pins
 import ./bars { Bars }
 import ./lemmas/placing { placing_keeps_it_legal, placing_removes_no_obstacle }
 import ./obstacles { obstacles, slot_of }
-import ./page { Conflict, PassedPin, Placement, Reason, Stop }
+import ./page { Conflict, PassedPin, Placement, Reason, RefusedCorrection }
 import ./promises {
   Steps, accounts_for_every_pin, after_steps, are_stops, could_be_added, descends_from,
   descends_within, explains_conflicts, explains_stops, forges_no_pin, has_only_pins, is_legal,
@@ -128,14 +128,17 @@ pub fn report_pins(
     reasons = objections(request, bars, standing, slots, pin)
     if reasons.is_empty() { continue }
 
-    var stop: Stop? = none
+    var refused: RefusedCorrection? = none
     if stops[at] is some(correction) {
       moved = Pin { article: request.articles[correction].id, slot: pin.slot }
       proof only_its_stop_follows_a_pin(request, slots, moved)
-      stop = Stop { correction, reasons: objections(request, bars, standing, slots, moved) }
+      refused = RefusedCorrection {
+        article: correction,
+        reasons: objections(request, bars, standing, slots, moved),
+      }
     }
 
-    conflicts.push(Conflict { pin: at, reasons, stop })
+    conflicts.push(Conflict { pin: at, reasons, correction: refused })
   }
 
   (passed, conflicts)

@@ -13,7 +13,9 @@
 part definitions/rules, definitions/faults, definitions/omissions, definitions/ranking
 part definitions/terms, definitions/steps, definitions/pins
 
-import ./page { Conflict, Fault, Omission, PassedPin, Placement, Reason, SetAside, Stop }
+import ./page {
+  Conflict, Fault, Omission, PassedPin, Placement, Reason, RefusedCorrection, SetAside,
+}
 import ./request { Article, Facet, HalfLife, Pin, Request, Tags, Terms }
 import ./validation { Problem }
 
@@ -311,7 +313,7 @@ pub spec fn reports_conflicts_in_full(
 pub spec fn explains_stops(request: Request, pinned: [Placement?], conflicts: [Conflict]) -> Bool {
   every conflict in conflicts {
     request.pins.get(conflict.pin) is some(pin)
-      and explains_stop(request, pinned, pin, conflict.stop)
+      and explains_stop(request, pinned, pin, conflict.correction)
   }
 }
 
@@ -358,7 +360,7 @@ pub spec fn keeps_pins_to_their_events(request: Request, passed: [PassedPin]) ->
 pub spec fn refuses_blank_pins(request: Request, conflicts: [Conflict]) -> Bool {
   every at, pin in request.pins {
     if pin.article == "" {
-      conflicts.any(conflict => conflict.pin == at and conflict.stop is none)
+      conflicts.any(conflict => conflict.pin == at and conflict.correction is none)
     }
   }
 }

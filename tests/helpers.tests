@@ -59,7 +59,7 @@ pub fn conflicts(request: Request) -> List<(Size, List<Reason>)> {
 // Returns each conflict that names a correction where its pin stopped.
 pub fn stopped(request: Request) -> List<(Size, Text, List<Reason>)> {
   select(request).conflicts.filter_map(conflict => {
-    stop = try conflict.stop
-    (conflict.pin, request.articles[stop.correction].id, stop.reasons)
+    correction = try conflict.correction
+    (conflict.pin, request.articles[correction.article].id, correction.reasons)
   })
 }

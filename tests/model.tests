@@ -372,14 +372,14 @@ test "a pin that stops at a correction is told what a pin of that correction wou
     named = request.pins[conflict.pin].article
     last = wanted(request, named)
     if last == named or step(request, last) is not none {
-      expect conflict.stop is none
+      expect conflict.correction is none
       continue
     }
 
     var repinned = copy request
     repinned.pins[conflict.pin].article = last
-    expect conflict.stop.map(stop => request.articles[stop.correction].id) == last
-    expect conflict.stop?.reasons == select(repinned).conflicts[at].reasons
+    expect conflict.correction.map(refused => request.articles[refused.article].id) == last
+    expect conflict.correction?.reasons == select(repinned).conflicts[at].reasons
   }
 }
 

@@ -123,14 +123,19 @@ pub spec fn lists_every_objection(
   lists_every_obstacle(request, pinned, article, reasons)
 }
 
-pub spec fn explains_stop(request: Request, pinned: [Placement?], pin: Pin, named: Stop?) -> Bool {
-  stop = named else return stop_of(request, pin.article) is none
-  if stop_of(request, pin.article) != stop.correction { return false }
+pub spec fn explains_stop(
+  request: Request,
+  pinned: [Placement?],
+  pin: Pin,
+  reported: RefusedCorrection?,
+) -> Bool {
+  correction = reported else return stop_of(request, pin.article) is none
+  if stop_of(request, pin.article) != correction.article { return false }
 
-  moved = Pin { article: request.articles[stop.correction].id, slot: pin.slot }
-  not stop.reasons.is_empty()
-    and lists_every_objection(request, pinned, moved, stop.reasons)
-    and every reason in stop.reasons { is_true_of_pin(request, pinned, moved, reason) }
+  moved = Pin { article: request.articles[correction.article].id, slot: pin.slot }
+  not correction.reasons.is_empty()
+    and lists_every_objection(request, pinned, moved, correction.reasons)
+    and every reason in correction.reasons { is_true_of_pin(request, pinned, moved, reason) }
 }
 
 pub spec fn times_passed(passed: [PassedPin], pin: Int) -> Int {

@@ -64,9 +64,9 @@ func decodePage(request Request, in *C.frontpage_Page) (page Page) {
 
 func (d decoder) conflict(in C.frontpage_Conflict) Conflict {
 	out := Conflict{Index: int(in.pin), Pin: d.request.Pins[in.pin], Reasons: d.reasons(in.reasons)}
-	if in.stop.is_some {
-		out.StoppedAt = d.request.Articles[in.stop.value.correction].ID
-		out.StopReasons = d.reasons(in.stop.value.reasons)
+	if in.correction.is_some {
+		out.StoppedAt = d.request.Articles[in.correction.value.article].ID
+		out.StopReasons = d.reasons(in.correction.value.reasons)
 	}
 	return out
 }
