@@ -4,7 +4,7 @@ import ./src/bars { Bars }
 import ./src/fill { make_page }
 import ./src/layout { Layout }
 import ./src/page { Page }
-import ./src/pins { place_pins, report_pins }
+import ./src/pins { place_pins, report_pins, resolve_pins }
 import ./src/promises {
   accounts_for_every_article, accounts_for_every_pin, explains_conflicts, explains_lack_of_slots,
   explains_omissions, explains_stops, fills_slots_in_order, forges_no_pin, gives_each_its_slot,
@@ -17,7 +17,6 @@ import ./src/promises {
 }
 import ./src/request { Request }
 import ./src/screening { screen }
-import ./src/successors { find_stops }
 import ./src/validation { Problem, validate }
 
 // Returns the page for a request. Editors' pins are placed first, and the ranking fills the rest.
@@ -110,9 +109,9 @@ export fn select(request: Request) -> Page fails Problem {
 
   (standing, set_aside) = screen(request)
   bars = Bars(request)
-  stops = find_stops(request, bars, standing)
-  pinned = place_pins(request, bars, standing, stops)
-  (passed, conflicts) = report_pins(request, bars, standing, stops, pinned)
+  pins = resolve_pins(request, bars, standing)
+  pinned = place_pins(request, bars, pins)
+  (passed, conflicts) = report_pins(request, bars, pins, pinned)
   var layout = Layout(request)
   (slots, omissions) = make_page(request, bars, standing.positions, pinned, edit layout)
   unmet = layout.find_unmet(request, slots)
