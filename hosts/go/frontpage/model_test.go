@@ -325,18 +325,26 @@ func expectUnchanged(t *testing.T, got, want Request) {
 	expectEqual(t, got, want)
 }
 
-func TestThePageIsTheModels(t *testing.T) {
-	kinds, faultsMet := map[Kind]bool{}, map[Fault]bool{}
-	for seed := range int64(9000) {
+// compareWithModel draws a request from each seed, and checks that Select returns the model's page and
+// leaves the request unchanged. It passes both to tally, so that a test can count what its draws reach.
+func compareWithModel(t *testing.T, seeds int64, draw func(int64) drawnRequest, tally func(drawnRequest, Page)) {
+	t.Helper()
+	for seed := range seeds {
 		// Each gets its own copy, so Select can't change what the model reads.
-		given, request := drawRequest(seed).Request, drawRequest(seed)
+		given, request := draw(seed).Request, draw(seed)
 		page := mustSelect(t, given)
 		expectEqual(t, page, modelPage(request, checkedStrengths(t, request.Request, page)))
 		expectUnchanged(t, given, request.Request)
 		if t.Failed() {
 			t.Fatalf("with seed %d, which draws %+v", seed, request)
 		}
+		tally(request, page)
+	}
+}
 
+func TestThePageIsTheModels(t *testing.T) {
+	kinds, faultsMet := map[Kind]bool{}, map[Fault]bool{}
+	compareWithModel(t, 9000, drawRequest, func(_ drawnRequest, page Page) {
 		for _, omission := range page.Omissions {
 			for _, reason := range omission.Reasons {
 				kinds[reason.Kind] = true
@@ -352,52 +360,32 @@ func TestThePageIsTheModels(t *testing.T) {
 				faultsMet[fault] = true
 			}
 		}
-	}
+	})
 	if len(kinds) != len(explanations) || len(faultsMet) != len(faults) {
 		t.Errorf("the drawn requests only reached %v and %v", kinds, faultsMet)
 	}
 }
 
-// No claim says which slots are released, and the requests above are seldom made more than twice.
+// No claim says which slots are released, and drawRequest's pages are seldom made more than twice.
 func TestACrowdedPageIsTheModels(t *testing.T) {
-	for seed := range int64(3000) {
-		request := drawCrowdedRequest(seed)
-		page := mustSelect(t, request.Request)
-		expectEqual(t, page, modelPage(request, checkedStrengths(t, request.Request, page)))
-		if t.Failed() {
-			t.Fatalf("with seed %d, which draws %+v", seed, request)
-		}
-	}
+	compareWithModel(t, 3000, drawCrowdedRequest, func(drawnRequest, Page) {})
 }
 
-// In the requests above, a pin seldom has more than one correction to choose from.
+// In drawRequest's requests, a pin seldom has more than one correction to choose from.
 func TestAPageWhosePinsAreCorrectedIsTheModels(t *testing.T) {
 	passed := 0
-	for seed := range int64(5000) {
-		request := drawCorrectedRequest(seed)
-		page := mustSelect(t, request.Request)
-		expectEqual(t, page, modelPage(request, checkedStrengths(t, request.Request, page)))
-		if t.Failed() {
-			t.Fatalf("with seed %d, which draws %+v", seed, request)
-		}
+	compareWithModel(t, 5000, drawCorrectedRequest, func(_ drawnRequest, page Page) {
 		passed += len(page.PassedPins)
-	}
+	})
 	if passed < 500 {
 		t.Errorf("only %d pins passed", passed)
 	}
 }
 
-// Nor does it often take more than one step.
+// In the other draws, a pin seldom takes more than one step.
 func TestAPageWhoseCorrectionsAreCorrectedIsTheModels(t *testing.T) {
 	passedFar, rings := 0, 0
-	for seed := range int64(5000) {
-		request := drawChainedRequest(seed)
-		page := mustSelect(t, request.Request)
-		expectEqual(t, page, modelPage(request, checkedStrengths(t, request.Request, page)))
-		if t.Failed() {
-			t.Fatalf("with seed %d, which draws %+v", seed, request)
-		}
-
+	compareWithModel(t, 5000, drawChainedRequest, func(request drawnRequest, page Page) {
 		m := model{drawnRequest: request}
 		m.standing, _ = screen(request.Articles)
 		for _, passed := range page.PassedPins {
@@ -411,7 +399,7 @@ func TestAPageWhoseCorrectionsAreCorrectedIsTheModels(t *testing.T) {
 				rings++
 			}
 		}
-	}
+	})
 	if passedFar < 100 || rings < 100 {
 		t.Errorf("only %d pins passed by several steps, and %d met a ring", passedFar, rings)
 	}
