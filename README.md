@@ -150,7 +150,7 @@ Calls:
 
 ### Where the proofs stop
 - They end at the Stet function. Nothing about the Go package is proved.
-- The proofs would allow any slot to be released, even one that didn't need it. So it's only tested that a reserved slot really has a place kept for it, and that a flexible slot keeps to its terms unless it would be left empty.
+- The proofs would allow any slot to be released, even one that didn't need it. So it's only tested that a reserved slot really has a place kept for it, and that a flexible slot keeps to its terms until a making leaves it empty.
 - It's only tested that a strength comes to score × 2^(−age ÷ half-life), and is never NaN. The claims just repeat the code's formula, since the prover can't follow `exp2`. The rules about rank, and about what happens at an article's turn, assume that no strength is NaN.
 - The proofs rely on Stet's compiler, and on what its standard library says of itself, some of which is assumed and not proved.
 

@@ -52,7 +52,8 @@ pub data Terms {
   topics: Tags = Tags {},
   greatest_age: GreatestAge? = none,
 
-  // If nothing fills the slot, it's opened to every article.
+  // Once a making of the page leaves the slot empty, it accepts every article. It stays open even
+  // if a later making could have filled it on its terms.
   is_flexible: Bool = false,
 }
 

@@ -53,7 +53,8 @@ type Terms struct {
 	TakesTopics, RefusesTopics   []string
 	// GreatestAge is the age of the oldest article that's accepted. It can't be negative.
 	GreatestAge time.Duration
-	// Flexible opens the slot to every article if it would otherwise be left empty.
+	// Flexible opens the slot to every article once an attempt at the page has left it empty. The page
+	// is then made again, and the slot stays open even if an article that meets its terms could now fill it.
 	Flexible bool
 }
 
