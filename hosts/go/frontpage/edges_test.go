@@ -114,16 +114,23 @@ func TestEveryTextIsCheckedForUTF8(t *testing.T) {
 	}
 }
 
-func TestEmptyNamesAreNamesLikeAnyOther(t *testing.T) {
+func TestASlotsNameMayBeEmpty(t *testing.T) {
 	page := mustSelect(t, Request{
 		Articles: []Article{story("a", 1)},
 		Slots:    []string{"lead", ""},
 		HalfLife: time.Hour,
-		Pins:     []Pin{{"", "lead"}, {"a", ""}},
+		Pins:     []Pin{{"a", ""}},
 	})
-	expectEqual(t, page, Page{
-		Placements: []Placement{{"", "a", 1, true}},
-		EmptySlots: []string{"lead"},
-		Conflicts:  []Conflict{{Index: 0, Pin: Pin{"", "lead"}, Reasons: []Reason{{Kind: UnknownArticle}}}},
-	})
+	expectEqual(t, page, Page{Placements: []Placement{{"", "a", 1, true}}, EmptySlots: []string{"lead"}})
+}
+
+func TestAPinOfTheEmptyIDIsAConflictEvenIfAnArticleCorrectsThatID(t *testing.T) {
+	article, pin := story("a", 1), Pin{"", "lead"}
+	for _, article.Corrects = range [][]string{nil, {""}} {
+		page := mustSelect(t, Request{Articles: []Article{article}, Slots: []string{"lead"}, HalfLife: time.Hour, Pins: []Pin{pin}})
+		expectEqual(t, page, Page{
+			Placements: []Placement{{"lead", "a", 1, false}},
+			Conflicts:  []Conflict{{Index: 0, Pin: pin, Reasons: []Reason{{Kind: UnknownArticle}}}},
+		})
+	}
 }

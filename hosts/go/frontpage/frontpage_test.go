@@ -38,7 +38,8 @@ func expectRefusal(t *testing.T, request Request, message string) {
 	}
 }
 
-func TestEveryFieldAndReasonCrossesOver(t *testing.T) {
+// These examples each take a part of the answer. TestThePageIsTheModels reaches every Kind and Fault.
+func TestBarsLimitsAndRefusedPinsCrossOver(t *testing.T) {
 	request := Request{
 		Articles: []Article{
 			story("wrong", 99),
@@ -86,6 +87,22 @@ func TestEveryFieldAndReasonCrossesOver(t *testing.T) {
 			{Index: 3, Pin: request.Pins[3], Reasons: []Reason{{Kind: UnknownArticle}}},
 			{Index: 4, Pin: request.Pins[4], Reasons: []Reason{{Kind: UnknownSlot}}},
 		},
+	})
+}
+
+func TestALackOfASlotAndAPinOfAFaultyArticleCrossOver(t *testing.T) {
+	request := Request{
+		Articles: []Article{story("a", 9), story("bad", -1)},
+		Slots:    []string{"box"},
+		Terms:    map[string]Terms{"box": {TakesTopics: []string{"sport"}}},
+		HalfLife: time.Hour,
+		Pins:     []Pin{{"bad", "box"}},
+	}
+	expectEqual(t, mustSelect(t, request), Page{
+		EmptySlots: []string{"box"},
+		Omissions:  []Omission{{"a", 9, []Reason{{Kind: NoSlot}}}},
+		Conflicts:  []Conflict{{Index: 0, Pin: request.Pins[0], Reasons: []Reason{{Kind: ArticleSetAside}}}},
+		SetAside:   []SetAside{{1, "bad", []Fault{BadScore}}},
 	})
 }
 
