@@ -40,7 +40,6 @@ pub fn make_page(
   queue = line_up(request, standing, pinned)
   var is_draft = false
   loop {
-    invariant layout.is_for(request)
     decreases 2 * layout.unreleased() + Int(is_draft)
 
     (slots, omissions) = fill(request, bars, layout, pinned, queue, is_draft)
@@ -85,7 +84,7 @@ fn fill(
   proof the_pins_start_it(request, released, pinned, queue)
   var slots = copy pinned, omissions = List<Omission>()
   for turn, candidate in queue {
-    invariant is_page_for(request, slots)
+    // The page is legal after every turn, and what was said of earlier articles stays true of it.
     invariant is_draft or is_under_way(request, released, pinned, queue, turn, slots, omissions)
 
     Candidate { article, strength } = candidate

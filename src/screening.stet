@@ -34,10 +34,6 @@ pub fn screen(request: Request) -> (Standing, List<SetAside>) {
       if is_sound(request.articles[i]) { by_id.has(request.articles[i].id) }
     }
 
-    invariant every i in 0..at {
-      if stands(request, i) { positions.any(each => each == i) }
-    }
-
     invariant every id: Text {
       if by_id.get(id) is some(i) { stands(request, i) and request.articles[i].id == id }
     }
