@@ -10,8 +10,8 @@ import ./src/promises {
   explains_omissions, explains_stops, fills_slots_in_order, forges_no_pin, gives_each_its_slot,
   has_no_event_twice, has_nothing_barred, has_nothing_set_aside, has_problem, has_true_faults,
   is_page_for, is_settled, is_valid, is_within_limits, keeps_pins_to_their_events, keeps_to_terms,
-  leaves_out_no_reason, lists_omissions_in_order, lists_the_unmet, passes_pins_to_their_stops,
-  never_favors_the_weaker, omits_at_true_strength, pinned_part, places_at_true_strength,
+  leaves_out_no_reason, lists_omissions_in_order, lists_the_unmet, never_favors_the_weaker,
+  omits_at_true_strength, passes_pins_to_their_stops, pinned_part, places_at_true_strength,
   refuses_blank_pins, reports_conflicts_in_full, sets_aside_the_faulty, strengths_are_numbers,
   wastes_no_slot, yields_only_to_earlier_pins,
 }
